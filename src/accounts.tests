@@ -1,0 +1,45 @@
+import keys
+import server/scenarios { anonymous }
+import ./scenes { add_person, manager, with_server }
+
+with scenarios
+with Keys, keys.KeyChecks = scenes.test_keys()
+
+test "a manager adds accounts in the three roles" {
+  with_server(() => {
+    for role in ["contractor", "checker", "manager"] {
+      expect manager().post("/accounts", `{"name":"Ana","role":"` + role + `"}`).status() == 201
+    }
+
+    expect manager().post("/accounts", `{"name":"Ana","role":"owner"}`).status() == 400
+    expect manager().post("/accounts", `{"name":" ","role":"checker"}`).status() == 400
+    expect anonymous().post("/accounts", `{"name":"Ana","role":"manager"}`).status() == 401
+
+    listed = manager().get("/accounts")
+    expect listed.int_at("items.size") == 4
+    expect listed.json_at("items.1") == `{"id":2,"name":"Ana","role":"contractor"}`
+  })
+}
+
+test "only managers manage accounts" {
+  with_server(() => {
+    for role in ["contractor", "checker"] {
+      client = add_person(role, role).client
+      expect client.post("/accounts", `{"name":"Ana","role":"manager"}`).status() == 403
+      expect client.get("/accounts").status() == 403
+      expect client.post("/accounts/1/token", "").status() == 403
+      expect client.delete("/accounts/1/token").status() == 403
+    }
+  })
+}
+
+test "a token ends when it's replaced or revoked" {
+  with_server(() => {
+    (ana, ben) = (add_person("ana", "manager"), add_person("ben", "manager"))
+    expect ana.client.post("/accounts/{ben.id}/token", "").status() == 201
+    expect ben.client.get("/accounts").status() == 401
+    expect manager().delete("/accounts/{ana.id}/token").status() == 204
+    expect ana.client.get("/accounts").status() == 401
+    expect manager().post("/accounts/99/token", "").status() == 404
+  })
+}
