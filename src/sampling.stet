@@ -1,0 +1,95 @@
+// The rules of spot checking: how much of a batch is sampled, which interviews are drawn, and when
+// the batch passes or is rejected.
+import json { Json }
+import sql { Row }
+
+pub const max_batch_size = 5000
+
+pub type Count = Int where 0 <= it <= max_batch_size
+pub type Percent = Int where 1 <= it <= 100
+pub type FailureLimit = Int where 1 <= it <= max_batch_size
+
+// With a sample of one, a batch could pass on any number of failures and a single success.
+pub type MinSample = Int where 2 <= it <= max_batch_size
+
+// A survey's sampling plan. A batch is rejected at its `reject_at`th failure.
+pub data Plan is Json, Row {
+  sample_percent: Percent = 10,
+  min_sample: MinSample = 3,
+  reject_at: FailureLimit = 2,
+}
+
+// How far the checking of one batch has come.
+pub data Tally { size: Count, sampled: Count, verified: Count, failed: Count }
+  where size >= 1 and verified + failed <= sampled <= size
+
+pub type Step = draw(Int) | wait | pass | reject
+
+// The first sample is the plan's share of the batch, rounded up, and each failure adds as many
+// again.
+fn Plan.sample_size(self, size: Count, failed: Count) -> Int {
+  claim result <= size
+  claim result >= min(size, @min_sample * (1 + failed))
+  claim result == size or result * 100 >= size * @sample_percent * (1 + failed)
+
+  first = max((size * @sample_percent).ceil_div(100), @min_sample)
+  min(first * (1 + failed), size)
+}
+
+// Says what happens to a batch next. It's asked on delivery, and again after each check.
+pub fn Plan.next_step(self, tally: Tally) -> Step {
+  // A batch is rejected exactly when it reaches the plan's limit, or all of it has failed.
+  claim (result is :reject) == (tally.failed >= @reject_at or tally.failed == tally.size)
+
+  // A batch passes only on a fully checked sample that's as large as the plan asks.
+  claim if result is :pass {
+    tally.verified + tally.failed == tally.sampled
+      and tally.sampled >= min(tally.size, @min_sample)
+      and tally.sampled * 100 >= tally.size * @sample_percent
+  }
+
+  // Nobody is paid for a batch with nothing verified, or for unchecked work when half of its sample
+  // has failed.
+  claim if result is :pass { tally.verified >= 1 }
+  claim if result is :pass and tally.sampled < tally.size { tally.verified > tally.failed }
+
+  // A batch never gets stuck: it waits only for an open check, and draws only what's there.
+  claim if result is :wait { tally.verified + tally.failed < tally.sampled }
+  claim if result is :draw(count) { 1 <= count <= tally.size - tally.sampled }
+
+  if tally.failed >= min(@reject_at, tally.size) { return :reject }
+
+  wanted = @sample_size(tally.size, tally.failed)
+  if tally.sampled < wanted { return :draw(wanted - tally.sampled) }
+  if tally.verified + tally.failed < tally.sampled { :wait } else { :pass }
+}
+
+// A new failure rejects the batch or widens its sample, unless all of the batch is in it already.
+pub proof fn failure_has_an_effect(plan: Plan, after: Tally) {
+  require after.failed >= 1 and after.sampled < after.size
+  require after.sampled == plan.sample_size(after.size, after.failed - 1)
+
+  claim plan.next_step(after) is :reject | :draw(_)
+}
+
+// Picks `count` of the candidates, each as likely as any other. It uses the system's randomness and
+// not a seed, so that nobody can work out the sample from what they delivered.
+pub fn draw(take candidates: List<Int>, count: Int) -> List<Int> {
+  require 0 <= count <= candidates.size
+
+  // The sample is the size that was asked for, and no interview is drawn twice or from elsewhere.
+  claim result.size == count
+  claim every id in result {
+    result.count(each => each == id) <= (old candidates).count(each => each == id)
+  }
+
+  var pool = candidates
+  for at in 0..count {
+    invariant is_permutation(pool, old candidates)
+
+    pool.swap(at, at + Random.below(pool.size - at))
+  }
+
+  pool.truncate(count)
+  pool
+}
