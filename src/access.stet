@@ -55,3 +55,24 @@ pub Accounts is row_ids.Table {
 }
 
 pub fn accounts(_: Manager) -> sql.Writable<Accounts, sql.Everyone> { Accounts.rows() }
+
+// ## Surveys
+
+pub type Surveys {}
+Surveys is tables.Shared { name = "survey" }
+
+pub Surveys is row_ids.Table {
+  Key = Int
+  fn column() -> row_ids.Column { Surveys.whole().ids_in("id") }
+}
+
+pub type Quotas {}
+
+Quotas is tables.Shared {
+  name = "quota"
+  fixed = ["survey_id", "target"]
+}
+
+pub fn all_surveys(_: Manager) -> sql.Writable<Surveys, sql.Everyone> { Surveys.rows() }
+
+pub fn all_quotas(_: Manager) -> sql.Writable<Quotas, sql.Everyone> { Quotas.rows() }

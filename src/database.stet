@@ -23,5 +23,26 @@ pub Migrations is db.Schema {
         insert into account (name, role) values ('admin', 'manager')
         """,
     ),
+    db.step(
+      "create_survey",
+      """
+        create table survey (
+          id bigserial primary key,
+          name text not null,
+          opens_at timestamptz not null,
+          closes_at timestamptz not null check (closes_at > opens_at),
+          sample_percent int not null check (sample_percent between 1 and 100),
+          min_sample int not null check (min_sample >= 2),
+          reject_at int not null check (reject_at >= 1));
+        create table quota (
+          id bigserial primary key,
+          survey_id bigint not null references survey,
+          region text not null,
+          household_type text not null,
+          target int not null check (target >= 1),
+          unique (survey_id, region, household_type),
+          unique (survey_id, id))
+        """,
+    ),
   ]
 }

@@ -1,12 +1,13 @@
 // Helpers for the tests that run the real server beside an empty database, on a simulated network
 // and clock. The clock starts on 2027-03-01, just after 09:00 UTC.
-import json
+import json { Json }
 import keys { FakeKeys }
 import server/db { Schema }
-import server/scenarios { TestClient, as_user }
+import server/scenarios { Reply, TestClient, as_user }
 import server/test_db
 import ./database
 import ./main
+import ./sampling { Plan }
 
 const admin_token: Str = "the admin's token for tests"
 
@@ -30,4 +31,18 @@ pub fn add_person(name: Str, role: Str) -> Person {
   id = manager().post("/accounts", body).int_at("id")
   token = manager().post("/accounts/{id}/token", "").text_at("token")
   Person { id, client: with_token(name, token) }
+}
+
+data Quota is Json { region: Text, household_type: Text, target: Int }
+
+// Orders a survey that closes in ten days, with a quota of single-person households for each
+// region.
+pub fn order_survey(targets: [(Str, Int)], plan: Plan = Plan {}, name: Str = "Housing") -> Reply {
+  quotas = targets.map(((region, target)) => Quota { region, household_type: "single", target })
+  body = json.object()
+    .put("name", name)
+    .put("closes_at", Clock.now() + 240h)
+    .put("plan", plan)
+    .put("quotas", quotas)
+  manager().post("/surveys", body.finish())
 }
