@@ -5,9 +5,10 @@ import json { Json }
 import keys
 import sql { Row }
 import server/auth
-import server/http { Staff }
+import server/http { SignedIn, Staff }
 import server/row_ids
 import server/tables
+import server/verbs
 
 // ## Callers
 
@@ -18,6 +19,27 @@ pub Role is Row
 
 // main makes `manager` the library's staff role.
 pub type Manager = Staff<Text>
+
+// Anyone who's signed in.
+pub check User { pub readonly id: Int, pub readonly role: Role }
+
+pub User is verbs.Caller<Text> {
+  checks = []
+  fn admit(take by: SignedIn<Text>, _given: (), edit _tx: verbs.NoDatabase) -> User { user_of(by) }
+}
+
+fn user_of(caller: SignedIn<Text>) -> User {
+  id = caller.id.to_int() else panic("sign_in names a caller by their account's id")
+  User { id, role: Role.all[caller.role] }
+}
+
+// Managers and checkers work for the statistics office, and see every contractor's work.
+pub fn User.is_office(self) -> Bool {
+  match @role {
+    :manager | :checker => true
+    :contractor => false
+  }
+}
 
 // The first migration adds this account, which is a manager's.
 const admin_id: Str = "1"
@@ -76,3 +98,23 @@ Quotas is tables.Shared {
 pub fn all_surveys(_: Manager) -> sql.Writable<Surveys, sql.Everyone> { Surveys.rows() }
 
 pub fn all_quotas(_: Manager) -> sql.Writable<Quotas, sql.Everyone> { Quotas.rows() }
+
+// A contractor sees only the surveys that they have a contract for.
+pub fn surveys(user: User) -> sql.Rows<Surveys> {
+  rows = Surveys.rows().read_only()
+  if user.is_office() { return rows }
+  rows.where("exists (select 1 from {contracts(user)} own where own.survey_id = survey.id)")
+}
+
+// ## Contracts
+
+pub type Contracts {}
+Contracts is tables.Shared { name = "contract" }
+
+pub fn all_contracts(_: Manager) -> sql.Writable<Contracts, sql.Everyone> { Contracts.rows() }
+
+// Only managers see rates that aren't their own.
+pub fn contracts(user: User) -> sql.Rows<Contracts> {
+  rows = Contracts.rows().read_only()
+  if user.role == :manager { rows } else { rows.where("contractor_id = {user.id}") }
+}

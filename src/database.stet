@@ -1,5 +1,6 @@
 // The tables, and the rules about their rows that the database enforces at every commit.
 import server/db
+import server/db_rules
 import server/idempotency_sql
 
 pub type Migrations {}
@@ -44,5 +45,17 @@ pub Migrations is db.Schema {
           unique (survey_id, id))
         """,
     ),
+    db.step(
+      "create_contract",
+      """
+        create table contract (
+          survey_id bigint not null references survey,
+          contractor_id bigint not null references account,
+          rate numeric(7, 2) not null check (rate > 0),
+          primary key (survey_id, contractor_id));
+        create index contract_by_contractor on contract (contractor_id, survey_id)
+        """,
+    ),
+    db_rules.on_update("contract_is_final", "contract", "false"),
   ]
 }

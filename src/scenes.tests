@@ -46,3 +46,8 @@ pub fn order_survey(targets: [(Str, Int)], plan: Plan = Plan {}, name: Str = "Ho
     .put("quotas", quotas)
   manager().post("/surveys", body.finish())
 }
+
+pub fn add_contract(survey: Int, contractor: Person, rate: Str = "40.00") -> Reply {
+  body = "\{\"contractor_id\":{contractor.id},\"rate\":{rate}}"
+  manager().post("/surveys/{survey}/contracts", body)
+}

@@ -9,7 +9,7 @@ import server/http { Created }
 import server/row
 import server/row_ids { Id }
 import server/verbs { Verbs }
-import ./access { Manager, Surveys }
+import ./access { Manager, Surveys, User }
 import ./inputs { Name, Paging }
 import ./sampling { Plan }
 
@@ -90,10 +90,25 @@ fn add_survey(manager: Manager, edit tx: Tx, new: NewSurvey) -> Created<Survey> 
   Created(survey)
 }
 
-fn list_surveys(manager: Manager, paging: Paging) -> Page<Survey> {
-  db.page<Survey>(access.all_surveys(manager), "id", paging.page())
+data SurveyView is Json {
+  id: Id<Surveys>,
+  name: Text,
+  opens_at: Moment,
+  closes_at: Moment,
+  plan: Plan?,
 }
 
-fn show_survey(manager: Manager, id: Int) -> Survey {
-  error.found(db.find<Survey>(access.all_surveys(manager), id))
+// A contractor isn't shown the plan, which would tell them how likely a check is.
+fn Survey.view(self, user: User) -> SurveyView {
+  plan = if user.is_office() { some(@plan) } else { none }
+  SurveyView { id: @id, name: @name, opens_at: @opens_at, closes_at: @closes_at, plan }
+}
+
+fn list_surveys(user: User, paging: Paging) -> Page<SurveyView> {
+  page = db.page<Survey>(access.surveys(user), "id", paging.page())
+  Page { items: page.items.map(survey => survey.view(user)), next: page.next }
+}
+
+fn show_survey(user: User, id: Int) -> SurveyView {
+  error.found(db.find<Survey>(access.surveys(user), id)).view(user)
 }

@@ -1,0 +1,40 @@
+import keys
+import server/scenarios
+import ./scenes { add_person, manager, order_survey, with_server }
+
+with scenarios
+with keys.Keys, KeyChecks = scenes.test_keys()
+
+test "a contractor gets one contract for a survey, at a rate in whole cents" {
+  with_server(() => {
+    (survey, kea) = (order_survey([("Otago", 2)]).int_at("id"), add_person("kea", "contractor"))
+    for rate in ["0", "-1", "10000.01", "42.505"] {
+      expect scenes.add_contract(survey, kea, rate).status() == 400
+    }
+
+    expect scenes.add_contract(99, kea).status() == 404
+    expect scenes.add_contract(survey, add_person("cho", "checker")).status() == 400
+    expect scenes.add_contract(survey, kea, "42.5").body == `{"contractor_id":2,"rate":42.50}`
+    expect scenes.add_contract(survey, kea, "50").text_at("code") == "has_contract"
+  })
+}
+
+test "a contractor sees only the surveys they work on, and not the sampling plan" {
+  with_server(() => {
+    (kea, cho) = (add_person("kea", "contractor"), add_person("cho", "checker"))
+    (ours, other) =
+      (order_survey([("Otago", 2)]).int_at("id"), order_survey([("Otago", 2)]).int_at("id"))
+    _ = scenes.add_contract(ours, kea)
+
+    expect kea.client.get("/surveys").int_at("items.size") == 1
+    expect kea.client.get("/surveys/{other}").status() == 404
+    expect kea.client.get("/surveys/{ours}").text_at("name") == "Housing"
+    for path in ["/surveys", "/surveys/{ours}"] {
+      expect not kea.client.get(path).contains("plan")
+      expect cho.client.get(path).contains("plan") and manager().get(path).contains("plan")
+    }
+
+    own_terms = `{"contractor_id":2,"rate":9000}`
+    expect kea.client.post("/surveys/{other}/contracts", own_terms).status() == 403
+  })
+}
