@@ -1,10 +1,12 @@
 // Who is calling, and which rows they may reach. A statement takes each table from one of these
 // functions, so a handler can't forget a rule.
 
+import error
 import json { Json }
 import keys
 import sql { Row }
 import server/auth
+import server/db { Tx }
 import server/http { SignedIn, Staff }
 import server/row_ids
 import server/tables
@@ -26,6 +28,21 @@ pub check User { pub readonly id: Int, pub readonly role: Role }
 pub User is verbs.Caller<Text> {
   checks = []
   fn admit(take by: SignedIn<Text>, _given: (), edit _tx: verbs.NoDatabase) -> User { user_of(by) }
+}
+
+pub check Contractor { pub readonly user: User }
+
+pub Contractor is verbs.Caller<Text> {
+  checks = ["contractor"]
+  fn admit(take by: SignedIn<Text>, _given: (), edit _tx: verbs.NoDatabase) -> Contractor {
+    Contractor { user: user_in_role(by, :contractor) }
+  }
+}
+
+fn user_in_role(caller: SignedIn<Text>, role: Role) -> User {
+  user = user_of(caller)
+  if user.role != role { fail error.forbidden("only a {role} may do that") }
+  user
 }
 
 fn user_of(caller: SignedIn<Text>) -> User {
@@ -99,9 +116,11 @@ pub fn all_surveys(_: Manager) -> sql.Writable<Surveys, sql.Everyone> { Surveys.
 
 pub fn all_quotas(_: Manager) -> sql.Writable<Quotas, sql.Everyone> { Quotas.rows() }
 
+pub fn surveys(user: User) -> sql.Rows<Surveys> { surveys_seen_by(user).read_only() }
+
 // A contractor sees only the surveys that they have a contract for.
-pub fn surveys(user: User) -> sql.Rows<Surveys> {
-  rows = Surveys.rows().read_only()
+fn surveys_seen_by(user: User) -> sql.Writable<Surveys, sql.Everyone> {
+  rows = Surveys.rows()
   if user.is_office() { return rows }
   rows.where("exists (select 1 from {contracts(user)} own where own.survey_id = survey.id)")
 }
@@ -117,4 +136,52 @@ pub fn all_contracts(_: Manager) -> sql.Writable<Contracts, sql.Everyone> { Cont
 pub fn contracts(user: User) -> sql.Rows<Contracts> {
   rows = Contracts.rows().read_only()
   if user.role == :manager { rows } else { rows.where("contractor_id = {user.id}") }
+}
+
+// ## Batches and their interviews
+
+pub type Batches {}
+
+Batches is tables.Shared {
+  name = "batch"
+  fixed = ["survey_id", "contractor_id", "size"]
+}
+
+pub Batches is row_ids.Table {
+  Key = Int
+  fn column() -> row_ids.Column { Batches.whole().ids_in("id") }
+}
+
+pub type Interviews {}
+
+Interviews is tables.Shared {
+  name = "interview"
+  fixed = ["batch_id", "quota_id", "reference"]
+}
+
+// ## Changing a survey's fieldwork
+// A survey's deliveries and checks take turns, by locking its row until they commit. So what one of
+// them has read stays true while it runs, and interviews get their ids in the order of delivery.
+// The rows that they change can only be reached through a Turn. Those include every contractor's,
+// so they aren't for replies.
+
+pub check Turn { pub readonly survey_id: Int }
+
+// Fails with 404 if the user can't see the survey.
+pub fn take_turn(edit tx: Tx, user: User, survey_id: Int) -> Turn {
+  visible = surveys_seen_by(user)
+  locked = tx.one<Int>("select id from {visible} where id = {survey_id} for no key update")
+  Turn { survey_id: error.found(locked) }
+}
+
+pub fn Turn.quotas(self) -> sql.Rows<Quotas> {
+  Quotas.rows().where("survey_id = {@survey_id}").read_only()
+}
+
+pub fn Turn.batches(self) -> sql.Writable<Batches, sql.Everyone> {
+  Batches.rows().where("survey_id = {@survey_id}")
+}
+
+pub fn Turn.interviews(self) -> sql.Writable<Interviews, sql.Everyone> {
+  Interviews.rows().where("survey_id = {@survey_id}")
 }

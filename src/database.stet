@@ -57,5 +57,56 @@ pub Migrations is db.Schema {
         """,
     ),
     db_rules.on_update("contract_is_final", "contract", "false"),
+    db.step(
+      "create_batch",
+      """
+        create table batch (
+          id bigserial primary key,
+          survey_id bigint not null,
+          contractor_id bigint not null,
+          interviewer text not null,
+          size int not null check (size between 1 and 5000),
+          status text not null default 'checking'
+            check (status in ('checking', 'passed', 'rejected')),
+          delivered_at timestamptz not null,
+          foreign key (survey_id, contractor_id) references contract,
+          unique (survey_id, id));
+        create index batch_by_contract on batch (survey_id, contractor_id, id);
+        create table interview (
+          id bigserial primary key,
+          survey_id bigint not null,
+          batch_id bigint not null,
+          quota_id bigint not null,
+          reference text not null,
+          standing text not null check (standing in ('placed', 'surplus', 'rejected')),
+          foreign key (survey_id, batch_id) references batch (survey_id, id),
+          foreign key (survey_id, quota_id) references quota (survey_id, id),
+          unique (batch_id, id));
+        create unique index delivered_once on interview (survey_id, lower(reference collate "C"));
+        create index interview_by_quota on interview (quota_id, standing, id)
+        """,
+    ),
+
+    // A quota is never overfilled, and has no open place while an interview waits for one.
+    db_rules.always(
+      "places_are_filled",
+      "quota",
+      """
+        (select count(*) from interview where quota_id = quota.id and standing = 'placed')
+          = least(
+            target,
+            (select count(*) from interview where quota_id = quota.id and standing <> 'rejected'))
+        """,
+    ),
+    db_rules.always(
+      "places_go_to_the_earliest",
+      "quota",
+      """
+        coalesce(
+          (select max(id) from interview where quota_id = quota.id and standing = 'placed')
+            < (select min(id) from interview where quota_id = quota.id and standing = 'surplus'),
+          true)
+        """,
+    ),
   ]
 }

@@ -12,12 +12,14 @@ import ./access { Role }
 import ./accounts
 import ./contracts
 import ./database
+import ./deliveries
 import ./surveys
 
 fn add_routes(edit router: http.Router<Text>) {
   accounts.add_routes(edit router)
   surveys.add_routes(edit router)
   contracts.add_routes(edit router)
+  deliveries.add_routes(edit router)
   router.health("/healthz", () => true)
 }
 
@@ -36,9 +38,9 @@ pub fn main() {
   // Check the settings first, since a migration can't be undone.
   http_config.validate(host)
 
-  // Transactions behave as if they ran one at a time, across all copies of the server. So what a
-  // handler has checked is still true when it commits.
-  var opened = db.open_from_settings(db.all_serializable())
+  // Writes to one survey all touch the same quotas, so serializable transactions would keep
+  // conflicting. They wait for a lock instead (`access.take_turn`).
+  var opened = db.open_from_settings(db.all_read_committed())
   opened.migrate<database.Migrations>()
 
   // Up to four cores serve requests. They share what's created above, and the database's

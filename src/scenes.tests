@@ -51,3 +51,38 @@ pub fn add_contract(survey: Int, contractor: Person, rate: Str = "40.00") -> Rep
   body = "\{\"contractor_id\":{contractor.id},\"rate\":{rate}}"
   manager().post("/surveys/{survey}/contracts", body)
 }
+
+// A survey with two contractors, Kea at $40.00 and Tui at $55.50, and a checker.
+pub data Fieldwork { survey: Int, kea: Person, tui: Person, checker: Person }
+
+pub fn start_fieldwork(targets: [(Str, Int)], plan: Plan = Plan {}) -> Fieldwork {
+  survey = order_survey(targets, plan).int_at("id")
+  (kea, tui) = (add_person("kea", "contractor"), add_person("tui", "contractor"))
+  expect add_contract(survey, kea, "40.00").status() == 201
+  expect add_contract(survey, tui, "55.50").status() == 201
+  Fieldwork { survey, kea, tui, checker: add_person("cho", "checker") }
+}
+
+pub data Interview is Json {
+  reference: Text,
+  interviewer: Text = "i1",
+  region: Text = "Otago",
+  household_type: Text = "single",
+}
+
+// Returns interviews whose references are the interviewer's code and a number, as in a1 and a2.
+pub fn work_of(interviewer: Str, count: Size, region: Str = "Otago") -> List<Interview> {
+  List.filled_by(count, at => Interview { reference: "{interviewer}{at + 1}", interviewer, region })
+}
+
+pub fn deliver(client: TestClient, survey: Int, interviews: [Interview]) -> Reply {
+  client.post("/surveys/{survey}/batches", json.object().put("interviews", interviews).finish())
+}
+
+// Returns the references of the interviews with this standing, in the order of delivery.
+pub fn references(standing: Str) -> Text {
+  test_db.rows("select reference, standing from interview order by id")
+    .filter(cells => cells[1] == standing)
+    .map(cells => cells[0] else panic("a reference isn't null"))
+    .join(" ")
+}

@@ -1,0 +1,145 @@
+// Contractors deliver interviews. A delivery is taken whole or not at all, and becomes one batch
+// for each interviewer.
+import error
+import json { Json }
+import sql { Row }
+import server/db { Tx }
+import server/http { Created }
+import server/row
+import server/verbs { Verbs }
+import ./access { Contractor, Turn }
+import ./batches { Batch }
+import ./inputs { Name }
+import ./places { Standing }
+import ./sampling
+import ./surveys { Survey }
+
+pub fn add_routes(edit router: http.Router<Text>) {
+  router.with(http.Options { max_body: 5 << 20, cpu: 2s }, group => {
+    group.change("POST /surveys/:id/batches", deliver)
+  })
+}
+
+// This bounds what one contractor can make the service store.
+const max_interviews_per_contract = 200_000
+
+// References and interviewers are codes, which leave no room for an address or an email. Their case
+// is kept, but ignored when they're compared.
+type Code = Text
+  where 1 <= it.size <= 64 and it.bytes.all(b => is_code_byte(b)),
+    "must be 1 to 64 letters, digits, hyphens, underscores or dots"
+
+fn is_code_byte(b: u8) -> Bool { b.is_letter() or b.is_digit() or b is '-' | '_' | '.' }
+
+data NewInterview is Json { reference: Code, interviewer: Code, region: Name, household_type: Name }
+type NewInterviews = List<NewInterview> where 1 <= it.size <= sampling.max_batch_size
+
+data Delivery is Json { interviews: NewInterviews }
+data Delivered is Json { batches: List<Batch> }
+
+data InterviewRow is Row {
+  survey_id: Int,
+  batch_id: Int,
+  quota_id: Int,
+  reference: Text,
+  standing: Standing = :surplus,
+}
+
+fn deliver(contractor: Contractor, edit tx: Tx, id: Int, delivery: Delivery) -> Created<Delivered> {
+  turn = access.take_turn(edit tx, contractor.user, id)
+  survey = row.required(tx.find<Survey>(access.surveys(contractor.user), id))
+  now = Clock.now()
+  if now < survey.opens_at {
+    fail error.conflict("fieldwork hasn't opened", code: "not_open")
+  }
+
+  if now >= survey.closes_at { fail error.conflict("fieldwork has closed", code: "closed") }
+
+  interviews = delivery.interviews
+  quota_ids = find_quotas(edit tx, turn, interviews)
+  refuse_repeats(edit tx, turn, interviews)
+  refuse_excess(edit tx, turn, contractor, interviews.size)
+  added = add_batches(edit tx, turn, contractor, interviews, now)
+
+  // Ids are given in this order, and the lowest is the earliest when a place is handed out.
+  batch_ids = Map.of(added, batch => (batch.interviewer.lower_ascii(), batch.id.value))
+  rows = List.filled_by(interviews.size, at => InterviewRow {
+    survey_id: id,
+    batch_id: batch_ids.get(interviews[at].interviewer.lower_ascii())
+      else panic("each interviewer has a batch"),
+    quota_id: quota_ids[at],
+    reference: interviews[at].reference,
+  })
+
+  _ = tx.insert_all(turn.interviews(), rows)
+  places.fill(edit tx, turn, quota_ids)
+  Created(Delivered { batches: added })
+}
+
+data Quota is Row { id: Int, region: Text, household_type: Text }
+
+// Returns the id of each interview's quota.
+fn find_quotas(edit tx: Tx, turn: Turn, interviews: [NewInterview]) -> List<Int> {
+  quotas = tx.all<Quota>("select id, region, household_type from {turn.quotas()}")
+  by_key =
+    Map.of(quotas, quota => (surveys.quota_key(quota.region, quota.household_type), quota.id))
+
+  var ids = List<Int>()
+  for at, interview in interviews {
+    id = by_key.get(surveys.quota_key(interview.region, interview.household_type)) else {
+      refusal = error.bad_request("has no quota in this survey", code: "no_such_quota")
+      fail error.with_field(refusal, "interviews[{at}]")
+    }
+
+    ids.push(id)
+  }
+
+  ids
+}
+
+// A rejected interview's reference stays taken, or it could be sent again until it escaped a check.
+fn refuse_repeats(edit tx: Tx, turn: Turn, interviews: [NewInterview]) {
+  references = interviews.map(interview => interview.reference.lower_ascii())
+  var taken = Set.of(tx.all<Text>("""
+    select lower(reference collate "C") from {turn.interviews()}
+    where lower(reference collate "C") = any({references})
+    """))
+
+  for at, reference in references {
+    if not taken.add(reference) {
+      refusal = error.conflict("has already been delivered", code: "repeated_reference")
+      fail error.with_field(refusal, "interviews[{at}].reference")
+    }
+  }
+}
+
+fn refuse_excess(edit tx: Tx, turn: Turn, contractor: Contractor, adding: Int) {
+  so_far = row.required(tx.one<Int>("""
+    select coalesce(sum(size), 0) from {turn.batches()} where contractor_id = {contractor.user.id}
+    """))
+
+  if so_far + adding > max_interviews_per_contract {
+    fail error.conflict(
+      "a contract covers at most {max_interviews_per_contract} interviews",
+      code: "too_many_interviews",
+    )
+  }
+}
+
+fn add_batches(
+  edit tx: Tx,
+  turn: Turn,
+  contractor: Contractor,
+  interviews: [NewInterview],
+  now: Moment,
+) -> List<Batch> {
+  groups = interviews.group_by(interview => interview.interviewer.lower_ascii()).values()
+  interviewers: List<Text> = groups.map(group => copy group[0].interviewer)
+  sizes = groups.map(group => group.size)
+  tx.execute_all<Batch>("""
+    insert into {turn.batches()} (survey_id, contractor_id, interviewer, size, delivered_at)
+    select {turn.survey_id}, {contractor.user.id}, work.interviewer, work.size, {now}
+    from unnest({interviewers}::text[], {sizes}::bigint[]) work (interviewer, size)
+    returning *
+    """)
+}

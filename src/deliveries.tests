@@ -1,0 +1,102 @@
+import keys
+import tasks
+import server/scenarios { wait }
+import ./scenes { Interview, manager, references, start_fieldwork, with_server, work_of }
+
+with scenarios
+with keys.Keys, KeyChecks = scenes.test_keys()
+
+test "a delivery becomes one batch for each interviewer" {
+  with_server(() => {
+    work = start_fieldwork([("Otago", 9)])
+    late = Interview { reference: "x", interviewer: "A" }
+    reply = scenes.deliver(work.kea.client, work.survey, work_of("a", 2) + work_of("b", 1) + [late])
+    expect reply.status() == 201 and reply.int_at("batches.size") == 2
+    expect reply.text_at("batches.0.interviewer") == "a" and reply.int_at("batches.0.size") == 3
+    expect reply.text_at("batches.1.interviewer") == "b" and reply.int_at("batches.1.size") == 1
+    expect reply.text_at("batches.0.status") == "checking"
+  })
+}
+
+test "interviews take their quota's places in the order of delivery, and the rest are surplus" {
+  with_server(() => {
+    work = start_fieldwork([("Otago", 3), ("Manawatū", 1)])
+    _ = scenes.deliver(work.kea.client, work.survey, work_of("z", 2))
+    mixed = work_of("m", 2, "MANAWATU\u{304}") + work_of("c", 1) + work_of("b", 1)
+    _ = scenes.deliver(work.tui.client, work.survey, mixed)
+    expect references("placed") == "z1 z2 m1 c1"
+    expect references("surplus") == "m2 b1"
+  })
+}
+
+test "a reference is delivered once in a survey, by anyone and in any case" {
+  with_server(() => {
+    work = start_fieldwork([("Otago", 9)])
+    _ = scenes.deliver(work.kea.client, work.survey, work_of("a", 1))
+    for contractor in [work.kea, work.tui] {
+      for repeat in [work_of("A", 1), work_of("B", 1)] {
+        reply = scenes.deliver(contractor.client, work.survey, work_of("b", 1) + repeat)
+        expect reply.status() == 409 and reply.text_at("field") == "interviews[1].reference"
+      }
+    }
+
+    expect references("placed") == "a1"
+  })
+}
+
+test "a delivery with a bad interview is refused whole" {
+  with_server(() => {
+    work = start_fieldwork([("Otago", 9)])
+    for bad in [
+      Interview { reference: "x", region: "Nelson" },
+      Interview { reference: "x", household_type: "couple" },
+      Interview { reference: "12 High Street" },
+      Interview { reference: "" },
+    ] {
+      expect scenes.deliver(work.kea.client, work.survey, work_of("a", 1) + [bad]).status() == 400
+    }
+
+    expect scenes.deliver(work.kea.client, work.survey, []).status() == 400
+    expect references("placed") == ""
+  })
+}
+
+test "only a contractor with a contract delivers" {
+  with_server(() => {
+    work = start_fieldwork([("Otago", 9)])
+    stranger = scenes.add_person("weka", "contractor")
+    expect scenes.deliver(stranger.client, work.survey, work_of("a", 1)).status() == 404
+    expect scenes.deliver(work.checker.client, work.survey, work_of("a", 1)).status() == 403
+    expect scenes.deliver(manager(), work.survey, work_of("a", 1)).status() == 403
+  })
+}
+
+test "deliveries are taken only while fieldwork is open" {
+  with_server(() => {
+    dates = `"opens_at":"2027-03-01T10:00:00Z","closes_at":"2027-03-01T11:00:00Z"`
+    quotas = `"quotas":[{"region":"Otago","household_type":"single","target":2}]`
+    survey = manager().post("/surveys", "\{\"name\":\"Short\",{dates},{quotas}}").int_at("id")
+    kea = scenes.add_person("kea", "contractor")
+    _ = scenes.add_contract(survey, kea)
+
+    expect scenes.deliver(kea.client, survey, work_of("a", 1)).text_at("code") == "not_open"
+    wait(1h)
+    expect scenes.deliver(kea.client, survey, work_of("a", 1)).status() == 201
+    wait(1h)
+    expect scenes.deliver(kea.client, survey, work_of("b", 1)).text_at("code") == "closed"
+  })
+}
+
+test "contractors who deliver at once share neither a place nor a reference" {
+  with_server(() => {
+    work = start_fieldwork([("Otago", 3)])
+    deliveries = [(work.kea, "a"), (work.tui, "b"), (work.tui, "a")]
+    statuses = tasks.map_index(3, at => {
+      (contractor, interviewer) = deliveries[at]
+      scenes.deliver(contractor.client, work.survey, work_of(interviewer, 2)).status()
+    })
+
+    expect statuses.sorted() == [201, 201, 409]
+    expect (references("placed"), references("surplus")) is ("a1 a2 b1", "b2") | ("b1 b2 a1", "a2")
+  })
+}
