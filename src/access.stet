@@ -125,6 +125,12 @@ fn surveys_seen_by(user: User) -> sql.Writable<Surveys, sql.Everyone> {
   rows.where("exists (select 1 from {contracts(user)} own where own.survey_id = survey.id)")
 }
 
+pub fn quotas(user: User) -> sql.Rows<Quotas> {
+  Quotas.rows()
+    .read_only()
+    .where("exists (select 1 from {surveys(user)} seen where seen.id = quota.survey_id)")
+}
+
 // ## Contracts
 
 pub type Contracts {}
@@ -157,6 +163,29 @@ pub type Interviews {}
 Interviews is tables.Shared {
   name = "interview"
   fixed = ["batch_id", "quota_id", "reference"]
+}
+
+pub fn batches(user: User) -> sql.Rows<Batches> {
+  rows = Batches.rows().read_only()
+  if user.is_office() { rows } else { rows.where("contractor_id = {user.id}") }
+}
+
+pub fn interviews(user: User) -> sql.Rows<Interviews> {
+  rows = Interviews.rows().read_only()
+  if user.is_office() { return rows }
+  rows.where("exists (select 1 from {batches(user)} own where own.id = interview.batch_id)")
+}
+
+pub data OpenQuota is Json, Row { region: Text, household_type: Text, target: Int, open: Int }
+
+// Everyone who works on a survey may know how many places are open, though not who holds the rest.
+pub fn open_quotas(edit tx: Tx, user: User, survey_id: Int) -> List<OpenQuota> {
+  tx.all<OpenQuota>("""
+    select q.region, q.household_type, q.target, q.target - (
+      select count(*) from {Interviews.rows()} held
+      where held.quota_id = q.id and held.standing = 'placed') as open
+    from {quotas(user)} q where q.survey_id = {survey_id} order by q.id
+    """)
 }
 
 // ## Changing a survey's fieldwork

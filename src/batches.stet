@@ -1,9 +1,22 @@
 // A batch is one interviewer's part of a delivery. It passes or is rejected as a whole.
+import error
 import json { Json }
 import sql { Row }
+import server/db { Page, Tx }
+import server/http
 import server/row_ids { Id }
-import ./access { Batches }
+import server/verbs { Verbs }
+import ./access { Batches, User }
+import ./inputs { Paging }
+import ./places { Standing }
 import ./sampling { Count }
+import ./surveys
+
+pub fn add_routes(edit router: http.Router<Text>) {
+  router.query("GET /surveys/:id/batches", list_batches)
+  router.query("GET /batches/:id", show_batch)
+  router.query("GET /batches/:id/interviews", list_interviews)
+}
 
 pub type Status = checking | passed | rejected
 pub Status is Json
@@ -18,4 +31,38 @@ pub data Batch is Json, Row {
   size: Count,
   status: Status,
   delivered_at: Moment,
+}
+
+// Fails with 404 if the user can't see it.
+pub fn find(edit tx: Tx, user: User, id: Int) -> Batch {
+  error.found(tx.find<Batch>(access.batches(user), id))
+}
+
+data Filter is http.Query { status: Status? = none }
+
+fn list_batches(user: User, edit tx: Tx, id: Int, filter: Filter, paging: Paging) -> Page<Batch> {
+  survey = surveys.find(edit tx, user, id)
+  var rows = access.batches(user).where("survey_id = {survey.id}")
+  if filter.status is some(status) { rows = rows.where("status = {status}") }
+  tx.page<Batch>(rows, "id", paging.page())
+}
+
+fn show_batch(user: User, edit tx: Tx, id: Int) -> Batch { find(edit tx, user, id) }
+
+data Interview is Json, Row {
+  id: Int,
+  reference: Text,
+  region: Text,
+  household_type: Text,
+  standing: Standing,
+}
+
+fn list_interviews(user: User, edit tx: Tx, id: Int, paging: Paging) -> Page<Interview> {
+  batch = find(edit tx, user, id)
+  rows: sql.Rows<Interview> = """
+    select i.id, i.reference, q.region, q.household_type, i.standing
+    from {access.interviews(user)} i join {access.quotas(user)} q on q.id = i.quota_id
+    where i.batch_id = {batch.id}
+    """
+  tx.page<Interview>(rows, "id", paging.page())
 }

@@ -12,7 +12,7 @@ import ./batches { Batch }
 import ./inputs { Name }
 import ./places { Standing }
 import ./sampling
-import ./surveys { Survey }
+import ./surveys
 
 pub fn add_routes(edit router: http.Router<Text>) {
   router.with(http.Options { max_body: 5 << 20, cpu: 2s }, group => {
@@ -47,7 +47,7 @@ data InterviewRow is Row {
 
 fn deliver(contractor: Contractor, edit tx: Tx, id: Int, delivery: Delivery) -> Created<Delivered> {
   turn = access.take_turn(edit tx, contractor.user, id)
-  survey = row.required(tx.find<Survey>(access.surveys(contractor.user), id))
+  survey = surveys.find(edit tx, contractor.user, id)
   now = Clock.now()
   if now < survey.opens_at {
     fail error.conflict("fieldwork hasn't opened", code: "not_open")

@@ -10,6 +10,7 @@ import server/db { Db, Tx }
 import server/http
 import ./access { Role }
 import ./accounts
+import ./batches
 import ./contracts
 import ./database
 import ./deliveries
@@ -20,6 +21,7 @@ fn add_routes(edit router: http.Router<Text>) {
   surveys.add_routes(edit router)
   contracts.add_routes(edit router)
   deliveries.add_routes(edit router)
+  batches.add_routes(edit router)
   router.health("/healthz", () => true)
 }
 

@@ -9,7 +9,7 @@ import server/http { Created }
 import server/row
 import server/row_ids { Id }
 import server/verbs { Verbs }
-import ./access { Manager, Surveys, User }
+import ./access { Manager, OpenQuota, Surveys, User }
 import ./inputs { Name, Paging }
 import ./sampling { Plan }
 
@@ -20,6 +20,7 @@ pub fn add_routes(edit router: http.Router<Text>) {
 
   router.read("GET /surveys", list_surveys)
   router.read("GET /surveys/:id", show_survey)
+  router.query("GET /surveys/:id/quotas", list_quotas)
 }
 
 pub data Survey is Json, Row {
@@ -28,6 +29,11 @@ pub data Survey is Json, Row {
   opens_at: Moment,
   closes_at: Moment,
   plan: Plan,
+}
+
+// Fails with 404 if the user can't see it.
+pub fn find(edit tx: Tx, user: User, id: Int) -> Survey {
+  error.found(tx.find<Survey>(access.surveys(user), id))
 }
 
 pub type Target = Int where 1 <= it <= 100_000
@@ -111,4 +117,11 @@ fn list_surveys(user: User, paging: Paging) -> Page<SurveyView> {
 
 fn show_survey(user: User, id: Int) -> SurveyView {
   error.found(db.find<Survey>(access.surveys(user), id)).view(user)
+}
+
+data QuotaList is Json { quotas: List<OpenQuota> }
+
+fn list_quotas(user: User, edit tx: Tx, id: Int) -> QuotaList {
+  survey = find(edit tx, user, id)
+  QuotaList { quotas: access.open_quotas(edit tx, user, survey.id.value) }
 }

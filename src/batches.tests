@@ -1,0 +1,51 @@
+import keys
+import server/scenarios
+import ./scenes { deliver, manager, start_fieldwork, with_server, work_of }
+
+with scenarios
+with keys.Keys, KeyChecks = scenes.test_keys()
+
+test "a contractor sees their own batches, and the office sees everyone's" {
+  with_server(() => {
+    work = start_fieldwork([("Otago", 2)])
+    id = deliver(work.kea.client, work.survey, work_of("a", 3)).int_at("batches.0.id")
+    _ = deliver(work.tui.client, work.survey, work_of("b", 1))
+
+    listing = "/surveys/{work.survey}/batches"
+    expect work.kea.client.get(listing).int_at("items.size") == 1
+    expect work.checker.client.get(listing).int_at("items.size") == 2
+    expect manager().get("{listing}?status=checking").int_at("items.size") == 2
+    expect manager().get("{listing}?status=passed").int_at("items.size") == 0
+    for path in ["/batches/{id}", "/batches/{id}/interviews"] {
+      expect work.kea.client.get(path).status() == 200 and manager().get(path).status() == 200
+      expect work.tui.client.get(path).status() == 404
+    }
+  })
+}
+
+test "a batch's interviews are listed with their standing, a page at a time" {
+  with_server(() => {
+    work = start_fieldwork([("Otago", 2)])
+    id = deliver(work.kea.client, work.survey, work_of("a", 3)).int_at("batches.0.id")
+    first = work.kea.client.get("/batches/{id}/interviews?limit=2")
+    expect first.int_at("items.size") == 2 and first.text_at("items.1.standing") == "placed"
+
+    rest = work.kea.client.get("/batches/{id}/interviews?after={first.text_at("next")}")
+    expect rest.text_at("items.0.reference") == "a3" and rest.text_at("items.0.region") == "Otago"
+    expect rest.text_at("items.0.standing") == "surplus"
+  })
+}
+
+test "contractors see how many places are open, whoever filled the rest" {
+  with_server(() => {
+    work = start_fieldwork([("Otago", 2), ("Nelson", 4)])
+    _ = deliver(work.kea.client, work.survey, work_of("a", 3) + work_of("b", 1, "Nelson"))
+
+    path = "/surveys/{work.survey}/quotas"
+    seen = work.tui.client.get(path)
+    expect seen.int_at("quotas.0.open") == 0
+    expect seen.json_at("quotas.1")
+      == `{"region":"Nelson","household_type":"single","target":4,"open":3}`
+    expect scenes.add_person("weka", "contractor").client.get(path).status() == 404
+  })
+}
