@@ -39,6 +39,15 @@ pub Contractor is verbs.Caller<Text> {
   }
 }
 
+pub check Checker { pub readonly user: User }
+
+pub Checker is verbs.Caller<Text> {
+  checks = ["checker"]
+  fn admit(take by: SignedIn<Text>, _given: (), edit _tx: verbs.NoDatabase) -> Checker {
+    Checker { user: user_in_role(by, :checker) }
+  }
+}
+
 fn user_in_role(caller: SignedIn<Text>, role: Role) -> User {
   user = user_of(caller)
   if user.role != role { fail error.forbidden("only a {role} may do that") }
@@ -188,6 +197,26 @@ pub fn open_quotas(edit tx: Tx, user: User, survey_id: Int) -> List<OpenQuota> {
     """)
 }
 
+// ## Samples
+
+pub type Checks {}
+
+Checks is tables.Shared {
+  name = "spot_check"
+  fixed = ["interview_id", "batch_id", "survey_id"]
+}
+
+// A contractor sees a check only once it's been made, and its batch has been decided.
+pub fn checks(user: User) -> sql.Rows<Checks> {
+  rows = Checks.rows().read_only()
+  if user.is_office() { return rows }
+  rows.where("""
+    state in ('verified', 'failed') and exists (
+      select 1 from {batches(user)} own
+      where own.id = spot_check.batch_id and own.status <> 'checking')
+    """)
+}
+
 // ## Changing a survey's fieldwork
 // A survey's deliveries and checks take turns, by locking its row until they commit. So what one of
 // them has read stays true while it runs, and interviews get their ids in the order of delivery.
@@ -213,4 +242,8 @@ pub fn Turn.batches(self) -> sql.Writable<Batches, sql.Everyone> {
 
 pub fn Turn.interviews(self) -> sql.Writable<Interviews, sql.Everyone> {
   Interviews.rows().where("survey_id = {@survey_id}")
+}
+
+pub fn Turn.checks(self) -> sql.Writable<Checks, sql.Everyone> {
+  Checks.rows().where("survey_id = {@survey_id}")
 }

@@ -108,5 +108,24 @@ pub Migrations is db.Schema {
           true)
         """,
     ),
+    db.step(
+      "create_spot_check",
+      """
+        create table spot_check (
+          interview_id bigint primary key,
+          batch_id bigint not null,
+          survey_id bigint not null,
+          state text not null default 'open'
+            check (state in ('open', 'verified', 'failed', 'withdrawn')),
+          checker_id bigint references account,
+          checked_at timestamptz,
+          check ((state in ('verified', 'failed')) = (checker_id is not null)),
+          check ((checker_id is null) = (checked_at is null)),
+          foreign key (batch_id, interview_id) references interview (batch_id, id),
+          foreign key (survey_id, batch_id) references batch (survey_id, id));
+        create index spot_check_by_batch on spot_check (batch_id, interview_id);
+        create index open_checks on spot_check (interview_id) where state = 'open'
+        """,
+    ),
   ]
 }

@@ -11,6 +11,7 @@ import ./access { Contractor, Turn }
 import ./batches { Batch }
 import ./inputs { Name }
 import ./places { Standing }
+import ./samples
 import ./sampling
 import ./surveys
 
@@ -73,6 +74,7 @@ fn deliver(contractor: Contractor, edit tx: Tx, id: Int, delivery: Delivery) -> 
 
   _ = tx.insert_all(turn.interviews(), rows)
   places.fill(edit tx, turn, quota_ids)
+  samples.draw_first(edit tx, turn, survey.plan, added)
   Created(Delivered { batches: added })
 }
 

@@ -14,6 +14,7 @@ import ./batches
 import ./contracts
 import ./database
 import ./deliveries
+import ./samples
 import ./surveys
 
 fn add_routes(edit router: http.Router<Text>) {
@@ -22,6 +23,7 @@ fn add_routes(edit router: http.Router<Text>) {
   contracts.add_routes(edit router)
   deliveries.add_routes(edit router)
   batches.add_routes(edit router)
+  samples.add_routes(edit router)
   router.health("/healthz", () => true)
 }
 

@@ -86,3 +86,9 @@ pub fn references(standing: Str) -> Text {
     .map(cells => cells[0] else panic("a reference isn't null"))
     .join(" ")
 }
+
+pub data OpenCheck is Json { interview_id: Int, batch_id: Int, reference: Text, interviewer: Text }
+
+pub fn Fieldwork.open_checks(self) -> List<OpenCheck> {
+  json.decode<List<OpenCheck>>(@checker.client.get("/checks").json_at("items"))
+}
