@@ -127,5 +127,31 @@ pub Migrations is db.Schema {
         create index open_checks on spot_check (interview_id) where state = 'open'
         """,
     ),
+    db_rules.on_update("result_is_final", "spot_check", "old.state = 'open'"),
+    db_rules.on_delete("check_is_kept", "spot_check", "false"),
+    db_rules.on_update("decision_is_final", "batch", "old.status = 'checking'"),
+    db_rules.always(
+      "passes_only_when_checked",
+      "batch",
+      """
+        status <> 'passed' or (
+          exists (select 1 from spot_check where batch_id = batch.id and state = 'verified')
+          and not exists (
+            select 1 from spot_check where batch_id = batch.id and state in ('open', 'withdrawn')))
+        """,
+    ),
+
+    // An interview is rejected with its batch, or else for its own failure once the batch passes.
+    db_rules.always(
+      "rejections_follow_decisions",
+      "interview",
+      """
+        (standing = 'rejected') = (
+          exists (select 1 from batch where batch.id = interview.batch_id and status = 'rejected')
+          or exists (select 1 from batch where batch.id = interview.batch_id and status = 'passed')
+            and exists (
+              select 1 from spot_check where interview_id = interview.id and state = 'failed'))
+        """,
+    ),
   ]
 }

@@ -11,6 +11,7 @@ import server/http
 import ./access { Role }
 import ./accounts
 import ./batches
+import ./checking
 import ./contracts
 import ./database
 import ./deliveries
@@ -24,6 +25,7 @@ fn add_routes(edit router: http.Router<Text>) {
   deliveries.add_routes(edit router)
   batches.add_routes(edit router)
   samples.add_routes(edit router)
+  checking.add_routes(edit router)
   router.health("/healthz", () => true)
 }
 

@@ -26,3 +26,13 @@ pub fn fill(edit tx: Tx, turn: Turn, quota_ids: [Int]) {
       where q.id = any({quota_ids})))
     """)
 }
+
+// Rejects these interviews, and hands on the places that they held.
+pub fn reject(edit tx: Tx, turn: Turn, interview_ids: [Int]) {
+  quota_ids = tx.execute_all<Int>("""
+    update {turn.interviews()} set standing = 'rejected' where id = any({interview_ids})
+    returning quota_id
+    """)
+
+  fill(edit tx, turn, quota_ids)
+}

@@ -92,3 +92,18 @@ pub data OpenCheck is Json { interview_id: Int, batch_id: Int, reference: Text, 
 pub fn Fieldwork.open_checks(self) -> List<OpenCheck> {
   json.decode<List<OpenCheck>>(@checker.client.get("/checks").json_at("items"))
 }
+
+pub fn Fieldwork.open_checks_of(self, interviewer: Str) -> List<OpenCheck> {
+  @open_checks().filter(check => check.interviewer == interviewer)
+}
+
+pub fn Fieldwork.record(self, check: OpenCheck, state: Str) -> Reply {
+  @checker.client.put("/checks/{check.interview_id}", json.object().put("state", state).finish())
+}
+
+// Records the same finding for each of an interviewer's checks, until their batch is decided.
+pub fn Fieldwork.record_all(self, interviewer: Str, state: Str) {
+  while @open_checks_of(interviewer).first() is some(check) {
+    expect @record(check, state).status() == 200
+  }
+}

@@ -1,0 +1,143 @@
+import keys
+import tasks
+import server/scenarios { wait }
+import ./scenes { Fieldwork, deliver, manager, references, start_fieldwork, with_server, work_of }
+
+with scenarios
+with keys.Keys, KeyChecks = scenes.test_keys()
+
+test "a batch passes with the last check of a clean sample" {
+  with_server(() => {
+    work = start_fieldwork([("Otago", 9)])
+    id = deliver(work.kea.client, work.survey, work_of("a", 9)).int_at("batches.0.id")
+    statuses =
+      work.open_checks().map(check => work.record(check, "verified").text_at("batch_status"))
+    expect statuses == ["checking", "checking", "passed"]
+    expect work.kea.client.get("/batches/{id}").text_at("status") == "passed"
+    expect work.kea.client.get("/batches/{id}/sample").int_at("items.size") == 3
+  })
+}
+
+test "a failure widens the sample, and if the batch passes, only that interview loses its place" {
+  with_server(() => {
+    work = start_fieldwork([("Otago", 9)])
+    _ = deliver(work.kea.client, work.survey, work_of("a", 9))
+    _ = deliver(work.tui.client, work.survey, work_of("b", 2))
+
+    bad = work.open_checks_of("a")[0]
+    expect work.record(bad, "failed").text_at("batch_status") == "checking"
+    expect work.open_checks_of("a").size == 5 and references("rejected") == ""
+
+    work.record_all("a", "verified")
+    expect references("rejected") == bad.reference and references("surplus") == "b2"
+  })
+}
+
+test "a second failure rejects that interviewer's batch, and not a colleague's" {
+  with_server(() => {
+    work = start_fieldwork([("Otago", 9)])
+    id = deliver(work.kea.client, work.survey, work_of("a", 5) + work_of("b", 2))
+      .int_at("batches.0.id")
+    sample = work.open_checks_of("a")
+    expect work.record(sample[0], "failed").text_at("batch_status") == "checking"
+    expect work.record(sample[1], "failed").text_at("batch_status") == "rejected"
+    expect references("rejected") == "a1 a2 a3 a4 a5" and references("placed") == "b1 b2"
+
+    // The rest of the sample is withdrawn. It was never checked, so the contractor isn't shown it.
+    expect work.open_checks_of("a").is_empty() and work.open_checks_of("b").size == 2
+    expect work.record(sample[2], "verified").text_at("code") == "withdrawn"
+    expect manager().get("/batches/{id}/sample").int_at("items.size") == 5
+    expect work.kea.client.get("/batches/{id}/sample").int_at("items.size") == 2
+
+    again = deliver(work.kea.client, work.survey, work_of("a", 1))
+    expect again.text_at("code") == "repeated_reference"
+  })
+}
+
+test "a rejected interview's place goes to the earliest eligible surplus, or else reopens" {
+  with_server(() => {
+    work = start_fieldwork([("Otago", 2), ("Nelson", 1)])
+    _ = deliver(work.kea.client, work.survey, work_of("a", 3) + work_of("n", 2, "Nelson"))
+    _ = deliver(work.tui.client, work.survey, work_of("b", 1) + work_of("c", 1))
+    _ = deliver(work.kea.client, work.survey, work_of("d", 2))
+    work.record_all("b", "failed")
+    work.record_all("d", "verified")
+
+    // a3 falls with its batch, n2 is for another quota, and b1 has been rejected.
+    work.record_all("a", "failed")
+    expect references("placed") == "n1 c1 d1" and references("surplus") == "n2 d2"
+
+    work.record_all("n", "failed")
+    quotas = manager().get("/surveys/{work.survey}/quotas")
+    expect quotas.int_at("quotas.0.open") == 0 and quotas.int_at("quotas.1.open") == 1
+
+    _ = deliver(work.tui.client, work.survey, work_of("e", 1, "Nelson"))
+    expect references("placed") == "c1 d1 e1"
+  })
+}
+
+test "a result can be repeated but not changed, and only a checker records one" {
+  with_server(() => {
+    work = start_fieldwork([("Otago", 9)])
+    _ = deliver(work.kea.client, work.survey, work_of("a", 20))
+    check = work.open_checks()[0]
+
+    // A contractor gets the same answer whether or not an interview is in the sample.
+    for id in 1..=20 {
+      expect work.kea.client.put("/checks/{id}", `{"state":"verified"}`).status() == 403
+    }
+
+    expect manager().put("/checks/{check.interview_id}", `{"state":"verified"}`).status() == 403
+    expect work.record(check, "withdrawn").status() == 400
+    expect work.record(check, "failed").status() == 200
+      and work.record(check, "failed").status() == 200
+    expect work.record(check, "verified").text_at("code") == "already_checked"
+    expect work.open_checks().size == 5
+
+    statuses = List.filled_by(20, at => {
+      work.checker.client.put("/checks/{at + 1}", `{"state":"verified"}`).status()
+    })
+
+    expect statuses.count(status => status == 404) == 14  // These aren't in the sample.
+  })
+}
+
+test "checking goes on after fieldwork closes" {
+  with_server(() => {
+    work = start_fieldwork([("Otago", 1)])
+    _ = deliver(work.kea.client, work.survey, work_of("a", 1) + work_of("b", 1))
+    scenarios.kill()
+    wait(241h)
+    scenarios.start([])
+    work.record_all("a", "failed")
+    expect references("placed") == "b1"
+  })
+}
+
+test "results that arrive at once decide a batch once, while another delivery comes in" {
+  with_server(() => {
+    work = start_fieldwork([("Otago", 3)])
+    _ = deliver(work.kea.client, work.survey, work_of("a", 3) + work_of("b", 1))
+    sample = work.open_checks_of("a")
+    statuses = tasks.map_index(4, at => {
+      if at == 3 {
+        return deliver(work.tui.client, work.survey, work_of("c", 3)).status()
+      }
+
+      work.record(sample[at], "failed").status()
+    })
+
+    expect statuses.sorted() == [200, 200, 201, 409]
+    expect references("placed") == "b1 c1 c2" and references("surplus") == "c3"
+  })
+}
+
+test "when checkers disagree at the same moment, one result stands" {
+  with_server(() => {
+    work = start_fieldwork([("Otago", 1)])
+    _ = deliver(work.kea.client, work.survey, work_of("a", 1))
+    (check, states) = (work.open_checks()[0], ["verified", "failed"])
+    statuses = tasks.map_index(2, at => work.record(check, states[at]).status())
+    expect (statuses[0], statuses[1], references("placed")) is (200, 409, "a1") | (409, 200, "")
+  })
+}
