@@ -1,5 +1,6 @@
 // A batch is one interviewer's part of a delivery. It passes or is rejected as a whole.
 import error
+import format { Flat }
 import json { Json }
 import sql { Row }
 import server/db { Page, Tx }
@@ -21,6 +22,10 @@ pub fn add_routes(edit router: http.Router<Text>) {
 pub type Status = checking | passed | rejected
 pub Status is Json
 pub Status is Row
+
+pub fn is_payable(status: Status, standing: Standing) -> Bool {
+  status == :passed and standing == :placed
+}
 
 // Contractors are shown all of this, so it says nothing about the sample.
 pub data Batch is Json, Row {
@@ -57,12 +62,20 @@ data Interview is Json, Row {
   standing: Standing,
 }
 
-fn list_interviews(user: User, edit tx: Tx, id: Int, paging: Paging) -> Page<Interview> {
+data InterviewView is Json { interview: Flat<Interview>, is_payable: Bool }
+
+fn list_interviews(user: User, edit tx: Tx, id: Int, paging: Paging) -> Page<InterviewView> {
   batch = find(edit tx, user, id)
   rows: sql.Rows<Interview> = """
     select i.id, i.reference, q.region, q.household_type, i.standing
     from {access.interviews(user)} i join {access.quotas(user)} q on q.id = i.quota_id
     where i.batch_id = {batch.id}
     """
-  tx.page<Interview>(rows, "id", paging.page())
+  page = tx.page<Interview>(rows, "id", paging.page())
+  items = page.items.map(interview => InterviewView {
+    interview: Flat(interview),
+    is_payable: is_payable(batch.status, interview.standing),
+  })
+
+  Page { items, next: page.next }
 }

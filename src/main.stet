@@ -15,6 +15,7 @@ import ./checking
 import ./contracts
 import ./database
 import ./deliveries
+import ./payables
 import ./samples
 import ./surveys
 
@@ -26,6 +27,7 @@ fn add_routes(edit router: http.Router<Text>) {
   batches.add_routes(edit router)
   samples.add_routes(edit router)
   checking.add_routes(edit router)
+  payables.add_routes(edit router)
   router.health("/healthz", () => true)
 }
 

@@ -1,0 +1,63 @@
+import keys
+import server/scenarios
+import ./scenes { Fieldwork, deliver, manager, start_fieldwork, with_server, work_of }
+
+with scenarios
+with keys.Keys, KeyChecks = scenes.test_keys()
+
+fn total(work: Fieldwork) -> Text {
+  manager().get("/surveys/{work.survey}/payables").json_at("total")
+}
+
+test "an interview is payable once its batch passes and it holds a place" {
+  with_server(() => {
+    work = start_fieldwork([("Otago", 4)])
+    _ = deliver(work.kea.client, work.survey, work_of("a", 2) + work_of("b", 1))
+    id = deliver(work.tui.client, work.survey, work_of("c", 3)).int_at("batches.0.id")
+    expect total(work) == "0.00"
+
+    work.record_all("c", "verified")
+    expect total(work) == "55.50"  // c2 and c3 are surplus.
+    listed = work.tui.client.get("/batches/{id}/interviews")
+    expect listed.json_at("items.0.is_payable") == "true"
+    expect listed.json_at("items.1.is_payable") == "false"
+
+    work.record_all("b", "failed")
+    expect total(work) == "111.00"  // c2 has moved up.
+
+    work.record_all("a", "verified")
+    payables = manager().get("/surveys/{work.survey}/payables")
+    expect payables.json_at("total") == "191.00" and payables.text_at("currency") == "NZD"
+    expect payables.json_at("contractors.0")
+      == `{"contractor_id":2,"rate":40.00,"interviews":2,"amount":80.00}`
+    expect payables.json_at("contractors.1")
+      == `{"contractor_id":3,"rate":55.50,"interviews":2,"amount":111.00}`
+  })
+}
+
+test "an interview that failed its check isn't paid for, though its batch passed" {
+  with_server(() => {
+    work = start_fieldwork([("Otago", 9)])
+    _ = deliver(work.kea.client, work.survey, work_of("a", 9))
+    _ = work.record(work.open_checks()[0], "failed")
+    work.record_all("a", "verified")
+    expect total(work) == "320.00"
+  })
+}
+
+test "a contractor sees only what they're owed for this survey, and a checker sees nothing" {
+  with_server(() => {
+    work = start_fieldwork([("Otago", 9)])
+    other = scenes.order_survey([("Otago", 9)]).int_at("id")
+    _ = scenes.add_contract(other, work.kea, "99.00")
+    for survey in [work.survey, other] { _ = deliver(work.kea.client, survey, work_of("a", 1)) }
+    _ = deliver(work.tui.client, work.survey, work_of("b", 1))
+    for interviewer in ["a", "b"] { work.record_all(interviewer, "verified") }
+
+    path = "/surveys/{work.survey}/payables"
+    own = work.kea.client.get(path)
+    expect own.json_at("total") == "40.00" and own.int_at("contractors.size") == 1
+    expect work.checker.client.get(path).status() == 403
+    expect work.tui.client.get("/surveys/{other}/payables").status() == 404
+  })
+}
