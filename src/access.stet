@@ -48,6 +48,8 @@ pub Checker is verbs.Caller<Text> {
   }
 }
 
+pub fn manager_as_user(manager: Manager) -> User { user_of(http.caller_of_staff(manager)) }
+
 fn user_in_role(caller: SignedIn<Text>, role: Role) -> User {
   user = user_of(caller)
   if user.role != role { fail error.forbidden("only a {role} may do that") }

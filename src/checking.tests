@@ -1,6 +1,6 @@
 import keys
 import tasks
-import server/scenarios { wait }
+import server/scenarios
 import ./scenes { Fieldwork, deliver, manager, references, start_fieldwork, with_server, work_of }
 
 with scenarios
@@ -106,9 +106,7 @@ test "checking goes on after fieldwork closes" {
   with_server(() => {
     work = start_fieldwork([("Otago", 1)])
     _ = deliver(work.kea.client, work.survey, work_of("a", 1) + work_of("b", 1))
-    scenarios.kill()
-    wait(241h)
-    scenarios.start([])
+    scenes.skip(241h)
     work.record_all("a", "failed")
     expect references("placed") == "b1"
   })

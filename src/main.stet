@@ -16,6 +16,7 @@ import ./contracts
 import ./database
 import ./deliveries
 import ./payables
+import ./progress
 import ./samples
 import ./surveys
 
@@ -28,6 +29,7 @@ fn add_routes(edit router: http.Router<Text>) {
   samples.add_routes(edit router)
   checking.add_routes(edit router)
   payables.add_routes(edit router)
+  progress.add_routes(edit router)
   router.health("/healthz", () => true)
 }
 

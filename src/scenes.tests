@@ -18,6 +18,13 @@ pub fn test_keys() -> FakeKeys {
 
 pub fn with_server(scene: fn()) { test_db.run(main.main, database.Migrations.steps, scene) }
 
+// Time passes quickest while the server is off.
+pub fn skip(time: Duration) {
+  scenarios.kill()
+  scenarios.wait(time)
+  scenarios.start([])
+}
+
 fn with_token(name: Str, token: Str) -> TestClient {
   as_user(name).with_header("authorization", "Bearer {token}")
 }
