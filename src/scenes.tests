@@ -97,7 +97,9 @@ pub fn references(standing: Str) -> Text {
 pub data OpenCheck is Json { interview_id: Int, batch_id: Int, reference: Text, interviewer: Text }
 
 pub fn Fieldwork.open_checks(self) -> List<OpenCheck> {
-  json.decode<List<OpenCheck>>(@checker.client.get("/checks").json_at("items"))
+  json.decode<List<OpenCheck>>(@checker.client.get("/checks").json_at("items")) catch e {
+    panic("the checks can't be read: {e}")
+  }
 }
 
 pub fn Fieldwork.open_checks_of(self, interviewer: Str) -> List<OpenCheck> {
