@@ -1,0 +1,35 @@
+// These run many times, with a different crash, lost reply or other fault inside `simulate`.
+import keys
+import server/scenarios
+import ./scenes { deliver, manager, references, start_fieldwork, with_server, work_of }
+
+with scenarios
+with keys.Keys, KeyChecks = scenes.test_keys()
+
+test "whatever fails, a retried delivery is taken once and sampled once" {
+  set_time_limit(2m)
+  with_server(() => {
+    work = start_fieldwork([("Otago", 3)])
+    kea = work.kea.client.with_header("idempotency-key", "monday")
+    _ = simulate(() => deliver(kea, work.survey, work_of("a", 4)))
+
+    expect deliver(kea, work.survey, work_of("a", 4)).status() == 201
+    expect references("placed") == "a1 a2 a3" and references("surplus") == "a4"
+    expect work.open_checks().size == 3
+  })
+}
+
+test "whatever fails, a retried result rejects its batch and hands on the place once" {
+  set_time_limit(2m)
+  with_server(() => {
+    work = start_fieldwork([("Otago", 1)])
+    _ = deliver(work.kea.client, work.survey, work_of("a", 1) + work_of("b", 2))
+    work.record_all("b", "verified")
+    check = work.open_checks()[0]
+    _ = simulate(() => work.record(check, "failed"))
+
+    expect work.record(check, "failed").text_at("batch_status") == "rejected"
+    expect references("placed") == "b1" and references("surplus") == "b2"
+    expect manager().get("/surveys/{work.survey}/payables").json_at("total") == "40.00"
+  })
+}
