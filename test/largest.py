@@ -1,0 +1,42 @@
+#!/usr/bin/env python3
+# Sends the largest survey and deliveries that the limits allow, and decides the largest batch.
+from service import Client, add_contractor, add_person, interview, order_survey, record, running
+
+with running():
+    manager = Client()
+    _, checker = add_person("checker")
+    quotas = [
+        {"region": f"{n:04}" + "𠮷" * 96, "household_type": "𠮷" * 100, "target": 5}
+        for n in range(1000)
+    ]
+    survey = order_survey(quotas, sample_percent=1, min_sample=2)
+    contractor = add_contractor(survey, 10_000)
+
+    def deliver(prefix, interviewer_of, count=5000):
+        interviews = [
+            interview(f"{prefix}{n:063}", interviewer_of(n), quotas[n % 1000]) for n in range(count)
+        ]
+        return contractor.send("POST", f"{survey}/batches", {"interviews": interviews})
+
+    # The first batch takes every place. The second, and then 5000 batches of one, are surplus.
+    [first] = deliver("a", lambda n: "a" * 64)[1]["batches"]
+    [second] = deliver("b", lambda n: "b" * 64)[1]["batches"]
+    assert len(deliver("c", lambda n: f"{n:064}")[1]["batches"]) == 5000
+    assert deliver("d", lambda n: "d", count=5001)[0] == 400
+    assert len(checker.list_all("/checks")) == 50 + 50 + 5000
+
+    for check in checker.list_all(f"/batches/{second['id']}/sample"):
+        assert record(checker, check, "verified")[0] == 200
+    assert manager.call("GET", f"{survey}/payables")["total"] == 0
+
+    sample = checker.list_all(f"/batches/{first['id']}/sample")
+    assert record(checker, sample[0], "failed")[1]["batch_status"] == "checking"
+    assert record(checker, sample[1], "failed")[1]["batch_status"] == "rejected"
+
+    moved_up = contractor.list_all(f"/batches/{second['id']}/interviews")
+    assert [each["reference"] for each in moved_up] == [f"b{n:063}" for n in range(5000)]
+    assert all(each["is_payable"] for each in moved_up)
+    assert manager.call("GET", f"{survey}/payables")["total"] == 50_000_000
+    progress = manager.call("GET", f"{survey}/progress")["quotas"]
+    assert [quota["outlook"] for quota in progress] == ["secure"] * 1000
+    assert all(quota["open"] == 0 for quota in contractor.call("GET", f"{survey}/quotas")["quotas"])

@@ -1,0 +1,98 @@
+# Helpers for the scripts that run the built program.
+import contextlib
+import json
+import os
+import subprocess
+import time
+import urllib.error
+import urllib.request
+from dataclasses import dataclass
+
+ADMIN_TOKEN = "the-admin-token-for-scripts"
+PORT = int(os.environ["PORT"])
+
+
+@dataclass
+class Client:
+    token: str = ADMIN_TOKEN
+    port: int = PORT
+
+    def send(self, method, path, body=None):
+        request = urllib.request.Request(
+            f"http://127.0.0.1:{self.port}{path}",
+            method=method,
+            data=None if body is None else json.dumps(body, ensure_ascii=False).encode(),
+            headers={"authorization": f"Bearer {self.token}", "content-type": "application/json"},
+        )
+        started = time.monotonic()
+        try:
+            reply = urllib.request.urlopen(request, timeout=60)
+        except urllib.error.HTTPError as refusal:
+            reply = refusal
+        with reply:
+            answer = reply.status, json.load(reply)
+        if (seconds := time.monotonic() - started) > 0.5:
+            print(f"{method} {path} took {seconds:.1f} s", flush=True)
+        return answer
+
+    def call(self, method, path, body=None):
+        status, answer = self.send(method, path, body)
+        assert status in (200, 201), (method, path, status, answer)
+        return answer
+
+    def list_all(self, path):
+        page = self.call("GET", path)
+        items = page["items"]
+        while page.get("next"):
+            page = self.call("GET", f"{path}?after={page['next']}")
+            items += page["items"]
+        return items
+
+
+@contextlib.contextmanager
+def running(port=PORT):
+    settings = {**os.environ, "PORT": str(port), "ADMIN_TOKEN": ADMIN_TOKEN}
+    with open(f"server-{port}.log", "w") as log:
+        server = subprocess.Popen([os.environ["PROGRAM"]], env=settings, stderr=log)
+    try:
+        deadline = time.monotonic() + 60
+        while True:
+            try:
+                urllib.request.urlopen(f"http://127.0.0.1:{port}/healthz", timeout=5).close()
+                break
+            except OSError:
+                assert server.poll() is None and time.monotonic() < deadline, "it didn't start"
+                time.sleep(0.1)
+        yield
+    finally:
+        server.terminate()
+        server.wait()
+
+
+def add_person(role):
+    account = Client().call("POST", "/accounts", {"name": role, "role": role})["id"]
+    return account, Client(Client().call("POST", f"/accounts/{account}/token")["token"])
+
+
+def order_survey(quotas, **plan):
+    body = {"name": "Housing", "closes_at": "2999-01-01T00:00:00Z", "plan": plan, "quotas": quotas}
+    return f"/surveys/{Client().call('POST', '/surveys', body)['id']}"
+
+
+def add_contractor(survey, rate):
+    account, client = add_person("contractor")
+    Client().call("POST", f"{survey}/contracts", {"contractor_id": account, "rate": rate})
+    return client
+
+
+def interview(reference, interviewer, quota):
+    return {
+        "reference": reference,
+        "interviewer": interviewer,
+        "region": quota["region"],
+        "household_type": quota["household_type"],
+    }
+
+
+def record(checker, check, state):
+    return checker.send("PUT", f"/checks/{check['interview_id']}", {"state": state})

@@ -1,0 +1,59 @@
+#!/usr/bin/env python3
+# Contractors and checkers work on one survey at once, through two copies of the server.
+import random
+from concurrent.futures import ThreadPoolExecutor
+
+from service import (
+    PORT, Client, add_contractor, add_person, interview, order_survey, record, running,
+)
+
+QUOTAS = [{"region": region, "household_type": "single", "target": 40} for region in "ABC"]
+
+
+def either_copy(client):
+    return Client(client.token, PORT + random.randrange(2))
+
+
+def is_fake(reference):
+    return int(reference) % 5 == 0
+
+
+with running(PORT), running(PORT + 1), ThreadPoolExecutor(8) as pool:
+    survey = order_survey(QUOTAS)
+    contractors = [add_contractor(survey, 40), add_contractor(survey, 40)]
+    _, checker = add_person("checker")
+
+    def deliver(number, contractor):
+        references = range(number * 12, number * 12 + 12)
+        body = {"interviews": [interview(str(n), f"i{n % 2}", QUOTAS[n % 3]) for n in references]}
+        return either_copy(contractor).send("POST", f"{survey}/batches", body)[0]
+
+    def check_one(check):
+        state = "failed" if is_fake(check["reference"]) else "verified"
+        status, answer = record(either_copy(checker), check, state)
+        assert status == 200 or answer["code"] == "withdrawn", answer
+
+    # Both contractors send each delivery, while the checks from the earlier ones come in.
+    for start in range(0, 20, 2):
+        checks = [pool.submit(check_one, check) for check in checker.list_all("/checks")]
+        sent = [[pool.submit(deliver, n, each) for each in contractors] for n in (start, start + 1)]
+        assert all(sorted(each.result() for each in pair) == [201, 409] for pair in sent)
+        for check in checks:
+            check.result()
+    while checks := checker.list_all("/checks"):
+        list(pool.map(check_one, checks))
+
+    batches = Client().list_all(f"{survey}/batches")
+    assert len(batches) == 40 and all(batch["status"] != "checking" for batch in batches)
+    interviews = [each for b in batches for each in Client().list_all(f"/batches/{b['id']}/interviews")]
+    interviews.sort(key=lambda each: each["id"])
+
+    placed = 0
+    for quota in QUOTAS:
+        standings = [
+            each["standing"] for each in interviews
+            if each["region"] == quota["region"] and each["standing"] != "rejected"
+        ]
+        assert standings == ["placed" if at < 40 else "surplus" for at in range(len(standings))]
+        placed += standings.count("placed")
+    assert Client().call("GET", f"{survey}/payables")["total"] == placed * 40
