@@ -62,11 +62,17 @@ fn show_payables(user: User, edit tx: Tx, id: Int) -> Payables {
   contracts = tx.all<Contract>(
     "select * from {access.contracts(user)} where survey_id = {survey.id} order by contractor_id"
   )
+
+  // This counts batch by batch. With a plain join, Postgres compares every interview with every
+  // batch until its statistics have caught up with a new survey.
   groups = tx.all<Group>("""
-    select b.contractor_id, b.status, i.standing, count(*) as interviews
-    from {access.interviews(user)} i join {access.batches(user)} b on b.id = i.batch_id
-    where i.survey_id = {survey.id} and b.survey_id = {survey.id}
-    group by b.contractor_id, b.status, i.standing
+    select b.contractor_id, b.status, counted.standing, sum(counted.interviews)::bigint as interviews
+    from {access.batches(user)} b, lateral (
+      select i.standing, count(*) as interviews from {access.interviews(user)} i
+      where i.batch_id = b.id group by i.standing
+    ) counted
+    where b.survey_id = {survey.id}
+    group by b.contractor_id, b.status, counted.standing
     """)
 
   lines = contracts.map(contract => payable(contract, groups))
