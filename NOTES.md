@@ -19,3 +19,17 @@ SPEC.md is silent on these. Each says what the service does until the owner deci
 5. A rejected interview's place goes to the earliest eligible surplus interview, or else reopens.
 6. A check's result and a batch's decision are final, so what has become payable stays payable.
 7. A quota that's behind is reported before fieldwork closes.
+
+## Other rules
+- An interview that fails its check keeps its standing until its batch is decided, so that a contractor learns nothing early. It's then rejected, even if the batch passes.
+- A batch in which every interview fails is rejected, even if that's fewer failures than the plan's limit.
+- When a batch is rejected, its remaining checks are withdrawn, and recording one gets 409.
+- Sending a check's result again is harmless. Sending the other result gets 409.
+- "Earliest" is the order in which deliveries were accepted, and then the order within a delivery.
+- Deliveries are taken from `opens_at` until just before `closes_at`. Checks, decisions and moving up go on after the close.
+- A delivery is refused whole if any interview has no quota, or repeats a reference. A rejected interview's reference stays taken.
+- References and interviewers are codes of 1 to 64 ASCII letters, digits, hyphens, underscores or dots, compared without regard to case.
+- Regions and household types are the manager's own names, of up to 100 characters. They're compared without regard to case, outer spaces, or how a macron was typed.
+- A survey's dates, plan and quotas can't be changed once it's ordered. A plan's `min_sample` is at least 2.
+- Payable totals are all that has been earned so far. The service doesn't record payments or add GST.
+- A survey has up to 1,000 quotas of up to 100,000 places. A delivery has up to 5,000 interviews, and a contract up to 200,000. A rate is from $0.01 to $10,000.

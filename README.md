@@ -1,3 +1,91 @@
 # Survey Fieldwork Acceptance
 
-An HTTP service on Postgres that fills interview quotas from contractors' batches, and uses spot checks to decide what is accepted, paid for or reopened.
+An HTTP service on Postgres that fills a survey's interview quotas from contractors' batches, and uses spot checks to decide what is accepted, paid for or reopened.
+
+1. A **manager** orders a survey, with a quota for each region and household type, and gives contractors a rate.
+2. A **contractor** delivers interview references. Each interviewer's part is a *batch*, and a secret sample is drawn from it. Each interview takes an open place in its quota, or else is surplus.
+3. A **checker** records each sampled interview as verified or failed. A failure widens the sample, and enough of them reject the batch. A batch passes once its whole sample has been checked.
+4. A rejected interview's place goes to the earliest surplus interview for that quota, or else reopens. An interview is payable once its batch has passed and it holds a place.
+
+NOTES.md has the choices that were made where the spec is silent.
+
+## Running it
+
+It needs Postgres 14 or later to be installed.
+
+    stet build
+    export ADMIN_TOKEN=$(openssl rand -hex 16)
+    kit/bin/with-database tmp/main &
+
+That serves http://127.0.0.1:8080, on a development database. In production, build it with `stet release`, and set DATABASE_URL, ADMIN_TOKEN, HOST, PORT, and HOSTS for the names that it answers to. It creates its own tables, and several copies can share them. ADMIN_TOKEN is the first manager's token.
+
+On an empty database, this takes one interview from order to payment:
+
+    call() { curl -s -H "Authorization: Bearer $1" -X "$2" "127.0.0.1:8080$3" ${4:+--json "$4"}; echo; }
+    token() { call $ADMIN_TOKEN POST /accounts/$1/token | cut -d '"' -f 4; }
+
+    call $ADMIN_TOKEN POST /accounts '{"name": "Kea Research", "role": "contractor"}'
+    call $ADMIN_TOKEN POST /accounts '{"name": "Aroha", "role": "checker"}'
+    KEA=$(token 2) AROHA=$(token 3)
+
+    call $ADMIN_TOKEN POST /surveys '{"name": "Housing", "closes_at": "2030-06-30T17:00:00+12:00",
+      "plan": {"sample_percent": 10, "min_sample": 3, "reject_at": 2},
+      "quotas": [{"region": "Otago", "household_type": "couple", "target": 1},
+                 {"region": "Nelson", "household_type": "couple", "target": 20}]}'
+    call $ADMIN_TOKEN POST /surveys/1/contracts '{"contractor_id": 2, "rate": 42.50}'
+
+    call $KEA POST /surveys/1/batches '{"interviews": [
+      {"reference": "K-0001", "interviewer": "iv7", "region": "Otago", "household_type": "couple"}]}'
+    call $AROHA GET /checks
+    call $AROHA PUT /checks/1 '{"state": "verified"}'
+
+    call $ADMIN_TOKEN GET /surveys/1/payables                  # $42.50
+    call $ADMIN_TOKEN GET '/surveys/1/progress?at_risk=true'   # Nelson is behind
+
+## Routes
+
+| Route | Who | What it does |
+|-|-|-|
+| `POST /accounts`, `GET /accounts` | Manager | Adds or lists accounts. A `role` is `manager`, `checker` or `contractor` |
+| `POST /accounts/:id/token` | Manager | Issues a token, and ends the last one. `DELETE` just ends it |
+| `POST /surveys` | Manager | Orders a survey. `opens_at` is now unless it's given, and `plan` is as above |
+| `POST /surveys/:id/contracts` | Manager | Lets a contractor deliver, at a `rate` in NZD for each interview |
+| `GET /surveys`, `GET /surveys/:id` | Everyone | Surveys. Contractors aren't shown the plan |
+| `GET /surveys/:id/quotas` | Everyone | Each quota's `target`, and how many places are `open` |
+| `POST /surveys/:id/batches` | Contractor | Delivers interviews, and returns a batch for each interviewer |
+| `GET /surveys/:id/batches?status=`, `GET /batches/:id` | Everyone | Batches, which are `checking`, `passed` or `rejected` |
+| `GET /batches/:id/interviews` | Everyone | Whether each is `placed`, `surplus` or `rejected`, and `is_payable` |
+| `GET /batches/:id/sample` | Everyone | Its checks. A contractor sees those that were made, once the batch is decided |
+| `GET /checks?survey_id=` | Checker | The checks that are still to be made |
+| `PUT /checks/:interview_id` | Checker | Records `verified` or `failed` |
+| `GET /surveys/:id/payables` | Manager, contractor | What each contractor is owed, and the total |
+| `GET /surveys/:id/progress?at_risk=` | Manager | Each quota's counts and outlook |
+
+A contractor only reaches the surveys that they have a contract for, and their own batches and totals. A list with `items` has up to 500, and its `next` is the `?after=` for the following page. An error is `{"error": …}`, with a `code` or a `field` where one helps. To retry a write safely, send the same `idempotency-key` header.
+
+In a progress report, `due` is how many interviews a quota needs by now, at an even pace from opening to close. `passed` and `checking` include surplus interviews, and leave out any that have failed a check.
+
+| Outlook | At risk | Meaning |
+|-|-|-|
+| `secure` | No | Enough have passed to fill it |
+| `on_track` | No | As many have passed as are due |
+| `needs_checks` | Yes | It has what's due only if batches that are being checked pass |
+| `behind` | Yes | It's short of what's due, even if they all pass |
+| `missed` | Yes | Fieldwork has closed, and it can't be filled |
+
+## How far to trust it
+
+**Proved,** for any counts. Getting those counts from the database, and saving the outcome, is only tested.
+- A batch passes only when its whole sample has been checked, and that sample is at least the plan's size. Unchecked interviews pass only if most of the sample was verified.
+- A batch is rejected exactly when its failures reach the plan's limit, or all of it has failed. Any other failure widens the sample, unless the whole batch is in it.
+- A draw has the size that was asked for, and takes no interview twice. That it's fair is only tested.
+- A contractor's amount is their rate times the number of their interviews that hold a place and whose batch has passed.
+- While fieldwork is open, a quota is at risk exactly when the share of it that has passed is less than the share of the time that has gone. It's `secure` exactly when enough have passed.
+
+**Checked by the database** at every commit:
+- A reference is delivered once in a survey, and counts toward one quota.
+- A quota is never overfilled. Its places are held by its earliest interviews that haven't been rejected, and none is open while a surplus interview waits.
+- A batch that has passed has no check outstanding. An interview is rejected exactly when its batch is, or when its batch has passed and its own check failed.
+- A result, a decision and a rate can't be changed.
+
+**Only tested:** who may call each route, that contractors can't see a sample or each other's work, the fieldwork dates, and retries after crashes. The tests also compare the server with a plain model, race two copies of it, and send the largest requests.
