@@ -57,6 +57,11 @@ pub fn Plan.next_step(self, tally: Tally) -> Step {
   claim if result is :wait { tally.verified + tally.failed < tally.sampled }
   claim if result is :draw(count) { 1 <= count <= tally.size - tally.sampled }
 
+  // A draw brings the sample to exactly the plan's size, which `failure_has_an_effect` starts from.
+  claim if result is :draw(count) {
+    tally.sampled + count == @sample_size(tally.size, tally.failed)
+  }
+
   if tally.failed >= min(@reject_at, tally.size) { return :reject }
 
   wanted = @sample_size(tally.size, tally.failed)
