@@ -4,14 +4,16 @@
 import keys
 import server/scenarios
 import ./sampling { Plan }
-import ./scenes { Fieldwork, manager, start_fieldwork, with_server }
+import ./scenes { Fieldwork, manager, with_server }
 
 with scenarios
 with keys.Keys, KeyChecks = scenes.test_keys()
 
-table Region | target: Int {
-  north      | 2
-  south      | 4
+// Two quotas share a region, and two share a household type.
+table Quota    | region: Str | household_type: Str | target: Int {
+  north_single | "north"     | "single"            | 2
+  north_couple | "north"     | "couple"            | 1
+  south_single | "south"     | "single"            | 4
 }
 
 table Firm | cents: Int {
@@ -20,7 +22,7 @@ table Firm | cents: Int {
 }
 
 type Interviewer = ana | ben
-data Work { interviewer: Interviewer, region: Region }
+data Work { interviewer: Interviewer, quota: Quota }
 type Works = List<Work> where 1 <= it.size <= 9
 
 // A u8 picks one of the open checks. `verify_batch` verifies all of the sample that it's in.
@@ -36,7 +38,7 @@ data Batch { id: Int, firm: Firm, status: Status = :checking }
 
 data Interview {
   reference: Text,
-  region: Region,
+  quota: Quota,
   batch: Int,
   standing: Standing,
   check: Check = :unsampled,
@@ -50,20 +52,25 @@ fn Model.count_checks(self, batch: Int, check: Check) -> Int {
 
 fn Model.size_of(self, batch: Int) -> Int { @interviews.count(each => each.batch == batch) }
 
-fn Model.placed_in(self, region: Region) -> Int {
-  @interviews.count(each => each.region == region and each.standing == :placed)
+fn Model.placed_in(self, quota: Quota) -> Int {
+  @interviews.count(each => each.quota == quota and each.standing == :placed)
 }
 
 fn Model.deliver(edit self, work: Fieldwork, firm: Firm, works: [Work]) {
   var sent = List<scenes.Interview>(), batch_of = Map<Interviewer, Int>()
   first_batch = @batches.size
-  for Work { interviewer, region } in works {
+  for Work { interviewer, quota } in works {
     if not batch_of.has(interviewer) { batch_of[interviewer] = first_batch + batch_of.size }
     batch = batch_of.get(interviewer) else panic("it was just added")
     reference = "r{@interviews.size}"
-    standing: Standing = if @placed_in(region) < region.target { :placed } else { :surplus }
-    @interviews.push(Interview { reference, region, batch, standing })
-    sent.push(scenes.Interview { reference, interviewer: interviewer.name, region: region.name })
+    standing: Standing = if @placed_in(quota) < quota.target { :placed } else { :surplus }
+    @interviews.push(Interview { reference, quota, batch, standing })
+    sent.push(scenes.Interview {
+      reference,
+      interviewer: interviewer.name,
+      region: quota.region,
+      household_type: quota.household_type,
+    })
   }
 
   reply =
@@ -93,17 +100,17 @@ fn Model.record(edit self, work: Fieldwork, check: scenes.OpenCheck, found: Chec
 
 fn Model.decide(edit self, batch: Int, status: Status) {
   @batches[batch].status = status
-  var freed = List<Region>()
+  var freed = List<Quota>()
   for edit each in @interviews {
     if each.batch != batch { continue }
     if each.check == :open { each.check = :withdrawn }
     if status == :passed and each.check != :failed { continue }
-    if each.standing == :placed { freed.push(each.region) }
+    if each.standing == :placed { freed.push(each.quota) }
     each.standing = :rejected
   }
 
-  for region in freed {
-    if edit @interviews.first_where(each => each.region == region and each.standing == :surplus)
+  for quota in freed {
+    if edit @interviews.first_where(each => each.quota == quota and each.standing == :surplus)
         is some(next) {
       next.standing = :placed
     }
@@ -145,12 +152,12 @@ fn Model.compare(self, work: Fieldwork) {
   }
 
   progress = manager().get("/surveys/{work.survey}/progress")
-  for region in Region.all {
-    hopeful = @interviews.filter(each => each.region == region and each.check != :failed)
-    quota = "quotas.{Int(region)}"
-    expect progress.int_at("{quota}.open") == region.target - @placed_in(region)
+  for quota in Quota.all {
+    hopeful = @interviews.filter(each => each.quota == quota and each.check != :failed)
+    line = "quotas.{Int(quota)}"
+    expect progress.int_at("{line}.open") == quota.target - @placed_in(quota)
     for status in [Status.passed, :checking] {
-      expect progress.int_at("{quota}.{status}")
+      expect progress.int_at("{line}.{status}")
         == hopeful.count(each => @batches[each.batch].status == status)
     }
   }
@@ -159,8 +166,13 @@ fn Model.compare(self, work: Fieldwork) {
 test "the server agrees with a plain model" (reject_at: RejectAt, first: Works, actions: Actions) {
   set_time_limit(5m)
   with_server(() => {
-    targets = Region.all.map(region => (region.name, region.target))
-    work = start_fieldwork(targets, Plan { sample_percent: 30, min_sample: 2, reject_at })
+    quotas = Quota.all.map(quota => scenes.Quota {
+      region: quota.region,
+      household_type: quota.household_type,
+      target: quota.target,
+    })
+
+    work = scenes.start_with_quotas(quotas, Plan { sample_percent: 30, min_sample: 2, reject_at })
     var model = Model { reject_at }, open = List<scenes.OpenCheck>()
     for action in [Action.deliver(:kea, first)] + actions {
       match action {

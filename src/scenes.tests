@@ -40,12 +40,19 @@ pub fn add_person(name: Str, role: Str) -> Person {
   Person { id, client: with_token(name, token) }
 }
 
-data Quota is Json { region: Text, household_type: Text, target: Int }
+pub data Quota is Json { region: Text, household_type: Text, target: Int }
 
-// Orders a survey that closes in ten days, with a quota of single-person households for each
-// region.
+// A quota of single-person households for each region.
+fn singles(targets: [(Str, Int)]) -> List<Quota> {
+  targets.map(((region, target)) => Quota { region, household_type: "single", target })
+}
+
 pub fn order_survey(targets: [(Str, Int)], plan: Plan = Plan {}, name: Str = "Housing") -> Reply {
-  quotas = targets.map(((region, target)) => Quota { region, household_type: "single", target })
+  order_quotas(singles(targets), plan, name)
+}
+
+// Orders a survey that closes in ten days.
+pub fn order_quotas(quotas: [Quota], plan: Plan = Plan {}, name: Str = "Housing") -> Reply {
   body = json.object()
     .put("name", name)
     .put("closes_at", Clock.now() + 240h)
@@ -63,7 +70,11 @@ pub fn add_contract(survey: Int, contractor: Person, rate: Str = "40.00") -> Rep
 pub data Fieldwork { survey: Int, kea: Person, tui: Person, checker: Person }
 
 pub fn start_fieldwork(targets: [(Str, Int)], plan: Plan = Plan {}) -> Fieldwork {
-  survey = order_survey(targets, plan).int_at("id")
+  start_with_quotas(singles(targets), plan)
+}
+
+pub fn start_with_quotas(quotas: [Quota], plan: Plan = Plan {}) -> Fieldwork {
+  survey = order_quotas(quotas, plan).int_at("id")
   (kea, tui) = (add_person("kea", "contractor"), add_person("tui", "contractor"))
   expect add_contract(survey, kea, "40.00").status() == 201
   expect add_contract(survey, tui, "55.50").status() == 201
@@ -78,8 +89,18 @@ pub data Interview is Json {
 }
 
 // Returns interviews whose references are the interviewer's code and a number, as in a1 and a2.
-pub fn work_of(interviewer: Str, count: Size, region: Str = "Otago") -> List<Interview> {
-  List.filled_by(count, at => Interview { reference: "{interviewer}{at + 1}", interviewer, region })
+pub fn work_of(
+  interviewer: Str,
+  count: Size,
+  region: Str = "Otago",
+  household_type: Str = "single",
+) -> List<Interview> {
+  List.filled_by(count, at => Interview {
+    reference: "{interviewer}{at + 1}",
+    interviewer,
+    region,
+    household_type,
+  })
 }
 
 pub fn deliver(client: TestClient, survey: Int, interviews: [Interview]) -> Reply {
