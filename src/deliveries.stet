@@ -57,7 +57,8 @@ fn deliver(contractor: Contractor, edit tx: Tx, id: Int, delivery: Delivery) -> 
   if now >= survey.closes_at { fail error.conflict("fieldwork has closed", code: "closed") }
 
   interviews = delivery.interviews
-  quota_ids = find_quotas(edit tx, turn, interviews)
+  quotas = tx.all<Quota>("select id, region, household_type from {turn.quotas()}")
+  quota_ids = match_quotas(quotas, interviews)
   refuse_repeats(edit tx, turn, interviews)
   refuse_excess(edit tx, turn, contractor, interviews.size)
   added = add_batches(edit tx, turn, contractor, interviews, now)
@@ -81,8 +82,28 @@ fn deliver(contractor: Contractor, edit tx: Tx, id: Int, delivery: Delivery) -> 
 data Quota is Row { id: Int, region: Text, household_type: Text }
 
 // Returns the id of each interview's quota.
-fn find_quotas(edit tx: Tx, turn: Turn, interviews: [NewInterview]) -> List<Int> {
-  quotas = tx.all<Quota>("select id, region, household_type from {turn.quotas()}")
+fn match_quotas(quotas: [Quota], interviews: [NewInterview]) -> List<Int> {
+  // An interview only counts toward a quota for its own region and its own household type.
+  claim if succeeds {
+    result.size == interviews.size and every at, interview in interviews {
+      any quota in quotas {
+        quota.id == result[at]
+          and surveys.quota_key(quota.region, quota.household_type)
+            == surveys.quota_key(interview.region, interview.household_type)
+      }
+    }
+  }
+
+  // A delivery is only refused here if one of its interviews has no such quota.
+  claim if fails {
+    any interview in interviews {
+      every quota in quotas {
+        surveys.quota_key(quota.region, quota.household_type)
+          != surveys.quota_key(interview.region, interview.household_type)
+      }
+    }
+  }
+
   by_key =
     Map.of(quotas, quota => (surveys.quota_key(quota.region, quota.household_type), quota.id))
 

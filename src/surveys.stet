@@ -41,6 +41,8 @@ pub type Target = Int where 1 <= it <= 100_000
 // Two spellings name the same quota if they differ only in case, outer spaces, or how a macron was
 // typed.
 pub fn quota_key(region: Str, household_type: Str) -> (Text, Text) {
+  claim result.0 == unicode.name_key(region) and result.1 == unicode.name_key(household_type)
+
   (unicode.name_key(region), unicode.name_key(household_type))
 }
 
