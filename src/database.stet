@@ -153,5 +153,28 @@ pub Migrations is db.Schema {
               select 1 from spot_check where interview_id = interview.id and state = 'failed'))
         """,
     ),
+
+    // This restates sampling.stet on the stored rows, so it catches a wrong count going into that,
+    // or a wrong write coming out. It names each table once, since it's run for each mention.
+    db_rules.always(
+      "batch_follows_its_plan",
+      "batch",
+      """
+        (select case
+          when count(*) filter (where c.state = 'failed') >= least(batch.size, s.reject_at)
+            then batch.status = 'rejected' and not bool_or(c.state = 'open')
+          else
+            batch.status = case when bool_or(c.state = 'open') then 'checking' else 'passed' end
+            and not bool_or(c.state = 'withdrawn')
+            and count(*) = least(
+              batch.size,
+              greatest(s.min_sample, ceil(batch.size * s.sample_percent / 100.0))
+                * (1 + count(*) filter (where c.state = 'failed')))
+          end
+        from survey s, spot_check c
+        where s.id = batch.survey_id and c.survey_id = batch.survey_id and c.batch_id = batch.id
+        group by s.id)
+        """,
+    ),
   ]
 }

@@ -4,20 +4,24 @@ import sql
 import server/db
 import server/scenarios
 import server/test_db
+import ./sampling { Plan }
 import ./scenes { deliver, start_fieldwork, with_server, work_of }
 
 with scenarios
 with keys.Keys, KeyChecks = scenes.test_keys()
 
-fn expect_refused(rule: Str, statement: Sql) {
+// Returns why the database refused the statement, or none if it was committed.
+fn refusal_of(statement: Sql) -> Text? {
   with db.Pool = db.new_pool(), db.Db = test_db.of_scene() {
-    _ = db.execute(db.unchecked(statement)) catch e {
-      expect "{e.detail()}".contains(rule)
-      return
-    }
+    _ = db.execute(db.unchecked(statement)) catch e { return "{e.detail()}" }
   }
 
-  panic("the database accepted a write that breaks {rule}")
+  none
+}
+
+fn expect_refused(rule: Str, statement: Sql) {
+  refusal = refusal_of(statement) else panic("the database accepted a write that breaks {rule}")
+  expect refusal.contains(rule)
 }
 
 test "the database refuses a write that breaks a rule" {
@@ -66,5 +70,72 @@ test "the database refuses a write that breaks a rule" {
     )
     expect_refused("check_is_kept", "delete from spot_check where state = 'open'")
     expect_refused("contract_is_final", "update contract set rate = 1")
+  })
+}
+
+// Adds a batch for Kea, with its interviews. `sample` has a letter for each check: o for open, v
+// for verified, f for failed and w for withdrawn. The quota has to have room for all of the
+// interviews.
+fn add_batch(size: Int, sample: Str, status: Str) -> Sql {
+  """
+    with b as (
+      insert into batch (survey_id, contractor_id, interviewer, size, status, delivered_at)
+      values (1, 2, 'a', {size}, {status}, now()) returning id, status
+    ), work as (
+      select nextval('interview_id_seq') as id, b.id as batch_id, b.status,
+        case substr({sample}, n, 1)
+          when 'o' then 'open' when 'v' then 'verified' when 'f' then 'failed' when 'w' then 'withdrawn'
+        end as state
+      from b, generate_series(1, {size}::int) n
+    ), i as (
+      insert into interview (id, survey_id, batch_id, quota_id, reference, standing)
+      select id, 1, batch_id, 1, id::text,
+        case when status = 'rejected' or status = 'passed' and state = 'failed'
+          then 'rejected' else 'placed' end
+      from work
+    )
+    insert into spot_check (interview_id, batch_id, survey_id, state, checker_id, checked_at)
+    select id, batch_id, 1, state,
+      case when state in ('verified', 'failed') then 4 end,
+      case when state in ('verified', 'failed') then now() end
+    from work where state is not null
+    """
+}
+
+test "the database holds a batch to its survey's plan" {
+  with_server(() => {
+    _ = start_fieldwork([("Otago", 1000)], Plan { sample_percent: 25, min_sample: 2, reject_at: 3 })
+    _ = scenes.order_survey([("Otago", 1)], Plan { sample_percent: 1, min_sample: 9, reject_at: 1 })
+    for (size, sample, status) in [
+      (1, "v", "passed"),
+      (4, "vv", "passed"),
+      (8, "ov", "checking"),
+      (9, "vvv", "passed"),
+      (9, "fvvvvv", "passed"),
+      (8, "ffoooo", "checking"),
+      (5, "ffvvv", "passed"),
+      (9, "fffvwwwww", "rejected"),
+      (2, "ff", "rejected"),
+    ] {
+      expect refusal_of(add_batch(size, sample, status)) is none
+    }
+
+    for (size, sample, status) in [
+      (40, "v", "passed"),           // One check isn't a sample.
+      (4, "v", "passed"),            // It's under min_sample.
+      (9, "vv", "passed"),           // A quarter of 9 is rounded up.
+      (9, "vvf", "passed"),          // The failure didn't widen the sample.
+      (8, "ffvv", "passed"),         // Nor did the second one.
+      (9, "fffvvvvvv", "passed"),    // It's at the limit.
+      (9, "fffoooooo", "checking"),  // So is this.
+      (9, "ffvwwwwww", "rejected"),  // It's under the limit.
+      (9, "fffoooooo", "rejected"),  // Its other checks weren't withdrawn.
+      (9, "", "checking"),           // Nothing was drawn.
+      (9, "oooo", "checking"),       // Too many were.
+      (9, "oow", "checking"),        // A check was dropped.
+      (9, "vvv", "checking"),        // It has nothing left to wait for.
+    ] {
+      expect_refused("batch_follows_its_plan", add_batch(size, sample, status))
+    }
   })
 }
