@@ -176,5 +176,27 @@ pub Migrations is db.Schema {
         group by s.id)
         """,
     ),
+
+    // Otherwise an interview could join a batch that has passed, and be paid with no chance of a
+    // check.
+    db_rules.always(
+      "size_counts_the_interviews",
+      "batch",
+      "size = (select count(*) from interview where batch_id = batch.id)",
+    ),
+
+    // What's payable stays payable, and an interview stays in the batch and quota that it came in.
+    db_rules.on_update("survey_is_final", "survey", "false"),
+    db_rules.on_update("quota_is_final", "quota", "false"),
+    db_rules.on_delete("interview_is_kept", "interview", "false"),
+    db_rules.on_update(
+      "interview_is_final",
+      "interview",
+      """
+        (new.id, new.batch_id, new.quota_id, new.reference)
+          = (old.id, old.batch_id, old.quota_id, old.reference)
+          and (new.standing <> 'surplus' or old.standing = 'surplus')
+        """,
+    ),
   ]
 }

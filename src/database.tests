@@ -139,3 +139,49 @@ test "the database holds a batch to its survey's plan" {
     }
   })
 }
+
+test "the database refuses a write that would add to a passed batch, or take back what's payable" {
+  with_server(() => {
+    // a1 is payable, and b1 is waiting for its place.
+    work = start_fieldwork([("Otago", 1), ("Nelson", 1)])
+    _ = deliver(work.kea.client, work.survey, work_of("a", 1) + work_of("b", 1))
+    work.record_all("a", "verified")
+    _ = deliver(work.kea.client, work.survey, work_of("c", 4))
+
+    expect_refused(
+      "size_counts_the_interviews",
+      """
+        insert into interview (survey_id, batch_id, quota_id, reference, standing)
+        values (1, 1, 2, 'late', 'placed')
+        """,
+    )
+    expect_refused("survey_is_final", "update survey set closes_at = closes_at + interval '1 day'")
+    expect_refused("quota_is_final", "update quota set household_type = 'couple'")
+    expect_refused(
+      "interview_is_final",
+      "update interview set quota_id = 2, standing = 'placed' where reference = 'b1'",
+    )
+    expect_refused(
+      "interview_is_final",
+      "update interview set reference = 'x' where reference = 'a1'",
+    )
+
+    // Each of these leaves the rows agreeing with one another, so only the change itself is wrong.
+    expect_refused(
+      "interview_is_final",
+      """
+        with moved as (update interview set standing = 'surplus' where reference = 'a1'),
+          grown as (update batch set size = 5 where interviewer = 'c')
+        insert into interview (id, survey_id, batch_id, quota_id, reference, standing)
+        values (0, 1, 3, 1, 'early', 'placed')
+        """,
+    )
+    expect_refused(
+      "interview_is_kept",
+      """
+        with shrunk as (update batch set size = 3 where interviewer = 'c')
+        delete from interview where id not in (select interview_id from spot_check)
+        """,
+    )
+  })
+}
