@@ -1,5 +1,7 @@
 import keys
 import server/scenarios
+import server/test_db
+import ./sampling { Plan }
 import ./scenes { Fieldwork, deliver, manager, start_fieldwork, with_server, work_of }
 
 with scenarios
@@ -44,5 +46,97 @@ test "the office sees a sample that's being checked, and no contractor does" {
     expect work.kea.client.get(path).text_at("code") == "sample_hidden"
     expect work.tui.client.get(path).status() == 404
     expect work.kea.client.get("/checks").status() == 403
+  })
+}
+
+// ## Fairness
+
+const fair_plan = Plan { sample_percent: 1, min_sample: 2, reject_at: 9 }
+
+// Delivers batches of six, whose interviewers take turns. A reference ends with its position in the
+// batch. The first two of each are placed, and the rest are surplus, in two different quotas.
+fn deliver_sixes(batch_count: Size) -> Fieldwork {
+  work = start_fieldwork([("Otago", batch_count * 2), ("Nelson", 1)], fair_plan)
+  interviews = List.filled_by(batch_count * 6, at => {
+    (batch, position) = (at % batch_count, at / batch_count)
+    region = if position < 4 { "Otago" } else { "Nelson" }
+    scenes.Interview { reference: "{batch}-{position}", interviewer: "{batch}", region }
+  })
+
+  expect deliver(work.kea.client, work.survey, interviews).status() == 201
+  work
+}
+
+// Returns the positions that are in each batch's sample, in order, as in "04".
+fn sampled_positions() -> List<Text> {
+  test_db.rows("""
+    select string_agg(right(i.reference, 1), '' order by i.id)
+    from spot_check c join interview i on i.id = c.interview_id
+    group by c.batch_id order by c.batch_id
+    """)
+    .map(cells => cells[0] else panic("a sample isn't empty"))
+}
+
+// Expects a count to be within five standard deviations of its mean. A fair draw is outside that
+// about once in a million times.
+fn expect_fair(count: Int, tries: Int, chance: F64) {
+  mean = F64(tries) * chance
+  expect (F64(count) - mean).abs() < 5.0 * (mean * (1.0 - chance)).sqrt()
+}
+
+test "each interview of a batch is as likely to be in its first sample, and so is each pair" {
+  set_time_limit(2m)
+  with_server(() => {
+    _ = deliver_sixes(800)
+    samples = sampled_positions()
+    expect samples.size == 800 and samples.all(sample => sample.size == 2)
+    for position in 0..6 {
+      expect_fair(samples.count(sample => sample.contains("{position}")), 800, 2.0 / 6.0)
+      for later in position + 1..6 {
+        expect_fair(samples.count(sample => sample == "{position}{later}"), 800, 1.0 / 15.0)
+      }
+    }
+
+    // One batch's sample says nothing about the next one's.
+    repeats = (List.filled_by(799, at => samples[at] == samples[at + 1])).count(same => same)
+    expect_fair(repeats, 799, 1.0 / 15.0)
+  })
+}
+
+test "when a sample widens, each interview that's left is as likely to be added" {
+  set_time_limit(2m)
+  with_server(() => {
+    work = deliver_sixes(240)
+    first = sampled_positions()
+    for _, checks in work.open_checks().group_by(check => check.batch_id) {
+      expect work.record(checks[0], "failed").text_at("batch_status") == "checking"
+    }
+
+    // Two of the four that were left are added. They're counted by their order among those four.
+    var times = [0; 4]
+    for batch, widened in sampled_positions() {
+      left = "012345".char_list().filter(position => not first[batch].contains("{position}"))
+      expect widened.size == 4 and left.size == 4
+      for at, position in left {
+        if widened.contains("{position}") { times[at] += 1 }
+      }
+    }
+
+    for count in times { expect_fair(count, 240, 2.0 / 4.0) }
+  })
+}
+
+test "a large batch is sampled from end to end, at first and when it widens" {
+  set_time_limit(2m)
+  with_server(() => {
+    work = start_fieldwork([("Otago", 1000)], Plan { sample_percent: 20 })
+    _ = deliver(work.kea.client, work.survey, work_of("a", 5000))
+    for drawn in [1000, 2000] {
+      if drawn == 2000 { _ = work.record(work.open_checks()[0], "failed") }
+      fifths = test_db.rows("select count(*) from spot_check group by (interview_id - 1) / 1000")
+        .map(cells => cells[0]?.to_int() else panic("a count is a number"))
+      expect fifths.size == 5 and fifths.sum() == drawn
+      for count in fifths { expect_fair(count, drawn, 1.0 / 5.0) }
+    }
   })
 }
