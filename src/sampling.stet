@@ -88,13 +88,61 @@ pub fn draw(take candidates: List<Int>, count: Int) -> List<Int> {
     result.count(each => each == id) <= (old candidates).count(each => each == id)
   }
 
+  // It rolls once for each pick, among all that are left, and the rolls alone decide the sample.
+  claim Random.below.calls.size == count
+  claim every at, call in Random.below.calls { call.args.n == (old candidates).size - at }
+  claim result == picked(old candidates, Random.below.calls.map(call => call.result else 0))
+
   var pool = candidates
   for at in 0..count {
     invariant is_permutation(pool, old candidates)
+    invariant Random.below.calls.size == at
+    invariant pool == shuffled(old candidates, Random.below.calls.map(call => call.result else 0))
 
     pool.swap(at, at + Random.below(pool.size - at))
   }
 
   pool.truncate(count)
   pool
+}
+
+// The candidates, after each roll has swapped one of those that are left toward the front.
+spec fn shuffled(candidates: [Int], rolls: [Int]) -> [Int] {
+  claim result.size == candidates.size
+
+  roll = rolls.last() else return candidates
+  at = rolls.size - 1
+  before = shuffled(candidates, rolls[..at])
+  if 0 <= roll < before.size - at { before.swapped(at, at + roll) } else { before }
+}
+
+spec fn picked(candidates: [Int], rolls: [Int]) -> [Int] {
+  shuffled(candidates, rolls).first_items(rolls.size)
+}
+
+spec fn can_be_rolled(rolls: [Int], size: Int) -> Bool {
+  rolls.size <= size and every at, roll in rolls { 0 <= roll < size - at }
+}
+
+// Different rolls give different samples. There are as many ways to roll as there are samples in
+// order, so each of those comes from exactly one, and is as likely as any other.
+pub proof fn draw_is_fair(candidates: [Int], rolls: [Int], others: [Int]) {
+  require candidates.all_distinct(id => id) and rolls.size == others.size
+  require can_be_rolled(rolls, candidates.size) and can_be_rolled(others, candidates.size)
+
+  claim if picked(candidates, rolls) == picked(candidates, others) { rolls == others }
+
+  if rolls.size > 0 {
+    at = rolls.size - 1
+    draw_is_fair(candidates, rolls[..at], others[..at])
+    stay_distinct(candidates, rolls[..at])
+  }
+}
+
+proof fn stay_distinct(candidates: [Int], rolls: [Int]) {
+  require candidates.all_distinct(id => id)
+
+  claim shuffled(candidates, rolls).all_distinct(id => id)
+
+  if rolls.size > 0 { stay_distinct(candidates, rolls[..rolls.size - 1]) }
 }
