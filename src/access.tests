@@ -2,10 +2,12 @@
 import keys
 import server/access_test { Customer }
 import server/request_search
-import server/scenarios
+import server/scenarios { Reply }
 import server/test_db
 import server/two_worlds
-import ./scenes { Fieldwork, add_person, deliver, manager, start_fieldwork, with_server, work_of }
+import ./scenes {
+  Fieldwork, Person, add_person, deliver, manager, start_fieldwork, with_server, work_of,
+}
 
 with scenarios
 with keys.Keys, KeyChecks = scenes.test_keys()
@@ -83,4 +85,101 @@ test "a contractor can't tell that an interview has been checked" {
       () => work.record(check, "verified"),
     )
   })
+}
+
+// Rigs the next request's draws. A roll of 0 takes the earliest interview that's left.
+fn rig(rolls: [Int]) {
+  Random.below.answer_next(0)  // The server library rolls once for each request, before we do.
+  for roll in rolls { Random.below.answer_next(roll) }
+}
+
+fn drawn(work: Fieldwork) -> Text { work.open_checks().map(check => check.reference).join(" ") }
+
+fn fail_check(work: Fieldwork, reference: Str) -> Reply {
+  check =
+    work.open_checks().first_where(check => check.reference == reference) else panic("it was drawn")
+  work.record(check, "failed")
+}
+
+// The sample is all placed in one world, and all surplus in the other.
+test "a contractor can't tell which interviews were drawn" {
+  set_time_limit(5m)
+  two_worlds.run(with_server, worlds => {
+    work = start_fieldwork([("Otago", 6)])
+    _ = worlds.secretly_either(
+      owner: work.checker.client,
+      outsiders: [work.kea.client, work.tui.client],
+      () => deliver_and_draw(work, [0, 0, 0], "a1 a2 a3"),
+      () => deliver_and_draw(work, [8, 6, 4], "a7 a8 a9"),
+    )
+
+    // The worlds don't compare a secret step's own reply, so Kea asks for it again.
+    expect deliver_nine(work).status() == 201
+  })
+}
+
+fn deliver_nine(work: Fieldwork) -> Reply {
+  deliver(work.kea.client.with_header("idempotency-key", "monday"), work.survey, work_of("a", 9))
+}
+
+fn deliver_and_draw(work: Fieldwork, rolls: [Int], expected: Str) -> Reply {
+  rig(rolls)
+  reply = deliver_nine(work)
+  expect drawn(work) == expected
+  reply
+}
+
+test "a contractor can't tell which interviews widened a sample, even once they're withdrawn" {
+  set_time_limit(5m)
+  two_worlds.run(with_server, worlds => {
+    work = start_fieldwork([("Otago", 15)])
+    rig([0, 0, 0, 0, 0, 0])
+    _ = deliver(work.kea.client, work.survey, work_of("a", 9) + work_of("b", 9))
+    _ = worlds.secretly_either(
+      owner: work.checker.client,
+      outsiders: [work.kea.client],
+      () => widen_and_reject(work, [0, 0, 0], "b2 b3 b4 b5 b6"),
+      () => widen_and_reject(work, [5, 3, 1], "b2 b3 b7 b8 b9"),
+    )
+  })
+}
+
+// Widens both samples by the same rolls. Then a is rejected, and b is still being checked.
+fn widen_and_reject(work: Fieldwork, rolls: [Int], expected: Str) -> Reply {
+  for reference in ["a1", "b1"] {
+    rig(rolls)
+    _ = fail_check(work, reference)
+  }
+
+  reply = fail_check(work, "a2")
+  expect drawn(work) == expected
+  reply
+}
+
+// A contractor is meant to learn that a reference is taken, so their deliveries are left out.
+test "a contractor can't tell a rival's rate or references in the same survey" {
+  set_time_limit(5m)
+  two_worlds.run(
+    with_server,
+    worlds => {
+      work = start_fieldwork([("Otago", 3)])
+      rival = add_person("weka", "contractor")
+      _ = deliver(work.kea.client, work.survey, work_of("a", 1))
+      work.record_all("a", "verified")
+      _ = worlds.secretly_either(
+        owner: rival.client,
+        outsiders: [work.kea.client],
+        () => earn(work, rival, "12.00", "x"),
+        () => earn(work, rival, "99.00", "y"),
+      )
+    },
+    except: ["POST /surveys/:id/batches"],
+  )
+}
+
+fn earn(work: Fieldwork, contractor: Person, rate: Str, interviewer: Str) -> Reply {
+  _ = scenes.add_contract(work.survey, contractor, rate)
+  reply = deliver(contractor.client, work.survey, work_of(interviewer, 3))
+  work.record_all(interviewer, "verified")
+  reply
 }
