@@ -44,6 +44,8 @@ pub check Checker { pub readonly user: User }
 pub Checker is verbs.Caller<Text> {
   checks = ["checker"]
   fn admit(take by: SignedIn<Text>, _given: (), edit _tx: verbs.NoDatabase) -> Checker {
+    claim if succeeds { result.user.role == :checker }
+
     Checker { user: user_in_role(by, :checker) }
   }
 }

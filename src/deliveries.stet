@@ -47,6 +47,12 @@ data InterviewRow is Row {
 }
 
 fn deliver(contractor: Contractor, edit tx: Tx, id: Int, delivery: Delivery) -> Created<Delivered> {
+  // The reply is settled before the sample is drawn, so it can't depend on that.
+  claim before add_batches { samples.draw never called }
+  claim if succeeds {
+    last add_batches returned added and result.value == Delivered { batches: added }
+  }
+
   turn = access.take_turn(edit tx, contractor.user, id)
   survey = surveys.find(edit tx, contractor.user, id)
   now = Clock.now()

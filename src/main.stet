@@ -20,6 +20,19 @@ import ./progress
 import ./samples
 import ./surveys
 
+// These are all the handlers that reach a stored sample. A contractor may call two of them,
+// `show_sample` and `deliver`, whose own claims say why they give nothing away. Before you add one,
+// give it such a claim, or make it the office's.
+claim never uses access.checks except [
+  samples.show_sample,
+  samples.list_open_checks,
+  checking.record_result,
+  progress.show_progress,
+]
+
+claim never uses access.Turn.checks except [samples.draw, checking.record_result]
+claim never uses samples.draw except [deliveries.deliver, checking.record_result]
+
 fn add_routes(edit router: http.Router<Text>) {
   accounts.add_routes(edit router)
   surveys.add_routes(edit router)

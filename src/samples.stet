@@ -92,6 +92,13 @@ fn list_open_checks(checker: Checker, edit tx: Tx, filter: Filter, paging: Pagin
 }
 
 fn show_sample(user: User, edit tx: Tx, id: Int, paging: Paging) -> Page<Check> {
+  // A contractor's request doesn't read any check until it has found that the batch is decided.
+  claim before access.checks(viewer) {
+    viewer == user
+      and (user.role != :contractor
+        or last batches.find(_, user, id) returned found and found.status != :checking)
+  }
+
   batch = batches.find(edit tx, user, id)
 
   // `access.checks` would leave the page empty, which could be taken for a batch with no sample.
