@@ -54,8 +54,25 @@ fn payable(contract: Contract, groups: [Group]) -> Payable {
   Payable { contractor_id: contract.contractor_id, rate, interviews, amount: rate * interviews }
 }
 
+fn add_up(contracts: [Contract], groups: [Group]) -> Payables {
+  // Each contract has one line, and the total has nothing else in it.
+  claim result.contractors.size == contracts.size
+  claim every at, contract in contracts { result.contractors[at] == payable(contract, groups) }
+  claim result.total.units == result.contractors.sum(line => line.amount.units)
+
+  lines = contracts.map(contract => payable(contract, groups))
+  Payables { total: lines.sum(line => line.amount), contractors: lines }
+}
+
 // A manager gets a line for every contract, and a contractor for their own.
 fn show_payables(user: User, edit tx: Tx, id: Int) -> Payables {
+  // The reply is worked out from exactly the rows that were read.
+  claim if succeeds {
+    last Tx.all<Contract> returned terms
+      and last Tx.all<Group> returned counts
+      and result == add_up(terms, counts)
+  }
+
   if user.role == :checker { fail error.forbidden("a checker can't see payments") }
 
   survey = surveys.find(edit tx, user, id)
@@ -75,6 +92,5 @@ fn show_payables(user: User, edit tx: Tx, id: Int) -> Payables {
     group by b.contractor_id, b.status, counted.standing
     """)
 
-  lines = contracts.map(contract => payable(contract, groups))
-  Payables { total: lines.sum(line => line.amount), contractors: lines }
+  add_up(contracts, groups)
 }
