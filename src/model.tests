@@ -2,7 +2,8 @@
 // The model is written from the spec and NOTES.md, and calls none of the server's code. It takes
 // from the server only which interviews were drawn, and checks how many.
 import keys
-import server/scenarios
+import random
+import server/scenarios { TestClient }
 import ./sampling { Plan }
 import ./scenes { Fieldwork, manager, with_server }
 
@@ -19,6 +20,10 @@ table Quota    | region: Str | household_type: Str | target: Int {
 table Firm | cents: Int {
   kea      | 4000
   tui      | 5550
+}
+
+fn Firm.client(self, work: Fieldwork) -> read TestClient {
+  if self == :kea { work.kea.client } else { work.tui.client }
 }
 
 type Interviewer = ana | ben
@@ -73,8 +78,7 @@ fn Model.deliver(edit self, work: Fieldwork, firm: Firm, works: [Work]) {
     })
   }
 
-  reply =
-    scenes.deliver(if firm == :kea { work.kea.client } else { work.tui.client }, work.survey, sent)
+  reply = scenes.deliver(firm.client(work), work.survey, sent)
   expect reply.int_at("batches.size") == batch_of.size
   for at in 0..batch_of.size {
     @batches.push(Batch { id: reply.int_at("batches.{at}.id"), firm })
@@ -137,25 +141,49 @@ fn Model.follow_draws(edit self, open: [scenes.OpenCheck]) {
 fn Model.compare(self, work: Fieldwork) {
   for standing in Standing.all {
     expected = @interviews.filter(each => each.standing == standing).map(each => each.reference)
-    expect scenes.references(standing.name) == expected.join(" ")
+    expect scenes.references(standing.name, work.survey) == expected.join(" ")
   }
 
-  payables = manager().get("/surveys/{work.survey}/payables")
+  @compare_payables(work)
+  @compare_progress(work)
+}
+
+fn Model.is_payable(self, interview: Interview) -> Bool {
+  @batches[interview.batch].status == :passed and interview.standing == :placed
+}
+
+fn dollars(cents: Int) -> Text { "{cents / 100}.{(cents % 100).zero_pad(2)}" }
+
+fn Model.compare_payables(self, work: Fieldwork) {
+  path = "/surveys/{work.survey}/payables"
+  payables = manager().get(path)
+  var total = 0
   for firm in Firm.all {
-    cents = firm.cents * @interviews.count(each => {
-      batch = @batches[each.batch]
-      batch.firm == firm and batch.status == :passed and each.standing == :placed
-    })
-
-    expect payables.json_at("contractors.{Int(firm)}.amount")
-      == "{cents / 100}.{(cents % 100).zero_pad(2)}"
+    count = @interviews.count(each => @batches[each.batch].firm == firm and @is_payable(each))
+    line = "contractors.{Int(firm)}"
+    expect payables.int_at("{line}.interviews") == count
+    expect payables.json_at("{line}.amount") == dollars(firm.cents * count)
+    expect firm.client(work).get(path).json_at("contractors") == "[{payables.json_at(line)}]"
+    total += firm.cents * count
   }
 
+  expect payables.json_at("total") == dollars(total)
+}
+
+fn Model.compare_progress(self, work: Fieldwork) {
   progress = manager().get("/surveys/{work.survey}/progress")
+  places = work.tui.client.get("/surveys/{work.survey}/quotas")
+  expect progress.int_at("quotas.size") == Quota.all.size
   for quota in Quota.all {
-    hopeful = @interviews.filter(each => each.quota == quota and each.check != :failed)
     line = "quotas.{Int(quota)}"
-    expect progress.int_at("{line}.open") == quota.target - @placed_in(quota)
+    for reply in [progress, places] {
+      expect reply.int_at("{line}.open") == quota.target - @placed_in(quota)
+    }
+
+    expect progress.int_at("{line}.surplus")
+      == @interviews.count(each => each.quota == quota and each.standing == :surplus)
+
+    hopeful = @interviews.filter(each => each.quota == quota and each.check != :failed)
     for status in [Status.passed, :checking] {
       expect progress.int_at("{line}.{status}")
         == hopeful.count(each => @batches[each.batch].status == status)
@@ -163,8 +191,43 @@ fn Model.compare(self, work: Fieldwork) {
   }
 }
 
-test "the server agrees with a plain model" (reject_at: RejectAt, first: Works, actions: Actions) {
-  set_time_limit(5m)
+// What each contractor is told of their own interviews, and of the checks on them.
+fn Model.compare_batches(self, work: Fieldwork) {
+  for at, batch in @batches {
+    own = @interviews.filter(each => each.batch == at)
+    listed = batch.firm.client(work).get("/batches/{batch.id}/interviews")
+    expect listed.int_at("items.size") == own.size
+    for index, each in own {
+      expect listed.json_at("items.{index}.is_payable") == "{@is_payable(each)}"
+    }
+
+    sample = batch.firm.client(work).get("/batches/{batch.id}/sample")
+    if batch.status == :checking {
+      expect sample.status() == 403
+      continue
+    }
+
+    expect List.filled_by(
+      sample.int_at("items.size"),
+      index => sample.text_at("items.{index}.reference"),
+    ) == own.filter(each => each.check is :verified | :failed).map(each => each.reference)
+  }
+}
+
+// The same contractors have passed work in another survey, with the same quotas and references but
+// other rates and another plan. None of it may count in the model's.
+fn add_other_survey(work: Fieldwork, quotas: [scenes.Quota]) {
+  survey = scenes.order_quotas(quotas).int_at("id")
+  for at, contractor in [work.kea, work.tui] {
+    _ = scenes.add_contract(survey, contractor, "1.00")
+    interview = scenes.Interview { reference: "r{at}", interviewer: "ana", region: "north" }
+    expect scenes.deliver(contractor.client, survey, [interview]).status() == 201
+  }
+
+  work.record_all("ana", "verified")
+}
+
+fn play(reject_at: RejectAt, actions: [Action]) {
   with_server(() => {
     quotas = Quota.all.map(quota => scenes.Quota {
       region: quota.region,
@@ -173,8 +236,9 @@ test "the server agrees with a plain model" (reject_at: RejectAt, first: Works, 
     })
 
     work = scenes.start_with_quotas(quotas, Plan { sample_percent: 30, min_sample: 2, reject_at })
+    add_other_survey(work, quotas)
     var model = Model { reject_at }, open = List<scenes.OpenCheck>()
-    for action in [Action.deliver(:kea, first)] + actions {
+    for action in actions {
       match action {
         :deliver(firm, works) => model.deliver(work, firm, works)
         :verify(_) | :fail_check(_) | :verify_batch(_) if open.is_empty() => continue
@@ -191,5 +255,36 @@ test "the server agrees with a plain model" (reject_at: RejectAt, first: Works, 
       model.follow_draws(open)
       model.compare(work)
     }
+
+    model.compare_batches(work)
   })
+}
+
+test "the server agrees with a plain model" (reject_at: RejectAt, first: Works, actions: Actions) {
+  set_time_limit(5m)
+  play(reject_at, [Action.deliver(:kea, first)] + actions)
+}
+
+// Generated fieldwork is mostly short, and a quick run tries little of it.
+test "the server agrees with the model over long fieldwork" {
+  set_time_limit(5m)
+  var rng = random.new(each(1, 2)), actions = List<Action>()
+  for round in 0..8 {
+    works = List.filled_by(1 + rng.below(9), _ => Work {
+      interviewer: if rng.chance(0.8) { :ana } else { :ben },
+      quota: Quota.all[rng.below(Quota.all.size)],
+    })
+
+    actions.push(:deliver(Firm.all[round % 2], works))
+    for _ in 0..4 {
+      pick = u8(rng.below(256))
+      actions.push(match rng.below(4) {
+        0 => :verify(pick)
+        1 => :verify_batch(pick)
+        else => :fail_check(pick)
+      })
+    }
+  }
+
+  play(each(2, 3), actions)
 }

@@ -107,10 +107,11 @@ pub fn deliver(client: TestClient, survey: Int, interviews: [Interview]) -> Repl
   client.post("/surveys/{survey}/batches", json.object().put("interviews", interviews).finish())
 }
 
-// Returns the references of the interviews with this standing, in the order of delivery.
-pub fn references(standing: Str) -> Text {
-  test_db.rows("select reference, standing from interview order by id")
-    .filter(cells => cells[1] == standing)
+// Returns the references of the interviews with this standing, in the order of delivery. They're
+// from every survey, unless one is given.
+pub fn references(standing: Str, survey: Int? = none) -> Text {
+  test_db.rows("select reference, standing, survey_id from interview order by id")
+    .filter(cells => cells[1] == standing and (survey is none or cells[2]?.to_int() == survey))
     .map(cells => cells[0] else panic("a reference isn't null"))
     .join(" ")
 }
