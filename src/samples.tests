@@ -129,14 +129,14 @@ test "when a sample widens, each interview that's left is as likely to be added"
 test "a large batch is sampled from end to end, at first and when it widens" {
   set_time_limit(2m)
   with_server(() => {
-    work = start_fieldwork([("Otago", 1000)], Plan { sample_percent: 20 })
+    work = start_fieldwork([("Otago", 1000)], Plan { sample_percent: 30 })
     _ = deliver(work.kea.client, work.survey, work_of("a", 5000))
-    for drawn in [1000, 2000] {
-      if drawn == 2000 { _ = work.record(work.open_checks()[0], "failed") }
-      fifths = test_db.rows("select count(*) from spot_check group by (interview_id - 1) / 1000")
+    for drawn in [1500, 3000] {
+      if drawn == 3000 { _ = work.record(work.open_checks()[0], "failed") }
+      hundreds = test_db.rows("select count(*) from spot_check group by (interview_id - 1) / 100")
         .map(cells => cells[0]?.to_int() else panic("a count is a number"))
-      expect fifths.size == 5 and fifths.sum() == drawn
-      for count in fifths { expect_fair(count, drawn, 1.0 / 5.0) }
+      expect hundreds.size == 50 and hundreds.sum() == drawn
+      for count in hundreds { expect_fair(count, 100, F64(drawn) / 5000.0) }
     }
   })
 }
