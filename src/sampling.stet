@@ -32,6 +32,10 @@ fn Plan.sample_size(self, size: Count, failed: Count) -> Int {
   claim result >= min(size, @min_sample * (1 + failed))
   claim result == size or result * 100 >= size * @sample_percent * (1 + failed)
 
+  // Checkers aren't sent to more households than the plan asks, apart from rounding.
+  claim result <= @min_sample * (1 + failed)
+    or result * 100 < (size * @sample_percent + 100) * (1 + failed)
+
   first = max((size * @sample_percent).ceil_div(100), @min_sample)
   min(first * (1 + failed), size)
 }
