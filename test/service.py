@@ -69,6 +69,16 @@ def running(port=PORT):
         server.wait()
 
 
+def sql(statement):
+    command = ["psql", os.environ["DATABASE_URL"], "-XAtq", "-c", statement]
+    return subprocess.run(command, check=True, stdout=subprocess.PIPE, text=True).stdout.strip()
+
+
+# Postgres does this by itself, about a minute after a table has grown by a tenth.
+def update_statistics():
+    sql("analyze account, survey, quota, contract, batch, interview, spot_check")
+
+
 def add_person(role):
     account = Client().call("POST", "/accounts", {"name": role, "role": role})["id"]
     return account, Client(Client().call("POST", f"/accounts/{account}/token")["token"])
@@ -77,6 +87,10 @@ def add_person(role):
 def order_survey(quotas, **plan):
     body = {"name": "Housing", "closes_at": "2999-01-01T00:00:00Z", "plan": plan, "quotas": quotas}
     return f"/surveys/{Client().call('POST', '/surveys', body)['id']}"
+
+
+def regions(count, target):
+    return [{"region": f"r{n}", "household_type": "single", "target": target} for n in range(count)]
 
 
 def add_contractor(survey, rate):
@@ -92,6 +106,15 @@ def interview(reference, interviewer, quota):
         "region": quota["region"],
         "household_type": quota["household_type"],
     }
+
+
+# Spreads interviews with these references over the quotas, and returns their batches.
+def deliver_batches(contractor, survey, quotas, numbers, batch_size):
+    interviews = [
+        interview(str(n), f"i{at // batch_size}", quotas[n % len(quotas)])
+        for at, n in enumerate(numbers)
+    ]
+    return contractor.call("POST", f"{survey}/batches", {"interviews": interviews})["batches"]
 
 
 def record(checker, check, state):
