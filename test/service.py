@@ -10,6 +10,7 @@ from dataclasses import dataclass
 
 ADMIN_TOKEN = "the-admin-token-for-scripts"
 PORT = int(os.environ["PORT"])
+TABLES = ["account", "survey", "quota", "contract", "batch", "interview", "spot_check"]
 
 
 @dataclass
@@ -76,7 +77,7 @@ def sql(statement):
 
 # Postgres does this by itself, about a minute after a table has grown by a tenth.
 def update_statistics():
-    sql("analyze account, survey, quota, contract, batch, interview, spot_check")
+    sql(f"analyze {', '.join(TABLES)}")
 
 
 def add_person(role):
