@@ -98,4 +98,4 @@ A proof can't see what a SQL statement does, so each one stops at the database.
 - That the server's own samples are fair, at first and when they widen. That's counted over about a thousand batches, which would miss a slight bias.
 - The payables and progress queries, against a plain model that has two household types and runs beside another survey.
 
-The tests also race two copies of the server, and send the largest requests.
+The tests also race two copies of the server, send the largest requests, and check that earlier surveys don't slow a new one. They need `psql`.

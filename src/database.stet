@@ -198,5 +198,32 @@ pub Migrations is db.Schema {
           and (new.standing <> 'surplus' or old.standing = 'surplus')
         """,
     ),
+
+    // Postgres takes a survey that's newer than its statistics to have one interview. Given an
+    // index that begins with survey_id, it would read the whole survey to find each quota's
+    // interviews.
+    db.step(
+      "index_by_reference",
+      """
+        create unique index concurrently if not exists by_reference
+          on interview (lower(reference collate "C"), survey_id)
+        """,
+    ).ignorable(),
+    db.step(
+      "replace_delivered_once",
+      "drop index delivered_once; alter index by_reference rename to delivered_once",
+    ).ignorable(),
+
+    // It also takes a new quota or batch to be as large a share of the table as the earlier ones
+    // are, and so would read every survey for each. This has it expect about ten rows instead.
+    db.step(
+      "expect_small_quotas_and_batches",
+      """
+        alter table interview
+          alter quota_id set (n_distinct = -0.1), alter batch_id set (n_distinct = -0.1);
+        alter table spot_check alter batch_id set (n_distinct = -0.1);
+        analyze interview, spot_check
+        """,
+    ).ignorable(),
   ]
 }
