@@ -43,3 +43,14 @@ test "a token ends when it's replaced or revoked" {
     expect manager().post("/accounts/99/token", "").status() == 404
   })
 }
+
+test "ADMIN_TOKEN can't be revoked or replaced, and a manager who tries is told so" {
+  with_server(() => {
+    ana = add_person("ana", "manager").client
+    for reply in [ana.delete("/accounts/1/token"), ana.post("/accounts/1/token", "")] {
+      expect reply.status() == 409 and reply.text_at("code") == "set_by_admin_token"
+    }
+
+    expect manager().get("/accounts").status() == 200
+  })
+}
