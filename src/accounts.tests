@@ -1,5 +1,5 @@
 import keys
-import server/scenarios { anonymous }
+import server/scenarios { TestClient, anonymous }
 import ./scenes { add_person, manager, with_server }
 
 with scenarios
@@ -52,5 +52,47 @@ test "ADMIN_TOKEN can't be revoked or replaced, and a manager who tries is told 
     }
 
     expect manager().get("/accounts").status() == 200
+  })
+}
+
+// The admin's account is the first, and the others are added in this order.
+type Holder = admin | contractor | checker | manager
+type TokenChange = replace(Holder) | revoke(Holder)
+type TokenChanges = List<TokenChange> where it.size <= 6
+
+data Token { holder: Holder, client: TestClient, is_ended: Bool = false }
+
+test "a token works until a manager is told that it's ended, and no longer" (
+  changes: TokenChanges,
+) {
+  set_time_limit(2m)
+  with_server(() => {
+    var tokens: List<Token> = [Token { holder: :admin, client: manager() }]
+    for holder in Holder.all[1..] {
+      tokens.push(Token { holder, client: add_person(holder.name, holder.name).client })
+    }
+
+    ana = add_person("ana", "manager").client
+    for change in changes {
+      (holder, reply) = match change {
+        :replace(whose) => (whose, ana.post("/accounts/{Int(whose) + 1}/token", ""))
+        :revoke(whose) => (whose, ana.delete("/accounts/{Int(whose) + 1}/token"))
+      }
+
+      if holder != :admin or reply.status() != 409 {
+        expect reply.status() == if change is :replace(_) { 201 } else { 204 }
+        for edit token in tokens {
+          if token.holder == holder { token.is_ended = true }
+        }
+      }
+
+      if reply.status() == 201 {
+        tokens.push(Token { holder, client: scenes.with_token("new", reply.text_at("token")) })
+      }
+
+      for token in tokens {
+        expect token.client.get("/surveys").status() == if token.is_ended { 401 } else { 200 }
+      }
+    }
   })
 }
