@@ -17,7 +17,7 @@ It needs Postgres 14 or later to be installed.
     export ADMIN_TOKEN=$(openssl rand -hex 16)
     kit/bin/with-database tmp/main &
 
-That serves http://127.0.0.1:8080, on a development database. In production, build it with `stet release`, and set DATABASE_URL, ADMIN_TOKEN, HOST, PORT, and HOSTS for the names that it answers to. It creates its own tables, and several copies can share them. ADMIN_TOKEN is the first manager's token.
+That serves http://127.0.0.1:8080, on a development database. In production, build it with `stet release`, and set DATABASE_URL, ADMIN_TOKEN, HOST, PORT, and HOSTS for the names that it answers to. It creates its own tables, and several copies can share them. ADMIN_TOKEN is the first manager's only token. To replace it, change that setting and restart every copy.
 
 On an empty database, this takes one interview from order to payment:
 
@@ -47,7 +47,7 @@ On an empty database, this takes one interview from order to payment:
 | Route | Who | What it does |
 |-|-|-|
 | `POST /accounts`, `GET /accounts` | Manager | Adds or lists accounts. A `role` is `manager`, `checker` or `contractor` |
-| `POST /accounts/:id/token` | Manager | Issues a token, and ends the last one. `DELETE` just ends it |
+| `POST /accounts/:id/token` | Manager | Issues a token, and ends the last one. `DELETE` just ends it. For the first manager, both get 409 |
 | `POST /surveys` | Manager | Orders a survey. `opens_at` is now unless it's given, and `plan` is as above |
 | `POST /surveys/:id/contracts` | Manager | Lets a contractor deliver, at a `rate` in NZD for each interview |
 | `GET /surveys`, `GET /surveys/:id` | Everyone | Surveys. Contractors aren't shown the plan |

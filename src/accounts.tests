@@ -1,6 +1,9 @@
 import keys
 import server/scenarios { TestClient, anonymous }
+import server/test_db
 import ./scenes { add_person, manager, with_server }
+import ./database
+import ./main
 
 with scenarios
 with Keys, keys.KeyChecks = scenes.test_keys()
@@ -94,5 +97,18 @@ test "a token works until a manager is told that it's ended, and no longer" (
         expect token.client.get("/surveys").status() == if token.is_ended { 401 } else { 200 }
       }
     }
+  })
+}
+
+test "an upgrade ends a token that was stored for the first manager, and no other" {
+  tokens: Sql = """
+    update account set token_hash = sha256('first');
+    insert into account (name, role, token_hash) values ('ana', 'manager', sha256('second'))
+    """
+
+  // These end with create_account, and the server runs the rest.
+  test_db.run(main.main, database.Migrations.steps[..3], inserts: [tokens], () => {
+    expect scenes.with_token("admin", "first").get("/accounts").status() == 401
+    expect scenes.with_token("ana", "second").get("/accounts").status() == 200
   })
 }

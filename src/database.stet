@@ -225,5 +225,15 @@ pub Migrations is db.Schema {
         analyze interview, spot_check
         """,
     ).ignorable(),
+
+    // The first manager's only token is ADMIN_TOKEN, so changing that setting locks its holder out.
+    db.step(
+      "admin_has_no_stored_token",
+      """
+        update account set token_hash = null where id = 1;
+        alter table account add constraint admin_has_no_stored_token
+          check (id <> 1 or token_hash is null)
+        """,
+    ),
   ]
 }

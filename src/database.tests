@@ -70,6 +70,7 @@ test "the database refuses a write that breaks a rule" {
     )
     expect_refused("check_is_kept", "delete from spot_check where state = 'open'")
     expect_refused("contract_is_final", "update contract set rate = 1")
+    expect_refused("admin_has_no_stored_token", "update account set token_hash = 'x' where id = 1")
   })
 }
 
