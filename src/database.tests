@@ -186,3 +186,20 @@ test "the database refuses a write that would add to a passed batch, or take bac
     )
   })
 }
+
+test "a rate can't be changed by deleting its contract and adding it again" {
+  with_server(() => {
+    work = start_fieldwork([("Otago", 1)])
+    _ = deliver(work.kea.client, work.survey, work_of("a", 1))
+    work.record_all("a", "verified")
+
+    expect_refused(
+      "contract_is_kept",
+      """
+        with gone as (delete from contract returning *)
+        insert into contract select survey_id, contractor_id, 1 from gone
+        """,
+    )
+    expect scenes.manager().get("/surveys/{work.survey}/payables").json_at("total") == "40.00"
+  })
+}
