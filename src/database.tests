@@ -203,3 +203,31 @@ test "a rate can't be changed by deleting its contract and adding it again" {
     expect scenes.manager().get("/surveys/{work.survey}/payables").json_at("total") == "40.00"
   })
 }
+
+// This finds the tables by itself, so it covers any that are added later. Foreign keys don't mind a
+// row that's back by the end of the statement, and it could come back with other values.
+test "no row of a survey's fieldwork can be deleted, even to be added again" {
+  with_server(() => {
+    work = start_fieldwork([("Otago", 1)])
+    _ = deliver(work.kea.client, work.survey, work_of("a", 1))
+    work.record_all("a", "verified")
+
+    tables = test_db.rows("""
+      select table_name::text from information_schema.columns
+      where table_schema = 'public' and (column_name = 'survey_id' or table_name = 'survey')
+      group by table_name order by table_name
+      """)
+      .map(cells => cells[0] else panic("a table has a name"))
+    expect tables.size >= 6
+
+    replaceable = tables.filter(name => {
+      rows = sql.any_name(name)
+      refusal = refusal_of(
+        "with gone as (delete from {rows} returning *) insert into {rows} select * from gone"
+      )
+      not (refusal else "").contains("_is_kept")
+    })
+
+    expect replaceable == []
+  })
+}
