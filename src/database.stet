@@ -235,5 +235,11 @@ pub Migrations is db.Schema {
           check (id <> 1 or token_hash is null)
         """,
     ),
+
+    // A rule about updates misses a row that's deleted and added again, and so does a foreign key.
+    db_rules.on_delete("survey_is_kept", "survey", "false"),
+    db_rules.on_delete("quota_is_kept", "quota", "false"),
+    db_rules.on_delete("contract_is_kept", "contract", "false"),
+    db_rules.on_delete("batch_is_kept", "batch", "false"),
   ]
 }
