@@ -231,3 +231,34 @@ test "no row of a survey's fieldwork can be deleted, even to be added again" {
     expect replaceable == []
   })
 }
+
+// Each of these leaves the rows as if the sample had widened before its batch passed.
+test "a batch that has passed can't gain a failed check, whether it's new or another batch's" {
+  with_server(() => {
+    work = start_fieldwork([("Otago", 9)])
+    _ = deliver(work.kea.client, work.survey, work_of("a", 4) + work_of("b", 4))
+    work.record_all("a", "verified")
+
+    reject_unsampled: Sql = """
+      with unsampled as (select id, batch_id from interview except select interview_id, batch_id from spot_check),
+        lost as (
+          update interview set standing = 'rejected'
+          where id in (select id from unsampled where batch_id = 1) returning id)
+      """
+    expect_refused(
+      "check_precedes_decision",
+      "{reject_unsampled} insert into spot_check select id, 1, 1, 'failed', 4, now() from lost",
+    )
+    expect_refused(
+      "check_stays_with_its_interview",
+      """
+        {reject_unsampled},
+          refilled as (insert into spot_check select id, 2, 1 from unsampled where batch_id = 2)
+        update spot_check set (interview_id, batch_id, state, checker_id, checked_at)
+          = (select id, 1, 'failed', 4, now() from lost)
+        where interview_id = (select min(interview_id) from spot_check where batch_id = 2)
+        """,
+    )
+    expect scenes.manager().get("/surveys/{work.survey}/payables").json_at("total") == "160.00"
+  })
+}
