@@ -90,7 +90,7 @@ A proof can't see what a SQL statement does, so each one stops at the database.
 - A quota is never overfilled. Its places are held by its earliest interviews that haven't been rejected, and none is open while a surplus interview waits.
 - A batch is rejected exactly when its failures reach its survey's limit, or all of it has failed. Otherwise its sample is exactly the plan's size for its interviews and failures, and it has passed exactly when all of that has been checked.
 - An interview is rejected exactly when its batch is, or when its batch has passed and its own check failed.
-- A result, a decision, a rate, a survey's dates and plan, and a quota can't be changed or deleted, and an interview never goes back to surplus. So what's payable stays payable.
+- A result, a decision, a rate, a survey's dates and plan, and a quota can't be changed or deleted, a decided batch gains no check, and an interview never goes back to surplus. So what's payable stays payable.
 
 **Only tested**
 - Who may call each route, the fieldwork dates, and retries after crashes.

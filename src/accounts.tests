@@ -1,9 +1,9 @@
 import keys
 import server/scenarios { TestClient, anonymous }
 import server/test_db
-import ./scenes { add_person, manager, with_server }
 import ./database
 import ./main
+import ./scenes { add_person, manager, with_server }
 
 with scenarios
 with Keys, keys.KeyChecks = scenes.test_keys()

@@ -241,5 +241,17 @@ pub Migrations is db.Schema {
     db_rules.on_delete("quota_is_kept", "quota", "false"),
     db_rules.on_delete("contract_is_kept", "contract", "false"),
     db_rules.on_delete("batch_is_kept", "batch", "false"),
+
+    // A decided batch gains no check, since a failed one would take back a payable interview.
+    db_rules.on_insert(
+      "check_precedes_decision",
+      "spot_check",
+      "exists (select 1 from batch where batch.id = new.batch_id and status = 'checking')",
+    ),
+    db_rules.on_update(
+      "check_stays_with_its_interview",
+      "spot_check",
+      "new.interview_id = old.interview_id",
+    ),
   ]
 }

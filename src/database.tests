@@ -2,8 +2,11 @@
 import keys
 import sql
 import server/db
+import server/db_rules
 import server/scenarios
 import server/test_db
+import ./database
+import ./main
 import ./sampling { Plan }
 import ./scenes { deliver, start_fieldwork, with_server, work_of }
 
@@ -104,7 +107,9 @@ fn add_batch(size: Int, sample: Str, status: Str) -> Sql {
 }
 
 test "the database holds a batch to its survey's plan" {
-  with_server(() => {
+  // `add_batch` writes a decision along with its checks, which another rule would refuse.
+  steps = database.Migrations.steps + [db_rules.drop("check_precedes_decision")]
+  test_db.run(main.main, steps, () => {
     _ = start_fieldwork([("Otago", 1000)], Plan { sample_percent: 25, min_sample: 2, reject_at: 3 })
     _ = scenes.order_survey([("Otago", 1)], Plan { sample_percent: 1, min_sample: 9, reject_at: 1 })
     for (size, sample, status) in [
