@@ -83,7 +83,7 @@ A proof can't see what a SQL statement does, so each one stops at the database.
 - **The sample's secrecy.** Only five routes reach the stored checks, and three of those take a checker or a manager. `GET /batches/:id/sample` reads none for a contractor until it has found the batch decided, and the reply to an accepted delivery is settled before its sample is drawn. That relies on `checks` and `Turn.checks` in src/access.stet being the only ways to that table. It's only tested that withdrawn checks stay hidden, and that no other row or refusal gives the sample away.
 - **Quotas.** A delivered interview is matched to a quota of its own region and household type, and is refused for having no quota only if there's none. Saving that match is only tested.
 - **Payment.** A contractor's amount is their rate times the number of their interviews that hold a place and whose batch has passed, and the total is the sum of those amounts. That's from the query's rows to the reply. The query, which counts interviews by contractor, status and standing, is only tested.
-- **Quotas at risk.** While fieldwork is open, a quota is at risk exactly when the share of it that has passed is less than the share of the time that has gone. It's `secure` exactly when enough have passed. Its line counts only its own interviews, and `?at_risk=true` leaves out none that's at risk. That too is from the query's rows to the reply, and the query, which counts interviews by quota, status, standing and check, is only tested.
+- **Quotas at risk.** While fieldwork is open, a quota is at risk exactly when the share of it that has passed is less than the share of the time that has gone. It's `behind` exactly when that would still be so if all that's being checked passed. It's `secure` exactly when enough have passed. Its line counts only its own interviews, and `?at_risk=true` leaves out none that's at risk. That too is from the query's rows to the reply, and the query, which counts interviews by quota, status, standing and check, is only tested.
 
 **Checked by the database** at every commit, whichever route or program wrote:
 - A reference is delivered once in a survey. Its interview stays in one batch and one quota, and is never deleted.

@@ -53,6 +53,13 @@ fn Supply.outlook(self, period: Period, now: Moment) -> Outlook {
         < @target * (now.micros() - period.opens_at.micros()))
   }
 
+  // A manager is told to find more interviews exactly when those being checked wouldn't be enough.
+  claim if period.opens_at <= now < period.closes_at {
+    (result == :behind)
+      == ((@passed + @checking) * (period.closes_at.micros() - period.opens_at.micros())
+        < @target * (now.micros() - period.opens_at.micros()))
+  }
+
   // A manager is never told that a quota is secure while a rejection could leave it short, or that
   // it's missed while it could still be filled.
   claim (result == :secure) == (@passed >= @target)
