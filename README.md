@@ -78,11 +78,11 @@ In a progress report, `due` is how many interviews a quota needs by now, at an e
 A proof can't see what a SQL statement does, so each one stops at the database.
 
 **Proved**
-- **Checking.** A batch passes only when its whole sample has been checked, and that sample is at least the plan's size. Unchecked interviews pass only if most of the sample was verified. A batch is rejected exactly when its failures reach the plan's limit, or all of it has failed. Any other failure widens the sample, unless the whole batch is in it. That's for any counts. The database checks the stored outcome, below.
+- **Checking.** A batch passes only when its whole sample has been checked, and that sample is at least the plan's size. Unchecked interviews pass only if most of the sample was verified. A batch is rejected exactly when its failures reach the plan's limit, or all of it has failed. Any other failure widens the sample, unless the whole batch is in it. Counting a batch's checks and saving its outcome aren't proved, but the database checks the outcome, below.
 - **The draw.** It has the size that was asked for, and takes no interview twice. It rolls the system's dice once for each pick, and different rolls give different picks, so every sample is as likely as any other if the dice are fair. That it's handed all of a batch's undrawn interviews, and that its picks are what's saved, is only tested.
 - **The sample's secrecy.** Only five routes reach the stored checks, and three of those take a checker or a manager. `GET /batches/:id/sample` reads none for a contractor until it has found the batch decided, and the reply to an accepted delivery is settled before its sample is drawn. That relies on `checks` and `Turn.checks` in src/access.stet being the only ways to that table. It's only tested that withdrawn checks stay hidden, and that no other row or refusal gives the sample away.
 - **Quotas.** A delivered interview is matched to a quota of its own region and household type, and is refused for having no quota only if there's none. Saving that match is only tested.
-- **Payment.** A contractor's amount is their rate times the number of their interviews that hold a place and whose batch has passed, and the total is the sum of those amounts. That's from the query's rows to the reply. The query, which counts interviews by contractor, status and standing, is only tested.
+- **Payment.** A contractor's amount is their rate times the number of their interviews that hold a place and whose batch has passed, and the total is the sum of those amounts. That's from the queries' rows to the reply. The queries, which read the rates and count the interviews, are only tested.
 - **Quotas at risk.** While fieldwork is open, a quota is at risk exactly when the share of it that has passed is less than the share of the time that has gone. It's `behind` exactly when that would still be so if all that's being checked passed. It's `secure` exactly when enough have passed. Its line counts only its own interviews, and `?at_risk=true` leaves out none that's at risk. That too is from the query's rows to the reply, and the query, which counts interviews by quota, status, standing and check, is only tested.
 
 **Checked by the database** at every commit, whichever route or program wrote:
@@ -94,7 +94,7 @@ A proof can't see what a SQL statement does, so each one stops at the database.
 
 **Only tested**
 - Who may call each route, the fieldwork dates, and retries after crashes.
-- That no reply to a contractor depends on which interviews were drawn, on a check of an undecided batch, or on a rival's rate or references. These tests play a scene in two worlds and compare the replies, but not how long they take. A contractor is meant to learn that a reference is taken, and can guess that a very small batch is all sampled.
+- That no reply to a contractor depends on which interviews were drawn, on a check of an undecided batch, or on a rival's rate or references. These tests play a scene in two worlds and compare the replies, but not how long they take. A contractor is meant to learn that a reference is taken, can guess that a very small batch is all sampled, and can work out the plan from their decided samples.
 - That the server's own samples are fair, at first and when they widen. That's counted over about a thousand batches, which would miss a slight bias.
 - The payables and progress queries, against a plain model that has two household types and runs beside another survey.
 
