@@ -14,7 +14,7 @@ import ./access { Checker, Turn }
 import ./batches { Batch, Status }
 import ./places
 import ./samples { CheckState }
-import ./sampling { Plan, Tally }
+import ./sampling { Count, Plan, Tally }
 import ./surveys
 
 pub fn add_routes(edit router: http.Router<Text>) {
@@ -68,18 +68,19 @@ fn record_result(checker: Checker, edit tx: Tx, interview_id: Int, new: NewResul
   Recorded { state, batch_id: check.batch_id, batch_status: advance(edit tx, turn, plan, batch) }
 }
 
-data Counts is Row { sampled: sampling.Count, verified: sampling.Count, failed: sampling.Count }
+data Counts is Row { sampled: Count, verified: Count, failed: Count, unreachable: Count }
 
 // Takes the plan's next step for the batch, and returns its status afterward.
 fn advance(edit tx: Tx, turn: Turn, plan: Plan, batch: Batch) -> Status {
-  Counts { sampled, verified, failed } = row.required(tx.one<Counts>("""
+  Counts { sampled, verified, failed, unreachable } = row.required(tx.one<Counts>("""
     select count(*) as sampled,
       count(*) filter (where state = 'verified') as verified,
-      count(*) filter (where state = 'failed') as failed
+      count(*) filter (where state = 'failed') as failed,
+      count(*) filter (where state = 'unreachable') as unreachable
     from {turn.checks()} where batch_id = {batch.id}
     """))
 
-  match plan.next_step(Tally { size: batch.size, sampled, verified, failed }) {
+  match plan.next_step(Tally { size: batch.size, sampled, verified, failed, unreachable }) {
     :wait => :checking
     :draw(count) => {
       samples.draw(edit tx, turn, Map.of_pairs([(batch.id.value, count)]))

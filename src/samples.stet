@@ -28,7 +28,7 @@ data NewCheck is Row { interview_id: Int, batch_id: Int, survey_id: Int }
 pub fn draw_first(edit tx: Tx, turn: Turn, plan: Plan, delivered: [Batch]) {
   var counts = Map<Int, Int>()
   for batch in delivered {
-    unchecked = Tally { size: batch.size, sampled: 0, verified: 0, failed: 0 }
+    unchecked = Tally { size: batch.size, sampled: 0, verified: 0, failed: 0, unreachable: 0 }
     :draw(count) = plan.next_step(unchecked) else panic("a new batch is always sampled")
     counts[batch.id.value] = count
   }

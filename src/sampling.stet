@@ -20,65 +20,96 @@ pub data Plan is Json, Row {
 }
 
 // How far the checking of one batch has come.
-pub data Tally { size: Count, sampled: Count, verified: Count, failed: Count }
-  where size >= 1 and verified + failed <= sampled <= size
+pub data Tally { size: Count, sampled: Count, verified: Count, failed: Count, unreachable: Count }
+  where size >= 1 and verified + failed + unreachable <= sampled <= size
 
 pub type Step = draw(Int) | wait | pass | reject
 
 // The first sample is the plan's share of the batch, rounded up, and each failure adds as many
-// again.
-fn Plan.sample_size(self, size: Count, failed: Count) -> Int {
+// again. Each unreachable household adds one, until there are as many as the first sample had. Then
+// the whole batch is sampled, so that invented households can't escape by never answering.
+fn Plan.sample_size(self, size: Count, failed: Count, unreachable: Count) -> Int {
+  spec is_suspect = unreachable >= @min_sample and unreachable * 100 >= size * @sample_percent
+
   claim result <= size
-  claim result >= min(size, @min_sample * (1 + failed))
-  claim result == size or result * 100 >= size * @sample_percent * (1 + failed)
+  claim result >= min(size, @min_sample * (1 + failed) + unreachable)
+  claim result == size or (result - unreachable) * 100 >= size * @sample_percent * (1 + failed)
+  claim if is_suspect { result == size }
 
   // Checkers aren't sent to more households than the plan asks, apart from rounding.
-  claim result <= @min_sample * (1 + failed)
-    or result * 100 < (size * @sample_percent + 100) * (1 + failed)
+  claim is_suspect
+    or result - unreachable <= @min_sample * (1 + failed)
+    or (result - unreachable) * 100 < (size * @sample_percent + 100) * (1 + failed)
 
   first = max((size * @sample_percent).ceil_div(100), @min_sample)
-  min(first * (1 + failed), size)
+  if unreachable >= first { size } else { min(first * (1 + failed) + unreachable, size) }
 }
 
 // Says what happens to a batch next. It's asked on delivery, and again after each check.
 pub fn Plan.next_step(self, tally: Tally) -> Step {
-  // A batch is rejected exactly when it reaches the plan's limit, or all of it has failed.
-  claim (result is :reject) == (tally.failed >= @reject_at or tally.failed == tally.size)
+  // A batch is rejected exactly when its failures reach the plan's limit, or all of it has failed
+  // or is unreachable.
+  claim (result is :reject)
+    == (tally.failed >= @reject_at or tally.failed + tally.unreachable == tally.size)
 
   // A batch passes only on a fully checked sample that's as large as the plan asks.
   claim if result is :pass {
-    tally.verified + tally.failed == tally.sampled
+    tally.verified + tally.failed + tally.unreachable == tally.sampled
       and tally.sampled >= min(tally.size, @min_sample)
       and tally.sampled * 100 >= tally.size * @sample_percent
   }
 
-  // Nobody is paid for a batch with nothing verified, or for unchecked work when half of its sample
-  // has failed.
+  // Nobody is paid for a batch with nothing verified.
   claim if result is :pass { tally.verified >= 1 }
-  claim if result is :pass and tally.sampled < tally.size { tally.verified > tally.failed }
 
-  // A batch never gets stuck: it waits only for an open check, and draws only what's there.
-  claim if result is :wait { tally.verified + tally.failed < tally.sampled }
-  claim if result is :draw(count) { 1 <= count <= tally.size - tally.sampled }
-
-  // A draw brings the sample to exactly the plan's size, which `failure_has_an_effect` starts from.
-  claim if result is :draw(count) {
-    tally.sampled + count == @sample_size(tally.size, tally.failed)
+  // Nobody is paid for unchecked work unless checkers reached as many households as the plan asks,
+  // and verified more than half of the whole sample.
+  claim if result is :pass and tally.sampled < tally.size {
+    tally.verified + tally.failed >= @min_sample * (1 + tally.failed)
+      and (tally.verified + tally.failed) * 100 >= tally.size * @sample_percent * (1 + tally.failed)
+      and tally.verified * 2 > tally.sampled
   }
 
-  if tally.failed >= min(@reject_at, tally.size) { return :reject }
+  // A batch never gets stuck: it waits only for an open check, and draws only what's there.
+  claim if result is :wait {
+    tally.verified + tally.failed + tally.unreachable < tally.sampled
+  }
 
-  wanted = @sample_size(tally.size, tally.failed)
+  claim if result is :draw(count) { 1 <= count <= tally.size - tally.sampled }
+
+  // A draw brings the sample to exactly the plan's size, which the two proofs below start from.
+  claim if result is :draw(count) {
+    tally.sampled + count == @sample_size(tally.size, tally.failed, tally.unreachable)
+  }
+
+  unconfirmed = tally.failed + tally.unreachable
+  if tally.failed >= @reject_at or unconfirmed == tally.size { return :reject }
+
+  wanted = @sample_size(tally.size, tally.failed, tally.unreachable)
   if tally.sampled < wanted { return :draw(wanted - tally.sampled) }
-  if tally.verified + tally.failed < tally.sampled { :wait } else { :pass }
+  if tally.verified + unconfirmed < tally.sampled { :wait } else { :pass }
 }
 
 // A new failure rejects the batch or widens its sample, unless all of the batch is in it already.
 pub proof fn failure_has_an_effect(plan: Plan, after: Tally) {
   require after.failed >= 1 and after.sampled < after.size
-  require after.sampled == plan.sample_size(after.size, after.failed - 1)
+  require after.sampled == plan.sample_size(after.size, after.failed - 1, after.unreachable)
 
   claim plan.next_step(after) is :reject | :draw(_)
+}
+
+// If any of the batch is left, a new unreachable result draws one more. The one that makes them as
+// many as the first sample draws all the rest.
+pub proof fn unreachable_is_replaced(plan: Plan, after: Tally) {
+  require after.unreachable >= 1 and after.sampled < after.size and after.failed < plan.reject_at
+  require after.sampled == plan.sample_size(after.size, after.failed, after.unreachable - 1)
+
+  claim plan.next_step(after)
+    == if after.unreachable < plan.sample_size(after.size, 0, 0) {
+      Step.draw(1)
+    } else {
+      Step.draw(after.size - after.sampled)
+    }
 }
 
 // Picks `count` of the candidates, each as likely as any other. It uses the system's randomness and

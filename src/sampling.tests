@@ -1,5 +1,12 @@
-fn step(size: Count, sampled: Count, verified: Count, failed: Count, plan: Plan = Plan {}) -> Step {
-  plan.next_step(Tally { size, sampled, verified, failed })
+fn step(
+  size: Count,
+  sampled: Count,
+  verified: Count,
+  failed: Count,
+  plan: Plan = Plan {},
+  unreachable: Count = 0,
+) -> Step {
+  plan.next_step(Tally { size, sampled, verified, failed, unreachable })
 }
 
 test "the first sample is a tenth, rounded up, and at least three" {
@@ -29,6 +36,29 @@ test "a lenient plan widens again, as far as the batch goes" {
 
 test "a batch that has wholly failed is rejected, even below the limit" {
   expect step(1, sampled: 1, verified: 0, failed: 1) == :reject
+}
+
+test "an unreachable household is replaced by one more, and isn't a failure" {
+  strict = Plan { reject_at: 1 }
+  expect step(40, sampled: 4, verified: 3, failed: 0, strict, unreachable: 1) == :draw(1)
+  expect step(40, sampled: 5, verified: 3, failed: 0, strict, unreachable: 1) == :wait
+  expect step(40, sampled: 5, verified: 4, failed: 0, strict, unreachable: 1) == :pass
+  expect step(3, sampled: 3, verified: 2, failed: 0, strict, unreachable: 1) == :pass
+}
+
+test "as many unreachable households as the first sample draw the whole batch" {
+  expect step(40, sampled: 6, verified: 0, failed: 0, unreachable: 3) == :draw(1)
+  expect step(40, sampled: 7, verified: 3, failed: 0, unreachable: 4) == :draw(33)
+
+  // It's still the first sample that counts once a failure has widened it.
+  expect step(40, sampled: 11, verified: 0, failed: 1, unreachable: 4) == :draw(29)
+}
+
+test "a batch with nothing left to verify is rejected" {
+  expect step(1, sampled: 1, verified: 0, failed: 0, unreachable: 1) == :reject
+  expect step(40, sampled: 40, verified: 0, failed: 1, unreachable: 38) == :wait
+  expect step(40, sampled: 40, verified: 0, failed: 1, unreachable: 39) == :reject
+  expect step(40, sampled: 40, verified: 1, failed: 1, unreachable: 38) == :pass
 }
 
 test "a draw has no repeats, and only candidates" (size: u8, count: u8) {
