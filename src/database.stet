@@ -253,5 +253,63 @@ pub Migrations is db.Schema {
       "spot_check",
       "new.interview_id = old.interview_id",
     ),
+
+    // A household may be unreachable. Each new rule is added before the one that it replaces is
+    // dropped, and the two agree until the last of these steps allows that result.
+    db_rules.always(
+      "rejections_follow_decisions_v2",
+      "interview",
+      """
+        (standing = 'rejected') = (
+          exists (select 1 from batch where batch.id = interview.batch_id and status = 'rejected')
+          or exists (select 1 from batch where batch.id = interview.batch_id and status = 'passed')
+            and exists (
+              select 1 from spot_check
+              where interview_id = interview.id and state in ('failed', 'unreachable')))
+        """,
+    ),
+    db_rules.drop("rejections_follow_decisions"),
+    db_rules.always(
+      "batch_follows_its_plan_v2",
+      "batch",
+      """
+        (select case
+          when count(*) filter (where c.state = 'failed') >= s.reject_at
+              or count(*) filter (where c.state in ('failed', 'unreachable')) = batch.size
+            then batch.status = 'rejected' and not bool_or(c.state = 'open')
+          else
+            batch.status = case when bool_or(c.state = 'open') then 'checking' else 'passed' end
+            and not bool_or(c.state = 'withdrawn')
+            and count(*) = case
+              when count(*) filter (where c.state = 'unreachable')
+                  >= greatest(s.min_sample, ceil(batch.size * s.sample_percent / 100.0))
+                then batch.size
+              else least(
+                batch.size,
+                greatest(s.min_sample, ceil(batch.size * s.sample_percent / 100.0))
+                  * (1 + count(*) filter (where c.state = 'failed'))
+                  + count(*) filter (where c.state = 'unreachable'))
+              end
+          end
+        from survey s, spot_check c
+        where s.id = batch.survey_id and c.survey_id = batch.survey_id and c.batch_id = batch.id
+        group by s.id)
+        """,
+    ),
+    db_rules.drop("batch_follows_its_plan"),
+
+    // An older build can't read such a check, or decide its batch.
+    db.step(
+      "allow_unreachable",
+      """
+        alter table spot_check
+          drop constraint spot_check_state_check,
+          add constraint spot_check_state_check
+            check (state in ('open', 'verified', 'failed', 'unreachable', 'withdrawn')),
+          drop constraint spot_check_check,
+          add constraint spot_check_check
+            check ((state in ('verified', 'failed', 'unreachable')) = (checker_id is not null))
+        """,
+    ).block_rollback(),
   ]
 }

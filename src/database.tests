@@ -78,8 +78,8 @@ test "the database refuses a write that breaks a rule" {
 }
 
 // Adds a batch for Kea, with its interviews. `sample` has a letter for each check: o for open, v
-// for verified, f for failed and w for withdrawn. The quota has to have room for all of the
-// interviews.
+// for verified, f for failed, u for unreachable and w for withdrawn. The quota has to have room for
+// all of the interviews.
 fn add_batch(size: Int, sample: Str, status: Str) -> Sql {
   """
     with b as (
@@ -88,20 +88,21 @@ fn add_batch(size: Int, sample: Str, status: Str) -> Sql {
     ), work as (
       select nextval('interview_id_seq') as id, b.id as batch_id, b.status,
         case substr({sample}, n, 1)
-          when 'o' then 'open' when 'v' then 'verified' when 'f' then 'failed' when 'w' then 'withdrawn'
+          when 'o' then 'open' when 'v' then 'verified' when 'f' then 'failed'
+          when 'u' then 'unreachable' when 'w' then 'withdrawn'
         end as state
       from b, generate_series(1, {size}::int) n
     ), i as (
       insert into interview (id, survey_id, batch_id, quota_id, reference, standing)
       select id, 1, batch_id, 1, id::text,
-        case when status = 'rejected' or status = 'passed' and state = 'failed'
+        case when status = 'rejected' or status = 'passed' and state in ('failed', 'unreachable')
           then 'rejected' else 'placed' end
       from work
     )
     insert into spot_check (interview_id, batch_id, survey_id, state, checker_id, checked_at)
     select id, batch_id, 1, state,
-      case when state in ('verified', 'failed') then 4 end,
-      case when state in ('verified', 'failed') then now() end
+      case when state in ('verified', 'failed', 'unreachable') then 4 end,
+      case when state in ('verified', 'failed', 'unreachable') then now() end
     from work where state is not null
     """
 }
@@ -122,6 +123,13 @@ test "the database holds a batch to its survey's plan" {
       (5, "ffvvv", "passed"),
       (9, "fffvwwwww", "rejected"),
       (2, "ff", "rejected"),
+      (9, "uooo", "checking"),
+      (9, "uuvvv", "passed"),
+      (20, "fuvvvvvvvvv", "passed"),
+      (9, "uuuoooooo", "checking"),
+      (3, "uuv", "passed"),
+      (3, "ufu", "rejected"),
+      (9, "ufffwww", "rejected"),
     ] {
       expect refusal_of(add_batch(size, sample, status)) is none
     }
@@ -140,9 +148,33 @@ test "the database holds a batch to its survey's plan" {
       (9, "oooo", "checking"),       // Too many were.
       (9, "oow", "checking"),        // A check was dropped.
       (9, "vvv", "checking"),        // It has nothing left to wait for.
+      (9, "uvv", "passed"),          // The unreachable one wasn't replaced.
+      (9, "uooooo", "checking"),     // It widened the sample as a failure does.
+      (9, "uuuvvv", "passed"),       // As many as the first sample didn't draw the rest.
+      (9, "uuooooooo", "checking"),  // Fewer did.
+      (9, "ffuwwwwww", "rejected"),  // It was counted as a failure.
+      (2, "uu", "checking"),         // It has nothing left to verify.
     ] {
       expect_refused("batch_follows_its_plan", add_batch(size, sample, status))
     }
+  })
+}
+
+test "the database doesn't let an unreachable interview keep its place in a passed batch" {
+  with_server(() => {
+    work = start_fieldwork([("Otago", 9)])
+    _ = deliver(work.kea.client, work.survey, work_of("a", 2))
+    _ = work.record(work.open_checks()[0], "verified")
+
+    expect_refused(
+      "rejections_follow_decisions",
+      """
+        with checked as (
+          update spot_check set state = 'unreachable', checker_id = 4, checked_at = now()
+          where state = 'open')
+        update batch set status = 'passed'
+        """,
+    )
   })
 }
 
