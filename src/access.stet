@@ -215,7 +215,7 @@ pub fn checks(user: User) -> sql.Rows<Checks> {
   rows = Checks.rows().read_only()
   if user.is_office() { return rows }
   rows.where("""
-    state in ('verified', 'failed') and exists (
+    state in ('verified', 'failed', 'unreachable') and exists (
       select 1 from {batches(user)} own
       where own.id = spot_check.batch_id and own.status <> 'checking')
     """)

@@ -23,6 +23,7 @@ fn set_up_contractor(name: Str) -> Customer {
   work = Fieldwork { survey, kea: contractor, tui: contractor, checker }
   work.record_all("{name}-a", "verified")
   work.record_all("{name}-b", "failed")
+  _ = work.record_next("{name}-c", "unreachable")
   for path in [
     "/surveys/{survey}/batches",
     "/batches/{batch}/interviews",

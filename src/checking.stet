@@ -1,8 +1,8 @@
 // Checkers record what they found, and each result may widen a sample or decide its batch.
 //
-// Nothing that a contractor can see changes until the batch is decided. So an interview that fails
-// its check keeps its standing until then, since losing it would give away part of the sample, and
-// that more checks are coming.
+// Nothing that a contractor can see changes until the batch is decided. So an interview that has
+// failed or is unreachable keeps its standing until then, since losing it would give away part of
+// the sample, and that more checks are coming.
 import error
 import json { Json }
 import sql { Row }
@@ -21,7 +21,7 @@ pub fn add_routes(edit router: http.Router<Text>) {
   router.change("PUT /checks/:interview_id", record_result)
 }
 
-type Finding = verified | failed
+type Finding = verified | failed | unreachable
 
 data NewResult is Json { state: Finding }
 data Recorded is Json { state: CheckState, batch_id: Int, batch_status: Status }
@@ -45,6 +45,7 @@ fn record_result(checker: Checker, edit tx: Tx, interview_id: Int, new: NewResul
   state: CheckState = match new.state {
     :verified => :verified
     :failed => :failed
+    :unreachable => :unreachable
   }
 
   if earlier == state {
@@ -97,13 +98,15 @@ fn advance(edit tx: Tx, turn: Turn, plan: Plan, batch: Batch) -> Status {
   }
 }
 
-// An interview that failed its own check is rejected, even though its batch passes.
+// An interview that its own check didn't confirm is rejected, even though its batch passes.
 fn pass(edit tx: Tx, turn: Turn, batch: Batch) {
   tx.must_change("update {turn.batches()} set status = 'passed' where id = {batch.id}")
-  failed = tx.all<Int>(
-    "select interview_id from {turn.checks()} where batch_id = {batch.id} and state = 'failed'"
-  )
-  places.reject(edit tx, turn, failed)
+  unconfirmed = tx.all<Int>("""
+    select interview_id from {turn.checks()}
+    where batch_id = {batch.id} and state in ('failed', 'unreachable')
+    """)
+
+  places.reject(edit tx, turn, unconfirmed)
 }
 
 fn reject(edit tx: Tx, turn: Turn, batch: Batch) {

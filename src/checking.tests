@@ -1,7 +1,9 @@
 import keys
 import tasks
-import server/scenarios
-import ./scenes { Fieldwork, deliver, manager, references, start_fieldwork, with_server, work_of }
+import server/scenarios { TestClient }
+import ./scenes {
+  Fieldwork, deliver, manager, references, start_at_one_rate, start_fieldwork, with_server, work_of,
+}
 
 with scenarios
 with keys.Keys, KeyChecks = scenes.test_keys()
@@ -137,5 +139,149 @@ test "when checkers disagree at the same moment, one result stands" {
     (check, states) = (work.open_checks()[0], ["verified", "failed"])
     statuses = tasks.map_index(2, at => work.record(check, states[at]).status())
     expect (statuses[0], statuses[1], references("placed")) is (200, 409, "a1") | (409, 200, "")
+  })
+}
+
+// ## Unreachable households
+
+// Delivers one interviewer's work for Kea, and returns the batch's id.
+fn deliver_batch(work: Fieldwork, interviewer: Str, size: Size) -> Int {
+  deliver(work.kea.client, work.survey, work_of(interviewer, size)).int_at("batches.0.id")
+}
+
+// Returns this field of each item in a list.
+fn fields(client: TestClient, path: Str, field: Str) -> List<Text> {
+  reply = client.get(path)
+  List.filled_by(reply.int_at("items.size"), at => reply.text_at("items.{at}.{field}"))
+}
+
+fn sample_size(batch: Int) -> Int {
+  manager().get("/batches/{batch}/sample").int_at("items.size")
+}
+
+fn progress_count(work: Fieldwork, name: Str) -> Int {
+  manager().get("/surveys/{work.survey}/progress").int_at("quotas.0.{name}")
+}
+
+test "another interview is drawn for an unreachable one, which isn't paid for" {
+  with_server(() => {
+    work = start_at_one_rate()
+    id = deliver_batch(work, "a", 20)
+    lost = work.open_checks()[0]
+    reply = work.record(lost, "unreachable")
+    expect reply.status() == 200 and reply.text_at("state") == "unreachable"
+    expect reply.text_at("batch_status") == "checking" and work.open_checks().size == 3
+    expect progress_count(work, "checking") == 19 and progress_count(work, "open") == 0
+
+    kea = work.kea.client
+    expect fields(kea, "/batches/{id}/interviews", "standing").count(each => each == "placed") == 20
+    expect kea.get("/batches/{id}/sample").status() == 403
+
+    expect List.filled_by(3, _ => work.record_next("a", "verified"))
+      == ["checking", "checking", "passed"]
+    expect work.owed_to(work.kea) == "760.00" and references("rejected") == lost.reference
+    expect progress_count(work, "passed") == 19 and progress_count(work, "open") == 1
+    expect fields(kea, "/batches/{id}/sample", "state").sorted()
+      == ["unreachable", "verified", "verified", "verified"]
+  })
+}
+
+test "an unreachable interview's place goes to a rival's passed surplus" {
+  with_server(() => {
+    work = start_at_one_rate(target: 3)
+    _ = deliver_batch(work, "a", 3)
+    _ = deliver(work.tui.client, work.survey, work_of("b", 3))
+    work.record_all("b", "verified")
+
+    expect ["verified", "unreachable", "verified"].map(state => work.record_next("a", state))
+      == ["checking", "checking", "passed"]
+    expect references("placed") == "a1 a3 b1"
+    expect work.owed_to(work.kea) == "80.00" and work.owed_to(work.tui) == "40.00"
+  })
+}
+
+test "as many unreachable households as the first sample have the whole batch checked" {
+  with_server(() => {
+    work = start_at_one_rate()
+    id = deliver_batch(work, "a", 20)
+    sizes = work.open_checks().map(check => {
+      expect work.record(check, "unreachable").text_at("batch_status") == "checking"
+      sample_size(id)
+    })
+
+    expect sizes == [4, 5, 20] and work.open_checks().size == 17
+    work.record_all("a", "verified")
+    expect work.owed_to(work.kea) == "680.00"
+  })
+}
+
+test "a failure and an unreachable household each add to the sample, in either order" {
+  states = each(["failed", "unreachable"], ["unreachable", "failed"])
+  is_rest_verified = each(true, false)
+  with_server(() => {
+    work = start_at_one_rate()
+    id = deliver_batch(work, "a", 20)
+    for state in states { expect work.record_next("a", state) == "checking" }
+    expect sample_size(id) == 7 and work.open_checks().size == 5
+
+    if is_rest_verified {
+      work.record_all("a", "verified")
+      expect work.owed_to(work.kea) == "720.00"
+    } else {
+      expect work.record_next("a", "failed") == "rejected" and progress_count(work, "open") == 20
+    }
+  })
+}
+
+test "a small batch passes only if some of it is verified" {
+  with_server(() => {
+    work = start_at_one_rate()
+    for at, interviewer in ["a", "b", "c"] { _ = deliver_batch(work, interviewer, at + 1) }
+
+    expect work.record_next("a", "unreachable") == "rejected"
+    expect ["failed", "unreachable"].map(state => work.record_next("b", state))
+      == ["checking", "rejected"]
+    expect ["unreachable", "unreachable", "verified"].map(state => work.record_next("c", state))
+      == ["checking", "checking", "passed"]
+    expect work.owed_to(work.kea) == "40.00" and progress_count(work, "open") == 19
+  })
+}
+
+test "an unreachable result is final, and can't replace another or a withdrawn check" {
+  with_server(() => {
+    work = start_at_one_rate()
+    id = deliver_batch(work, "a", 20)
+    [lost, verified, failed] = work.open_checks() else panic("the first sample has three")
+    for _ in 0..2 { expect work.record(lost, "unreachable").status() == 200 }
+    expect sample_size(id) == 4
+
+    _ = work.record(verified, "verified")
+    _ = work.record(failed, "failed")
+    withdrawn = work.open_checks()[1]
+    for (check, state) in [
+      (lost, "verified"),
+      (lost, "failed"),
+      (verified, "unreachable"),
+      (failed, "unreachable"),
+    ] {
+      reply = work.record(check, state)
+      expect reply.status() == 409 and reply.text_at("code") == "already_checked"
+    }
+
+    expect work.record_next("a", "failed") == "rejected"
+    reply = work.record(withdrawn, "unreachable")
+    expect reply.status() == 409 and reply.text_at("code") == "withdrawn"
+  })
+}
+
+test "unreachable results that arrive at once, each sent twice, are each replaced once" {
+  count = each(2, 3)
+  with_server(() => {
+    work = start_at_one_rate()
+    id = deliver_batch(work, "a", 20)
+    sample = work.open_checks()
+    statuses = tasks.map_index(count * 2, at => work.record(sample[at / 2], "unreachable").status())
+    expect statuses.all(status => status == 200)
+    expect sample_size(id) == if count == 2 { 5 } else { 20 }
   })
 }

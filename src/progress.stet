@@ -118,13 +118,14 @@ fn Quota.progress(self, groups: [Group], period: Period, now: Moment) -> QuotaPr
   claim result.passed
     == total(groups, group => group.status == :passed and group.standing != :rejected)
 
-  // An interview that has failed its check keeps its standing until its batch is decided, but it's
-  // sure to be rejected, so it isn't counted on.
+  // An interview that has failed or is unreachable keeps its standing until its batch is decided,
+  // but it's sure to be rejected, so it isn't counted on.
   claim result.checking == total(
     groups,
     group => group.status == :checking
       and group.standing != :rejected
-      and group.check_state != :failed,
+      and group.check_state != :failed
+      and group.check_state != :unreachable,
   )
 
   // The manager is told of the risk that those counts show.
@@ -146,7 +147,8 @@ fn Quota.progress(self, groups: [Group], period: Period, now: Moment) -> QuotaPr
     }
 
     if group.status == :passed { passed += group.interviews }
-    if group.status == :checking and group.check_state != :failed { checking += group.interviews }
+    is_lost = group.check_state is some(:failed | :unreachable)
+    if group.status == :checking and not is_lost { checking += group.interviews }
   }
 
   outlook = Supply { target: @target, passed, checking }.outlook(period, now)

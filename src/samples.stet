@@ -17,7 +17,7 @@ pub fn add_routes(edit router: http.Router<Text>) {
 }
 
 // A check is withdrawn if its batch is rejected before anyone gets to it.
-pub type CheckState = open | verified | failed | withdrawn
+pub type CheckState = open | verified | failed | unreachable | withdrawn
 pub CheckState is Json
 pub CheckState is Row
 

@@ -73,11 +73,20 @@ pub fn start_fieldwork(targets: [(Str, Int)], plan: Plan = Plan {}) -> Fieldwork
   start_with_quotas(singles(targets), plan)
 }
 
-pub fn start_with_quotas(quotas: [Quota], plan: Plan = Plan {}) -> Fieldwork {
+// The same with one quota and the default plan, and with both contractors at $40.00.
+pub fn start_at_one_rate(target: Int = 20) -> Fieldwork {
+  start_with_quotas(singles([("Otago", target)]), tui_rate: "40.00")
+}
+
+pub fn start_with_quotas(
+  quotas: [Quota],
+  plan: Plan = Plan {},
+  tui_rate: Str = "55.50",
+) -> Fieldwork {
   survey = order_quotas(quotas, plan).int_at("id")
   (kea, tui) = (add_person("kea", "contractor"), add_person("tui", "contractor"))
   expect add_contract(survey, kea, "40.00").status() == 201
-  expect add_contract(survey, tui, "55.50").status() == 201
+  expect add_contract(survey, tui, tui_rate).status() == 201
   Fieldwork { survey, kea, tui, checker: add_person("cho", "checker") }
 }
 
@@ -137,4 +146,14 @@ pub fn Fieldwork.record_all(self, interviewer: Str, state: Str) {
   while @open_checks_of(interviewer).first() is some(check) {
     expect @record(check, state).status() == 200
   }
+}
+
+// Records one finding for the first of an interviewer's open checks, and returns the batch's
+// status.
+pub fn Fieldwork.record_next(self, interviewer: Str, state: Str) -> Text {
+  @record(@open_checks_of(interviewer)[0], state).text_at("batch_status")
+}
+
+pub fn Fieldwork.owed_to(self, contractor: Person) -> Text {
+  contractor.client.get("/surveys/{@survey}/payables").json_at("total")
 }
