@@ -74,6 +74,25 @@ test "a contractor can't tell what a check found, or that the sample was widened
   })
 }
 
+// The first two add to the sample, and the third draws the whole batch. A surplus interview waits.
+test "a contractor can't tell that households were unreachable, or that all of a batch is drawn" {
+  set_time_limit(5m)
+  two_worlds.run(with_server, worlds => {
+    work = start_fieldwork([("Otago", 9)])
+    _ = deliver(work.kea.client, work.survey, work_of("a", 9))
+    _ = deliver(work.tui.client, work.survey, work_of("b", 1))
+    sample = work.open_checks_of("a")
+    _ = worlds.secretly(
+      owner: work.checker.client,
+      outsiders: [work.kea.client, work.tui.client],
+      () => {
+        for check in sample[..2] { _ = work.record(check, "unreachable") }
+        work.record(sample[2], "unreachable")
+      },
+    )
+  })
+}
+
 test "a contractor can't tell that an interview has been checked" {
   set_time_limit(5m)
   two_worlds.run(with_server, worlds => {

@@ -33,3 +33,16 @@ test "whatever fails, a retried result rejects its batch and hands on the place 
     expect manager().get("/surveys/{work.survey}/payables").json_at("total") == "40.00"
   })
 }
+
+test "whatever fails, a retried unreachable result draws one more interview" {
+  set_time_limit(2m)
+  with_server(() => {
+    work = start_fieldwork([("Otago", 9)])
+    _ = deliver(work.kea.client, work.survey, work_of("a", 9))
+    check = work.open_checks()[0]
+    _ = simulate(() => work.record(check, "unreachable"))
+
+    expect work.record(check, "unreachable").text_at("batch_status") == "checking"
+    expect work.open_checks().size == 3
+  })
+}

@@ -30,14 +30,15 @@ type Interviewer = ana | ben
 data Work { interviewer: Interviewer, quota: Quota }
 type Works = List<Work> where 1 <= it.size <= 9
 
-// A u8 picks one of the open checks. `verify_batch` verifies all of the sample that it's in.
-type Action = deliver(Firm, Works) | verify(u8) | fail_check(u8) | verify_batch(u8)
+// A u8 picks one of the open checks. `give_up` records it as unreachable, and `verify_batch`
+// verifies all of the sample that it's in.
+type Action = deliver(Firm, Works) | verify(u8) | fail_check(u8) | give_up(u8) | verify_batch(u8)
 type Actions = List<Action> where it.size <= 14
 type RejectAt = Int where 1 <= it <= 3
 
 type Status = checking | passed | rejected
 type Standing = placed | surplus | rejected
-type Check = unsampled | open | verified | failed | withdrawn
+type Check = unsampled | open | verified | failed | unreachable | withdrawn
 
 data Batch { id: Int, firm: Firm, status: Status = :checking }
 
@@ -91,9 +92,9 @@ fn Model.record(edit self, work: Fieldwork, check: scenes.OpenCheck, found: Chec
   @interviews[at].check = found
   batch = @interviews[at].batch
   failures = @count_checks(batch, :failed)
-  is_widened = found == :failed and @count_checks(batch, :unsampled) > 0
+  is_widened = found != :verified and @count_checks(batch, :unsampled) > 0
 
-  if failures == @reject_at or failures == @size_of(batch) {
+  if failures == @reject_at or failures + @count_checks(batch, :unreachable) == @size_of(batch) {
     @decide(batch, :rejected)
   } else if not is_widened and @count_checks(batch, :open) == 0 {
     @decide(batch, :passed)
@@ -108,7 +109,7 @@ fn Model.decide(edit self, batch: Int, status: Status) {
   for edit each in @interviews {
     if each.batch != batch { continue }
     if each.check == :open { each.check = :withdrawn }
-    if status == :passed and each.check != :failed { continue }
+    if status == :passed and each.check is :unsampled | :verified { continue }
     if each.standing == :placed { freed.push(each.quota) }
     each.standing = :rejected
   }
@@ -122,6 +123,10 @@ fn Model.decide(edit self, batch: Int, status: Status) {
 }
 
 // The plan's first sample is 30% and at least 2, which is 3 for a batch of 7 to 9.
+fn Model.first_sample(self, batch: Int) -> Int {
+  if @size_of(batch) >= 7 { 3 } else { 2 }
+}
+
 fn Model.follow_draws(edit self, open: [scenes.OpenCheck]) {
   for edit each in @interviews {
     is_open = open.any(check => check.reference == each.reference)
@@ -131,10 +136,12 @@ fn Model.follow_draws(edit self, open: [scenes.OpenCheck]) {
 
   for at, batch in @batches {
     size = @size_of(at)
-    first = if size >= 7 { 3 } else { 2 }
+    first = @first_sample(at)
     sampled = size - @count_checks(at, :unsampled)
     if batch.status == :rejected { continue }
-    expect sampled == min(size, first + first * @count_checks(at, :failed))
+    unreachable = @count_checks(at, :unreachable)
+    wanted = first + first * @count_checks(at, :failed) + unreachable
+    expect sampled == if unreachable >= first { size } else { min(size, wanted) }
   }
 }
 
@@ -144,12 +151,25 @@ fn Model.compare(self, work: Fieldwork) {
     expect scenes.references(standing.name, work.survey) == expected.join(" ")
   }
 
+  @check_what_is_paid()
   @compare_payables(work)
   @compare_progress(work)
 }
 
 fn Model.is_payable(self, interview: Interview) -> Bool {
   @batches[interview.batch].status == :passed and interview.standing == :placed
+}
+
+// The model could share a mistake with the server, so this holds it to rules 8 and 9 in NOTES.md.
+fn Model.check_what_is_paid(self) {
+  for each in @interviews {
+    if not @is_payable(each) or each.check == :verified { continue }
+    expect each.check == :unsampled
+
+    (verified, failed) = (@count_checks(each.batch, :verified), @count_checks(each.batch, :failed))
+    expect verified + failed >= @first_sample(each.batch) * (1 + failed)
+    expect verified > failed + @count_checks(each.batch, :unreachable)
+  }
 }
 
 fn dollars(cents: Int) -> Text { "{cents / 100}.{(cents % 100).zero_pad(2)}" }
@@ -183,7 +203,8 @@ fn Model.compare_progress(self, work: Fieldwork) {
     expect progress.int_at("{line}.surplus")
       == @interviews.count(each => each.quota == quota and each.standing == :surplus)
 
-    hopeful = @interviews.filter(each => each.quota == quota and each.check != :failed)
+    hopeful =
+      @interviews.filter(each => each.quota == quota and each.check is not :failed | :unreachable)
     for status in [Status.passed, :checking] {
       expect progress.int_at("{line}.{status}")
         == hopeful.count(each => @batches[each.batch].status == status)
@@ -210,7 +231,10 @@ fn Model.compare_batches(self, work: Fieldwork) {
     expect List.filled_by(
       sample.int_at("items.size"),
       index => sample.text_at("items.{index}.reference"),
-    ) == own.filter(each => each.check is :verified | :failed).map(each => each.reference)
+    )
+      == own
+        .filter(each => each.check is :verified | :failed | :unreachable)
+        .map(each => each.reference)
   }
 }
 
@@ -241,9 +265,10 @@ fn play(reject_at: RejectAt, actions: [Action]) {
     for action in actions {
       match action {
         :deliver(firm, works) => model.deliver(work, firm, works)
-        :verify(_) | :fail_check(_) | :verify_batch(_) if open.is_empty() => continue
+        :verify(_) | :fail_check(_) | :give_up(_) | :verify_batch(_) if open.is_empty() => continue
         :verify(pick) => model.record(work, open[pick % open.size], :verified)
         :fail_check(pick) => model.record(work, open[pick % open.size], :failed)
+        :give_up(pick) => model.record(work, open[pick % open.size], :unreachable)
         :verify_batch(pick) => for check in open {
           if check.batch_id == open[pick % open.size].batch_id {
             model.record(work, check, :verified)
@@ -268,6 +293,7 @@ test "the server agrees with a plain model" (reject_at: RejectAt, first: Works, 
 // Generated fieldwork is mostly short, and a quick run tries little of it.
 test "the server agrees with the model over long fieldwork" {
   set_time_limit(5m)
+  has_unreachable = each(false, true)
   var rng = random.new(each(1, 2)), actions = List<Action>()
   for round in 0..8 {
     works = List.filled_by(1 + rng.below(9), _ => Work {
@@ -283,6 +309,8 @@ test "the server agrees with the model over long fieldwork" {
         1 => :verify_batch(pick)
         else => :fail_check(pick)
       })
+
+      if has_unreachable and rng.chance(0.5) { actions.push(:give_up(u8(rng.below(256)))) }
     }
   }
 

@@ -103,26 +103,38 @@ test "each interview of a batch is as likely to be in its first sample, and so i
   })
 }
 
+// Records this result for one check in each of 240 batches, which adds some of the four interviews
+// that were left. Returns how often each was added, by its order among those four.
+fn count_added(state: Str, added: Int) -> [Int; 4] {
+  work = deliver_sixes(240)
+  first = sampled_positions()
+  for _, checks in work.open_checks().group_by(check => check.batch_id) {
+    expect work.record(checks[0], state).text_at("batch_status") == "checking"
+  }
+
+  var times = [0; 4]
+  for batch, widened in sampled_positions() {
+    left = "012345".char_list().filter(position => not first[batch].contains("{position}"))
+    expect widened.size == 2 + added and left.size == 4
+    for at, position in left {
+      if widened.contains("{position}") { times[at] += 1 }
+    }
+  }
+
+  times
+}
+
 test "when a sample widens, each interview that's left is as likely to be added" {
   set_time_limit(2m)
   with_server(() => {
-    work = deliver_sixes(240)
-    first = sampled_positions()
-    for _, checks in work.open_checks().group_by(check => check.batch_id) {
-      expect work.record(checks[0], "failed").text_at("batch_status") == "checking"
-    }
+    for count in count_added("failed", added: 2) { expect_fair(count, 240, 2.0 / 4.0) }
+  })
+}
 
-    // Two of the four that were left are added. They're counted by their order among those four.
-    var times = [0; 4]
-    for batch, widened in sampled_positions() {
-      left = "012345".char_list().filter(position => not first[batch].contains("{position}"))
-      expect widened.size == 4 and left.size == 4
-      for at, position in left {
-        if widened.contains("{position}") { times[at] += 1 }
-      }
-    }
-
-    for count in times { expect_fair(count, 240, 2.0 / 4.0) }
+test "each interview that's left is as likely to be drawn for an unreachable one" {
+  set_time_limit(2m)
+  with_server(() => {
+    for count in count_added("unreachable", added: 1) { expect_fair(count, 240, 1.0 / 4.0) }
   })
 }
 
