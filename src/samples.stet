@@ -66,6 +66,7 @@ data Check is Json, Row {
   reference: Text,
   survey_id: Int,
   batch_id: Int,
+  contractor_id: Int,
   interviewer: Text,
   region: Text,
   household_type: Text,
@@ -74,7 +75,7 @@ data Check is Json, Row {
 
 fn checks_seen_by(user: User) -> sql.Rows<Check> {
   """
-    select c.interview_id, i.reference, c.survey_id, c.batch_id, b.interviewer,
+    select c.interview_id, i.reference, c.survey_id, c.batch_id, b.contractor_id, b.interviewer,
       q.region, q.household_type, c.state
     from {access.checks(user)} c
       join {access.interviews(user)} i on i.id = c.interview_id

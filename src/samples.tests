@@ -49,6 +49,20 @@ test "the office sees a sample that's being checked, and no contractor does" {
   })
 }
 
+test "each check says which contractor to ask" {
+  with_server(() => {
+    work = start_fieldwork([("Otago", 9)])
+    _ = deliver(work.kea.client, work.survey, work_of("a", 1))
+    id = deliver(work.tui.client, work.survey, work_of("b", 1)).int_at("batches.0.id")
+    expect work.open_checks().map(check => check.contractor_id) == [work.kea.id, work.tui.id]
+
+    work.record_all("b", "verified")
+    for client in [work.checker.client, work.tui.client] {
+      expect client.get("/batches/{id}/sample").int_at("items.0.contractor_id") == work.tui.id
+    }
+  })
+}
+
 // ## Fairness
 
 const fair_plan = Plan { sample_percent: 1, min_sample: 2, reject_at: 9 }

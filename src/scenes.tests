@@ -125,7 +125,13 @@ pub fn references(standing: Str, survey: Int? = none) -> Text {
     .join(" ")
 }
 
-pub data OpenCheck is Json { interview_id: Int, batch_id: Int, reference: Text, interviewer: Text }
+pub data OpenCheck is Json {
+  interview_id: Int,
+  batch_id: Int,
+  contractor_id: Int,
+  reference: Text,
+  interviewer: Text,
+}
 
 pub fn Fieldwork.open_checks(self) -> List<OpenCheck> {
   json.decode<List<OpenCheck>>(@checker.client.get("/checks").json_at("items")) catch e {
