@@ -175,7 +175,7 @@ pub type Interviews {}
 
 Interviews is tables.Shared {
   name = "interview"
-  fixed = ["batch_id", "quota_id", "reference"]
+  fixed = ["batch_id", "contractor_id", "quota_id", "reference"]
 }
 
 pub fn batches(user: User) -> sql.Rows<Batches> {

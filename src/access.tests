@@ -176,25 +176,23 @@ fn widen_and_reject(work: Fieldwork, rolls: [Int], expected: Str) -> Reply {
   reply
 }
 
-// A contractor is meant to learn that a reference is taken, so their deliveries are left out.
 test "a contractor can't tell a rival's rate or references in the same survey" {
   set_time_limit(5m)
-  two_worlds.run(
-    with_server,
-    worlds => {
-      work = start_fieldwork([("Otago", 3)])
-      rival = add_person("weka", "contractor")
-      _ = deliver(work.kea.client, work.survey, work_of("a", 1))
-      work.record_all("a", "verified")
-      _ = worlds.secretly_either(
-        owner: rival.client,
-        outsiders: [work.kea.client],
-        () => earn(work, rival, "12.00", "x"),
-        () => earn(work, rival, "99.00", "y"),
-      )
-    },
-    except: ["POST /surveys/:id/batches"],
-  )
+  two_worlds.run(with_server, worlds => {
+    work = start_fieldwork([("Otago", 3)])
+    rival = add_person("weka", "contractor")
+    _ = deliver(work.kea.client, work.survey, work_of("a", 1))
+    work.record_all("a", "verified")
+    _ = worlds.secretly_either(
+      owner: rival.client,
+      outsiders: [work.kea.client],
+      () => earn(work, rival, "12.00", "x"),
+      () => earn(work, rival, "99.00", "y"),
+    )
+
+    // The rival has these references in one world only.
+    _ = deliver(work.kea.client, work.survey, work_of("x", 3))
+  })
 }
 
 fn earn(work: Fieldwork, contractor: Person, rate: Str, interviewer: Str) -> Reply {

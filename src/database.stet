@@ -311,5 +311,25 @@ pub Migrations is db.Schema {
             check ((state in ('verified', 'failed', 'unreachable')) = (checker_id is not null))
         """,
     ).block_rollback(),
+
+    // Each contractor has references of their own. The index needs the contractor in the
+    // interview's row, and a foreign key keeps that the same as its batch's. It's all one step, so
+    // that no interview can be added without one.
+    db.step(
+      "references_by_contractor",
+      """
+        alter table batch add unique (id, contractor_id);
+        alter table interview add column contractor_id bigint;
+        drop index delivered_once;
+        update interview set contractor_id = batch.contractor_id
+          from batch where batch.id = interview.batch_id;
+        alter table interview
+          alter contractor_id set not null,
+          add foreign key (batch_id, contractor_id) references batch (id, contractor_id);
+        create unique index delivered_once
+          on interview (lower(reference collate "C"), survey_id, contractor_id);
+        analyze interview
+        """,
+    ).block_rollback(),
   ]
 }

@@ -8,7 +8,7 @@ import server/test_db
 import ./database
 import ./main
 import ./sampling { Plan }
-import ./scenes { deliver, start_fieldwork, with_server, work_of }
+import ./scenes { Fieldwork, deliver, start_fieldwork, with_server, work_of }
 
 with scenarios
 with keys.Keys, KeyChecks = scenes.test_keys()
@@ -52,6 +52,10 @@ test "the database refuses a write that breaks a rule" {
     )
     expect_refused("delivered_once", "update interview set reference = 'A1' where reference = 'c2'")
     expect_refused(
+      "interview_batch_id_contractor_id_fkey",
+      "update interview set contractor_id = {work.tui.id} where reference = 'c2'",
+    )
+    expect_refused(
       "rejections_follow_decisions",
       "update interview set standing = 'rejected' where reference = 'c2'",
     )
@@ -93,8 +97,8 @@ fn add_batch(size: Int, sample: Str, status: Str) -> Sql {
         end as state
       from b, generate_series(1, {size}::int) n
     ), i as (
-      insert into interview (id, survey_id, batch_id, quota_id, reference, standing)
-      select id, 1, batch_id, 1, id::text,
+      insert into interview (id, survey_id, batch_id, contractor_id, quota_id, reference, standing)
+      select id, 1, batch_id, 2, 1, id::text,
         case when status = 'rejected' or status = 'passed' and state in ('failed', 'unreachable')
           then 'rejected' else 'placed' end
       from work
@@ -189,8 +193,8 @@ test "the database refuses a write that would add to a passed batch, or take bac
     expect_refused(
       "size_counts_the_interviews",
       """
-        insert into interview (survey_id, batch_id, quota_id, reference, standing)
-        values (1, 1, 2, 'late', 'placed')
+        insert into interview (survey_id, batch_id, contractor_id, quota_id, reference, standing)
+        values (1, 1, 2, 2, 'late', 'placed')
         """,
     )
     expect_refused("survey_is_final", "update survey set closes_at = closes_at + interval '1 day'")
@@ -210,8 +214,8 @@ test "the database refuses a write that would add to a passed batch, or take bac
       """
         with moved as (update interview set standing = 'surplus' where reference = 'a1'),
           grown as (update batch set size = 5 where interviewer = 'c')
-        insert into interview (id, survey_id, batch_id, quota_id, reference, standing)
-        values (0, 1, 3, 1, 'early', 'placed')
+        insert into interview (id, survey_id, batch_id, contractor_id, quota_id, reference, standing)
+        values (0, 1, 3, 2, 1, 'early', 'placed')
         """,
     )
     expect_refused(
@@ -297,5 +301,53 @@ test "a batch that has passed can't gain a failed check, whether it's new or ano
         """,
     )
     expect scenes.manager().get("/surveys/{work.survey}/payables").json_at("total") == "160.00"
+  })
+}
+
+// How many steps there were before unreachable households and each contractor's own references.
+const steps_before_unreachable = 31
+
+// Kea has a batch of three with one check open, and Tui has a batch of one.
+const old_rows: Sql = """
+  insert into account (name, role) values ('kea', 'contractor'), ('tui', 'contractor'), ('cho', 'checker');
+  insert into survey (name, opens_at, closes_at, sample_percent, min_sample, reject_at)
+    values ('Housing', now(), now() + interval '10 days', 10, 3, 2);
+  insert into quota (survey_id, region, household_type, target) values (1, 'Otago', 'single', 20);
+  insert into contract values (1, 2, 40), (1, 3, 40);
+  with b as (
+    insert into batch (survey_id, contractor_id, interviewer, size, delivered_at)
+    values (1, 2, 'a', 3, now()), (1, 3, 'b', 1, now())
+  ), i as (
+    insert into interview (survey_id, batch_id, quota_id, reference, standing) values
+      (1, 1, 1, 'a1', 'placed'), (1, 1, 1, 'a2', 'placed'), (1, 1, 1, 'a3', 'placed'),
+      (1, 2, 1, 'b1', 'placed')
+  )
+  insert into spot_check values
+    (1, 1, 1, 'verified', 4, now()), (2, 1, 1, 'verified', 4, now()),
+    (3, 1, 1, 'open', null, null), (4, 2, 1, 'open', null, null)
+  """
+
+fn with_old_rows(scene: fn(Fieldwork)) {
+  steps = database.Migrations.steps[..steps_before_unreachable]
+  test_db.run(main.main, steps, inserts: [old_rows], () => {
+    (kea, tui) = (scenes.sign_in(2, "kea"), scenes.sign_in(3, "tui"))
+    scene(Fieldwork { survey: 1, kea, tui, checker: scenes.sign_in(4, "cho") })
+  })
+}
+
+test "a batch that was waiting before the upgrade is finished by an unreachable result" {
+  with_old_rows(work => {
+    expect work.record_next("a", "unreachable") == "passed"
+    expect work.owed_to(work.kea) == "80.00"
+  })
+}
+
+test "a reference from before the upgrade is taken only for the contractor who delivered it" {
+  with_old_rows(work => {
+    for (contractor, own, rivals) in [(work.kea, "A", "B"), (work.tui, "B", "A")] {
+      repeat = deliver(contractor.client, work.survey, work_of(own, 1))
+      expect repeat.text_at("code") == "repeated_reference"
+      expect deliver(contractor.client, work.survey, work_of(rivals, 1)).status() == 201
+    }
   })
 }

@@ -41,6 +41,7 @@ data Delivered is Json { batches: List<Batch> }
 data InterviewRow is Row {
   survey_id: Int,
   batch_id: Int,
+  contractor_id: Int,
   quota_id: Int,
   reference: Text,
   standing: Standing = :surplus,
@@ -65,7 +66,7 @@ fn deliver(contractor: Contractor, edit tx: Tx, id: Int, delivery: Delivery) -> 
   interviews = delivery.interviews
   quotas = tx.all<Quota>("select id, region, household_type from {turn.quotas()}")
   quota_ids = match_quotas(quotas, interviews)
-  refuse_repeats(edit tx, turn, interviews)
+  refuse_repeats(edit tx, turn, contractor, interviews)
   refuse_excess(edit tx, turn, contractor, interviews.size)
   added = add_batches(edit tx, turn, contractor, interviews, now)
 
@@ -75,6 +76,7 @@ fn deliver(contractor: Contractor, edit tx: Tx, id: Int, delivery: Delivery) -> 
     survey_id: id,
     batch_id: batch_ids.get(interviews[at].interviewer.lower_ascii())
       else panic("each interviewer has a batch"),
+    contractor_id: contractor.user.id,
     quota_id: quota_ids[at],
     reference: interviews[at].reference,
   })
@@ -126,12 +128,13 @@ fn match_quotas(quotas: [Quota], interviews: [NewInterview]) -> List<Int> {
   ids
 }
 
-// A rejected interview's reference stays taken, or it could be sent again until it escaped a check.
-fn refuse_repeats(edit tx: Tx, turn: Turn, interviews: [NewInterview]) {
+// Only the contractor's own references count, so a refusal says nothing about a rival's. A rejected
+// interview's reference stays taken, or it could be sent again until it escaped a check.
+fn refuse_repeats(edit tx: Tx, turn: Turn, contractor: Contractor, interviews: [NewInterview]) {
   references = interviews.map(interview => interview.reference.lower_ascii())
   var taken = Set.of(tx.all<Text>("""
     select lower(reference collate "C") from {turn.interviews()}
-    where lower(reference collate "C") = any({references})
+    where lower(reference collate "C") = any({references}) and contractor_id = {contractor.user.id}
     """))
 
   for at, reference in references {

@@ -29,18 +29,34 @@ test "interviews take their quota's places in the order of delivery, and the res
   })
 }
 
-test "a reference is delivered once in a survey, by anyone and in any case" {
+test "a contractor delivers a reference once in a survey, in any case" {
   with_server(() => {
     work = start_fieldwork([("Otago", 9)])
-    _ = scenes.deliver(work.kea.client, work.survey, work_of("a", 1))
     for contractor in [work.kea, work.tui] {
+      expect scenes.deliver(contractor.client, work.survey, work_of("a", 1)).status() == 201
       for repeat in [work_of("A", 1), work_of("B", 1)] {
         reply = scenes.deliver(contractor.client, work.survey, work_of("b", 1) + repeat)
         expect reply.status() == 409 and reply.text_at("field") == "interviews[1].reference"
       }
     }
 
-    expect references("placed") == "a1"
+    expect references("placed") == "a1 a1"
+  })
+}
+
+test "the same reference from two contractors is two interviews" {
+  with_server(() => {
+    work = scenes.start_at_one_rate()
+    (upper, lower) = (Interview { reference: "A-1001" }, Interview { reference: "a-1001" })
+    expect scenes.deliver(work.kea.client, work.survey, [upper]).status() == 201
+    expect scenes.deliver(work.tui.client, work.survey, [lower]).status() == 201
+    expect work.open_checks().map(check => check.contractor_id) == [work.kea.id, work.tui.id]
+
+    work.record_all("i1", "verified")
+    expect work.owed_to(work.kea) == "40.00" and work.owed_to(work.tui) == "40.00"
+
+    again = scenes.deliver(work.kea.client, work.survey, [lower])
+    expect again.status() == 409 and again.text_at("code") == "repeated_reference"
   })
 }
 
@@ -87,16 +103,16 @@ test "deliveries are taken only while fieldwork is open" {
   })
 }
 
-test "contractors who deliver at once share neither a place nor a reference" {
+test "deliveries that arrive at once share no place, and repeat no contractor's reference" {
   with_server(() => {
     work = start_fieldwork([("Otago", 3)])
-    deliveries = [(work.kea, "a"), (work.tui, "b"), (work.tui, "a")]
+    deliveries = [(work.kea, "a"), (work.tui, "A"), (work.tui, "A")]
     statuses = tasks.map_index(3, at => {
       (contractor, interviewer) = deliveries[at]
       scenes.deliver(contractor.client, work.survey, work_of(interviewer, 2)).status()
     })
 
-    expect statuses.sorted() == [201, 201, 409]
-    expect (references("placed"), references("surplus")) is ("a1 a2 b1", "b2") | ("b1 b2 a1", "a2")
+    expect statuses[0] == 201 and statuses.sorted() == [201, 201, 409]
+    expect (references("placed"), references("surplus")) is ("a1 a2 A1", "A2") | ("A1 A2 a1", "a2")
   })
 }

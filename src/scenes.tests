@@ -35,7 +35,11 @@ pub data Person { id: Int, client: TestClient }
 
 pub fn add_person(name: Str, role: Str) -> Person {
   body = json.object().put("name", name).put("role", role).finish()
-  id = manager().post("/accounts", body).int_at("id")
+  sign_in(manager().post("/accounts", body).int_at("id"), name)
+}
+
+// Issues a token for an account that's already there.
+pub fn sign_in(id: Int, name: Str) -> Person {
   token = manager().post("/accounts/{id}/token", "").text_at("token")
   Person { id, client: with_token(name, token) }
 }

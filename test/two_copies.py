@@ -33,10 +33,11 @@ with running(PORT), running(PORT + 1), ThreadPoolExecutor(8) as pool:
         status, answer = record(either_copy(checker), check, state)
         assert status == 200 or answer["code"] == "withdrawn", answer
 
-    # Both contractors send each delivery, while the checks from the earlier ones come in.
-    for start in range(0, 20, 2):
+    # Both contractors send the same references, and each sends them twice, while the checks from
+    # the earlier deliveries come in.
+    for number in range(10):
         checks = [pool.submit(check_one, check) for check in checker.list_all("/checks")]
-        sent = [[pool.submit(deliver, n, each) for each in contractors] for n in (start, start + 1)]
+        sent = [[pool.submit(deliver, number, each) for _ in range(2)] for each in contractors]
         assert all(sorted(each.result() for each in pair) == [201, 409] for pair in sent)
         for check in checks:
             check.result()
