@@ -12,11 +12,11 @@ with running():
     survey = order_survey(quotas, sample_percent=1, min_sample=2)
     contractor = add_contractor(survey, 10_000)
 
-    def deliver(prefix, interviewer_of, count=5000):
+    def deliver(prefix, interviewer_of, count=5000, sender=contractor):
         interviews = [
             interview(f"{prefix}{n:063}", interviewer_of(n), quotas[n % 1000]) for n in range(count)
         ]
-        return contractor.send("POST", f"{survey}/batches", {"interviews": interviews})
+        return sender.send("POST", f"{survey}/batches", {"interviews": interviews})
 
     # The first batch takes every place. The second, and then 5000 batches of one, are surplus.
     [first] = deliver("a", lambda n: "a" * 64)[1]["batches"]
@@ -40,3 +40,16 @@ with running():
     progress = manager.call("GET", f"{survey}/progress")["quotas"]
     assert [quota["outlook"] for quota in progress] == ["secure"] * 1000
     assert all(quota["open"] == 0 for quota in contractor.call("GET", f"{survey}/quotas")["quotas"])
+
+    # A rival sends the same references, and enough of their households are unreachable that all of
+    # the batch is drawn.
+    rival = add_contractor(survey, 10_000)
+    [third] = deliver("b", lambda n: "b" * 64, sender=rival)[1]["batches"]
+    assert deliver("B", lambda n: "b" * 64, sender=rival)[1]["code"] == "repeated_reference"
+    for check in checker.list_all(f"/batches/{third['id']}/sample"):
+        assert record(checker, check, "unreachable")[1]["batch_status"] == "checking"
+
+    sample = checker.list_all(f"/batches/{third['id']}/sample")
+    assert sorted(check["state"] for check in sample) == ["open"] * 4950 + ["unreachable"] * 50
+    progress = manager.call("GET", f"{survey}/progress")["quotas"]
+    assert sum(quota["checking"] for quota in progress) == 5000 + 4950

@@ -44,8 +44,14 @@ def play(survey):
         survey.deliver(1, batch_size=1)
 
     large, usual, _ = [f"/batches/{survey.deliver(2000, size)[0]['id']}" for size in [2000, 20, 1]]
+    unanswered = f"/batches/{survey.deliver(20, batch_size=20)[0]['id']}"
     for check in checker.list_all(f"{usual}/sample"):
         assert record(checker, check, "verified")[0] == 200
+    for check in checker.list_all(f"{unanswered}/sample"):
+        assert record(checker, check, "unreachable")[0] == 200
+    for check in checker.list_all(f"{unanswered}/sample"):
+        if check["state"] == "open":
+            assert record(checker, check, "verified")[0] == 200
     for check in checker.list_all(f"{large}/sample")[:2]:
         assert record(checker, check, "failed")[0] == 200
 

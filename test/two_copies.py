@@ -14,8 +14,10 @@ def either_copy(client):
     return Client(client.token, PORT + random.randrange(2))
 
 
-def is_fake(reference):
-    return int(reference) % 5 == 0
+def finding(reference):
+    if int(reference) % 5 == 0:
+        return "failed"
+    return "unreachable" if int(reference) % 7 < 2 else "verified"
 
 
 with running(PORT), running(PORT + 1), ThreadPoolExecutor(8) as pool:
@@ -29,8 +31,7 @@ with running(PORT), running(PORT + 1), ThreadPoolExecutor(8) as pool:
         return either_copy(contractor).send("POST", f"{survey}/batches", body)[0]
 
     def check_one(check):
-        state = "failed" if is_fake(check["reference"]) else "verified"
-        status, answer = record(either_copy(checker), check, state)
+        status, answer = record(either_copy(checker), check, finding(check["reference"]))
         assert status == 200 or answer["code"] == "withdrawn", answer
 
     # Both contractors send the same references, and each sends them twice, while the checks from
