@@ -4,10 +4,10 @@ An HTTP service on Postgres that fills a survey's interview quotas from contract
 
 1. A **manager** orders a survey, with a quota for each region and household type, and gives contractors a rate.
 2. A **contractor** delivers interview references. Each interviewer's part is a *batch*, and a secret sample is drawn from it. Each interview takes an open place in its quota, or else is surplus.
-3. A **checker** records each sampled interview as verified or failed. A failure widens the sample, and enough of them reject the batch. A batch passes once its whole sample has been checked.
+3. A **checker** records each sampled interview as verified, failed or unreachable. A failure widens the sample, and enough of them reject the batch. An unreachable interview isn't paid for, and another is drawn in its stead. A batch passes once its whole sample has a result.
 4. A rejected interview's place goes to the earliest surplus interview for that quota, or else reopens. An interview is payable once its batch has passed and it holds a place.
 
-NOTES.md has the choices that were made where the spec is silent.
+NOTES.md has the rules in full.
 
 ## Running it
 
@@ -18,6 +18,8 @@ It needs Postgres 14 or later to be installed.
     kit/bin/with-database tmp/main &
 
 That serves http://127.0.0.1:8080, on a development database. In production, build it with `stet release`, and set DATABASE_URL, ADMIN_TOKEN, HOST, PORT, and HOSTS for the names that it answers to. It creates its own tables, and several copies can share them. ADMIN_TOKEN is the first manager's only token. To replace it, change that setting and restart every copy.
+
+To upgrade from a build that has no `unreachable` result, stop every copy first. The new build migrates the database, which took about 3 s for 200,000 interviews, and the old one won't start on it again.
 
 On an empty database, this takes one interview from order to payment:
 
@@ -56,14 +58,14 @@ On an empty database, this takes one interview from order to payment:
 | `GET /surveys/:id/batches?status=`, `GET /batches/:id` | Everyone | Batches, which are `checking`, `passed` or `rejected` |
 | `GET /batches/:id/interviews` | Everyone | Whether each is `placed`, `surplus` or `rejected`, and `is_payable` |
 | `GET /batches/:id/sample` | Everyone | Its checks. A contractor sees those that were made, once the batch is decided |
-| `GET /checks?survey_id=` | Checker | The checks that are still to be made |
-| `PUT /checks/:interview_id` | Checker | Records `verified` or `failed` |
+| `GET /checks?survey_id=` | Checker | The checks that are still to be made. Here and in a sample, each has its `contractor_id` |
+| `PUT /checks/:interview_id` | Checker | Records `verified`, `failed` or `unreachable` |
 | `GET /surveys/:id/payables` | Manager, contractor | What each contractor is owed, and the total |
 | `GET /surveys/:id/progress?at_risk=` | Manager | Each quota's counts and outlook |
 
 A contractor only reaches the surveys that they have a contract for, and their own batches and totals. A list with `items` has up to 500, and its `next` is the `?after=` for the following page. An error is `{"error": …}`, with a `code` or a `field` where one helps. To retry a write safely, send the same `idempotency-key` header.
 
-In a progress report, `due` is how many interviews a quota needs by now, at an even pace from opening to close. `passed` and `checking` include surplus interviews, and leave out any that have failed a check.
+In a progress report, `due` is how many interviews a quota needs by now, at an even pace from opening to close. `passed` and `checking` include surplus interviews, and leave out any that have failed a check or are unreachable.
 
 | Outlook | At risk | Meaning |
 |-|-|-|
@@ -78,7 +80,7 @@ In a progress report, `due` is how many interviews a quota needs by now, at an e
 A proof can't see what a SQL statement does, so each one stops at the database.
 
 **Proved**
-- **Checking.** A batch passes only when its whole sample has been checked, and that sample is at least the plan's size. Unchecked interviews pass only if most of the sample was verified. A batch is rejected exactly when its failures reach the plan's limit, or all of it has failed. Any other failure widens the sample, unless the whole batch is in it. Counting a batch's checks and saving its outcome aren't proved, but the database checks the outcome, below.
+- **Checking.** A batch passes only when its whole sample has a result, and that sample is at least the plan's size. Unchecked interviews pass only if checkers reached as many households as the plan asks, and verified more than half of the sample, counting the unreachable in it. A batch is rejected exactly when its failures reach the plan's limit, or all of it has failed or is unreachable. Unless the whole batch is in the sample already, any other failure widens it, and an unreachable result draws one more, or all the rest once there are as many of those as the first sample had. Counting a batch's checks and saving its outcome aren't proved, but the database checks the outcome, below.
 - **The draw.** It has the size that was asked for, and takes no interview twice. It rolls the system's dice once for each pick, and different rolls give different picks, so every sample is as likely as any other if the dice are fair. That it's handed all of a batch's undrawn interviews, and that its picks are what's saved, is only tested.
 - **The sample's secrecy.** Only five routes reach the stored checks, and three of those take a checker or a manager. `GET /batches/:id/sample` reads none for a contractor until it has found the batch decided, and the reply to an accepted delivery is settled before its sample is drawn. That relies on `checks` and `Turn.checks` in src/access.stet being the only ways to that table. It's only tested that withdrawn checks stay hidden, and that no other row or refusal gives the sample away.
 - **Quotas.** A delivered interview is matched to a quota of its own region and household type, and is refused for having no quota only if there's none. Saving that match is only tested.
@@ -86,16 +88,16 @@ A proof can't see what a SQL statement does, so each one stops at the database.
 - **Quotas at risk.** While fieldwork is open, a quota is at risk exactly when the share of it that has passed is less than the share of the time that has gone. It's `behind` exactly when that would still be so if all that's being checked passed. It's `secure` exactly when enough have passed. Its line counts only its own interviews, and `?at_risk=true` leaves out none that's at risk. That too is from the query's rows to the reply, and the query, which counts interviews by quota, status, standing and check, is only tested.
 
 **Checked by the database** at every commit, whichever route or program wrote:
-- A reference is delivered once in a survey. Its interview stays in one batch and one quota, and is never deleted.
+- A contractor delivers a reference once in a survey. Its interview belongs to its batch's contractor, stays in one batch and one quota, and is never deleted.
 - A quota is never overfilled. Its places are held by its earliest interviews that haven't been rejected, and none is open while a surplus interview waits.
-- A batch is rejected exactly when its failures reach its survey's limit, or all of it has failed. Otherwise its sample is exactly the plan's size for its interviews and failures, and it has passed exactly when all of that has been checked.
-- An interview is rejected exactly when its batch is, or when its batch has passed and its own check failed.
+- A batch is rejected exactly when its failures reach its survey's limit, or all of it has failed or is unreachable. Otherwise its sample is exactly the plan's size for its interviews, failures and unreachable results, and it has passed exactly when all of that has a result.
+- An interview is rejected exactly when its batch is, or when its batch has passed and its own check failed or was unreachable. So neither of those is ever payable.
 - A result, a decision, a rate, a survey's dates and plan, and a quota can't be changed or deleted, a decided batch gains no check, and an interview never goes back to surplus. So what's payable stays payable.
 
 **Only tested**
-- Who may call each route, the fieldwork dates, and retries after crashes.
-- That no reply to a contractor depends on which interviews were drawn, on a check of an undecided batch, or on a rival's rate or references. These tests play a scene in two worlds and compare the replies, but not how long they take. A contractor is meant to learn that a reference is taken, can guess that a very small batch is all sampled, and can work out the plan from their decided samples.
-- That the server's own samples are fair, at first and when they widen. That's counted over about a thousand batches, which would miss a slight bias.
+- Who may call each route, the fieldwork dates, retries after crashes, and that batches and references from before an upgrade carry over.
+- That no reply to a contractor depends on which interviews were drawn, on a check of an undecided batch, or on a rival's rate or references. These tests play a scene in two worlds and compare the replies, but not how long they take. A contractor can guess that a very small batch is all sampled, and can work out the plan from their decided samples.
+- That the server's own samples are fair, at first, when they widen and when an unreachable interview is replaced. That's counted over about a thousand batches, which would miss a slight bias.
 - The payables and progress queries, against a plain model that has two household types and runs beside another survey.
 
 The tests also race two copies of the server, send the largest requests, and check that earlier surveys don't slow a new one. They need `psql`.
