@@ -14,16 +14,27 @@ None.
 8. An interview whose household was unreachable is never paid for.
 9. An interview that wasn't checked is paid for only if checkers reached as many of its batch's households as the plan asks, and verified more than half of the whole sample, counting the unreachable in it.
 10. No reply to a contractor depends on a check of an undecided batch, or on what another contractor's references are.
+11. If an interviewer was watched at any time while a batch of theirs was being checked, none of that batch is paid for without being verified.
+12. A watch ends only when `clear_after` interviews have been verified, in batches that passed with no failure since it last started or its number went back.
+13. A watch never takes back what's payable, and never changes the sample of another contractor's batch.
 
 ## Other rules
 - Each survey has its own plan. By default the first sample is 10% of the batch and at least 3, each failure widens it by as many again, and the second failure rejects the batch.
-- A batch is one interviewer's part of a delivery, and is judged on its own checks. Failures don't add up across batches.
+- A batch is one interviewer's part of a delivery, and is judged on its own checks, even under a watch. Failures don't add up across batches.
 - An unreachable household isn't a failure, and doesn't count toward `reject_at`. One more of the batch's interviews is drawn in its stead, if any is left.
 - Once a batch has as many unreachable results as its first sample had interviews, all the rest of it is drawn.
 - An interview that has failed or is unreachable keeps its standing until its batch is decided, so that a contractor learns nothing early. It's then rejected, even if the batch passes.
 - A batch in which every interview has failed or is unreachable is rejected, even if that's fewer failures than the plan's limit.
 - When a batch is rejected, its remaining checks are withdrawn, and recording one gets 409.
 - Sending a check's result again is harmless. Sending a different result gets 409.
+- An interviewer is one contractor's code in one survey.
+- A watch starts when one of the interviewer's batches is rejected, when a manager starts it, or when a contractor first delivers under that code while any of their interviewers in the survey is watched. It can start after fieldwork closes. A batch that passes with a failure starts none.
+- All that a watched interviewer delivers is drawn. When a watch starts, so is the rest of each of their batches that's being checked. Those batches stay drawn in full after it ends.
+- A watch starts with the plan's `clear_after` still to verify, which is from 1 to 5,000, and 30 by default. When a batch of theirs passes with no failure, its verified interviews come off that number, even those verified before the watch. At zero the watch ends, and nobody can end it by hand.
+- The number goes back to `clear_after` when a batch of theirs passes with a failure or is rejected, or a manager starts the watch again. Only decisions count, in the order in which they're made.
+- No field or refusal tells a contractor of a watch.
+- Starting a watch gets 404 if that contractor has delivered nothing under that code in the survey, and 400 if it isn't a well-formed code.
+- A survey from before watches has a `clear_after` of 30. Its earlier work counts in the record and its codes aren't new, but its earlier rejections start no watch.
 - A surplus interview isn't paid for until it moves up. Any for that quota that hasn't been rejected is eligible, from any contractor, whether its batch has passed or is still being checked.
 - "Earliest" is the order in which deliveries were accepted, and then the order within a delivery.
 - Deliveries are taken from `opens_at` until just before `closes_at`. Checks, decisions and moving up go on after the close.
