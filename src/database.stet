@@ -331,5 +331,12 @@ pub Migrations is db.Schema {
         analyze interview
         """,
     ).block_rollback(),
+    db.step(
+      "add_clear_after",
+      """
+        alter table survey
+          add column clear_after int not null default 30 check (clear_after between 1 and 5000)
+        """,
+    ),
   ]
 }

@@ -12,11 +12,15 @@ pub type FailureLimit = Int where 1 <= it <= max_batch_size
 // With a sample of one, a batch could pass on any number of failures and a single success.
 pub type MinSample = Int where 2 <= it <= max_batch_size
 
-// A survey's sampling plan. A batch is rejected at its `reject_at`th failure.
+pub type ClearAfter = Int where 1 <= it <= 5000
+
+// A survey's sampling plan. A batch is rejected at its `reject_at`th failure, and a watch on an
+// interviewer ends once `clear_after` of their interviews have been verified.
 pub data Plan is Json, Row {
   sample_percent: Percent = 10,
   min_sample: MinSample = 3,
   reject_at: FailureLimit = 2,
+  clear_after: ClearAfter = 30,
 }
 
 // How far the checking of one batch has come.

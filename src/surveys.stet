@@ -79,9 +79,9 @@ fn add_survey(manager: Manager, edit tx: Tx, new: NewSurvey) -> Created<Survey> 
   plan = new.plan
   survey = row.required(tx.execute_one<Survey>("""
     insert into {access.all_surveys(manager)}
-      (name, opens_at, closes_at, sample_percent, min_sample, reject_at)
+      (name, opens_at, closes_at, sample_percent, min_sample, reject_at, clear_after)
     values ({new.name}, {opens_at}, {new.closes_at},
-      {plan.sample_percent}, {plan.min_sample}, {plan.reject_at})
+      {plan.sample_percent}, {plan.min_sample}, {plan.reject_at}, {plan.clear_after})
     returning *
     """))
 
