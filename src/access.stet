@@ -157,13 +157,22 @@ pub fn contracts(user: User) -> sql.Rows<Contracts> {
   if user.role == :manager { rows } else { rows.where("contractor_id = {user.id}") }
 }
 
+// ## Interviewers
+
+pub type Interviewers {}
+
+Interviewers is tables.Shared {
+  name = "interviewer"
+  fixed = ["survey_id", "contractor_id", "code"]
+}
+
 // ## Batches and their interviews
 
 pub type Batches {}
 
 Batches is tables.Shared {
   name = "batch"
-  fixed = ["survey_id", "contractor_id", "size"]
+  fixed = ["survey_id", "contractor_id", "interviewer_id", "size"]
 }
 
 pub Batches is row_ids.Table {
@@ -238,6 +247,10 @@ pub fn take_turn(edit tx: Tx, user: User, survey_id: Int) -> Turn {
 
 pub fn Turn.quotas(self) -> sql.Rows<Quotas> {
   Quotas.rows().where("survey_id = {@survey_id}").read_only()
+}
+
+pub fn Turn.interviewers(self) -> sql.Writable<Interviewers, sql.Everyone> {
+  Interviewers.rows().where("survey_id = {@survey_id}")
 }
 
 pub fn Turn.batches(self) -> sql.Writable<Batches, sql.Everyone> {

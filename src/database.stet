@@ -338,5 +338,57 @@ pub Migrations is db.Schema {
           add column clear_after int not null default 30 check (clear_after between 1 and 5000)
         """,
     ),
+
+    // Each interviewer has a row, whose code is as it was first spelled. Their ids are in the order
+    // of their first batches. Decided batches need an interviewer too, which `decision_is_final`
+    // would refuse. So the rules' triggers are off for that one update, while the table is locked.
+    db.step(
+      "create_interviewer",
+      """
+        create table interviewer (
+          id bigserial primary key,
+          survey_id bigint not null,
+          contractor_id bigint not null,
+          code text not null,
+          foreign key (survey_id, contractor_id) references contract,
+          unique (survey_id, id, contractor_id));
+        create unique index interviewer_by_code
+          on interviewer (lower(code collate "C"), survey_id, contractor_id);
+        alter table batch add column interviewer_id bigint;
+        insert into interviewer (survey_id, contractor_id, code)
+          select survey_id, contractor_id, interviewer from batch
+          where id in (
+            select min(id) from batch
+            group by survey_id, contractor_id, lower(interviewer collate "C"))
+          order by id;
+        analyze interviewer, batch;
+        alter table batch disable trigger user;
+        update batch set interviewer_id = v.id from interviewer v
+          where (v.survey_id, v.contractor_id) = (batch.survey_id, batch.contractor_id)
+            and lower(v.code collate "C") = lower(batch.interviewer collate "C");
+        alter table batch
+          enable trigger user,
+          alter interviewer_id set not null,
+          alter interviewer_id set (n_distinct = -0.1),
+          add foreign key (survey_id, interviewer_id, contractor_id)
+            references interviewer (survey_id, id, contractor_id);
+        create index batch_by_interviewer on batch (interviewer_id);
+        analyze batch
+        """,
+    ).block_rollback(),
+    db_rules.on_update(
+      "batch_stays_with_its_interviewer",
+      "batch",
+      "new.interviewer_id = old.interviewer_id",
+    ),
+    db_rules.on_update(
+      "interviewer_keeps_their_code",
+      "interviewer",
+      """
+        (new.id, new.survey_id, new.contractor_id, new.code)
+          = (old.id, old.survey_id, old.contractor_id, old.code)
+        """,
+    ),
+    db_rules.on_delete("interviewer_is_kept", "interviewer", "false"),
   ]
 }

@@ -72,6 +72,11 @@ test "the database refuses a write that breaks a rule" {
       "update batch set status = 'checking' where interviewer = 'a'",
     )
     expect_refused(
+      "batch_stays_with_its_interviewer",
+      "update batch set interviewer_id = 1 where interviewer = 'c'",
+    )
+    expect_refused("interviewer_keeps_their_code", "update interviewer set code = 'x' where id = 1")
+    expect_refused(
       "result_is_final",
       "update spot_check set state = 'verified' where state = 'failed'",
     )
@@ -86,9 +91,13 @@ test "the database refuses a write that breaks a rule" {
 // all of the interviews.
 fn add_batch(size: Int, sample: Str, status: Str) -> Sql {
   """
-    with b as (
-      insert into batch (survey_id, contractor_id, interviewer, size, status, delivered_at)
-      values (1, 2, 'a', {size}, {status}, now()) returning id, status
+    with v as (
+      insert into interviewer (survey_id, contractor_id, code)
+      select 1, 2, 'a' || count(*) from interviewer returning id, code
+    ), b as (
+      insert into batch
+        (survey_id, contractor_id, interviewer_id, interviewer, size, status, delivered_at)
+      select 1, 2, id, code, {size}, {status}, now() from v returning id, status
     ), work as (
       select nextval('interview_id_seq') as id, b.id as batch_id, b.status,
         case substr({sample}, n, 1)
@@ -259,7 +268,7 @@ test "no row of a survey's fieldwork can be deleted, even to be added again" {
       group by table_name order by table_name
       """)
       .map(cells => cells[0] else panic("a table has a name"))
-    expect tables.size >= 6
+    expect tables.size >= 7
 
     replaceable = tables.filter(name => {
       rows = sql.any_name(name)
@@ -349,5 +358,19 @@ test "a reference from before the upgrade is taken only for the contractor who d
       expect repeat.text_at("code") == "repeated_reference"
       expect deliver(contractor.client, work.survey, work_of(rivals, 1)).status() == 201
     }
+  })
+}
+
+test "batches from before the upgrade are joined by later ones under the same code" {
+  with_old_rows(work => {
+    _ = deliver(work.kea.client, work.survey, [
+      scenes.Interview { reference: "x", interviewer: "A" },
+    ])
+    _ = deliver(work.kea.client, work.survey, work_of("B", 1))
+    owners = test_db.rows("""
+      select v.contractor_id || v.code
+      from batch b join interviewer v on v.id = b.interviewer_id order by b.id
+      """)
+    expect owners.map(cells => cells[0] else panic("a code isn't null")) == ["2a", "3b", "2a", "2B"]
   })
 }

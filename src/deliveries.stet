@@ -10,6 +10,7 @@ import server/verbs { Verbs }
 import ./access { Contractor, Turn }
 import ./batches { Batch }
 import ./inputs { Name }
+import ./interviewers
 import ./places { Standing }
 import ./samples
 import ./sampling
@@ -166,12 +167,14 @@ fn add_batches(
   now: Moment,
 ) -> List<Batch> {
   groups = interviews.group_by(interview => interview.interviewer.lower_ascii()).values()
-  interviewers: List<Text> = groups.map(group => copy group[0].interviewer)
+  codes: List<Text> = groups.map(group => copy group[0].interviewer)
   sizes = groups.map(group => group.size)
+  ids = interviewers.enroll(edit tx, turn, contractor, codes)
   tx.execute_all<Batch>("""
-    insert into {turn.batches()} (survey_id, contractor_id, interviewer, size, delivered_at)
-    select {turn.survey_id}, {contractor.user.id}, work.interviewer, work.size, {now}
-    from unnest({interviewers}::text[], {sizes}::bigint[]) work (interviewer, size)
+    insert into {turn.batches()}
+      (survey_id, contractor_id, interviewer_id, interviewer, size, delivered_at)
+    select {turn.survey_id}, {contractor.user.id}, work.id, work.code, work.size, {now}
+    from unnest({ids}::bigint[], {codes}::text[], {sizes}::bigint[]) work (id, code, size)
     returning *
     """)
 }

@@ -10,7 +10,9 @@ from dataclasses import dataclass
 
 ADMIN_TOKEN = "the-admin-token-for-scripts"
 PORT = int(os.environ["PORT"])
-TABLES = ["account", "survey", "quota", "contract", "batch", "interview", "spot_check"]
+TABLES = [
+    "account", "survey", "quota", "contract", "interviewer", "batch", "interview", "spot_check",
+]
 
 
 @dataclass
