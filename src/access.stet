@@ -166,6 +166,8 @@ Interviewers is tables.Shared {
   fixed = ["survey_id", "contractor_id", "code"]
 }
 
+pub fn interviewers(_: Manager) -> sql.Rows<Interviewers> { Interviewers.rows().read_only() }
+
 // ## Batches and their interviews
 
 pub type Batches {}

@@ -38,9 +38,13 @@ fn set_up_contractor(name: Str) -> Customer {
     staff: [manager(), checker.client],
     staff_only: [
       "/accounts/*", "/checks/*", "POST /surveys", "/surveys/:id/contracts",
-      "/surveys/:id/progress",
+      "/surveys/:id/progress", "/surveys/:id/interviewers",
     ],
-    refused: [(checker.client, "POST DELETE /*"), (checker.client, "/surveys/:id/payables")],
+    refused: [
+      (checker.client, "POST DELETE /*"),
+      (checker.client, "/surveys/:id/payables"),
+      (checker.client, "/surveys/:id/interviewers"),
+    ],
     never_changes: [
       ([contractor.client], "select * from contract"),
       ([contractor.client], "select * from spot_check where state <> 'open'"),

@@ -1,7 +1,18 @@
 // An interviewer is one contractor's code in one survey, without regard to case.
+import json { Json }
 import sql { Row }
-import server/db { Tx }
-import ./access { Contractor, Turn }
+import server/db { Page, Tx }
+import server/http
+import server/verbs { Verbs }
+import ./access { Contractor, Manager, Turn }
+import ./inputs { Paging }
+import ./surveys
+
+pub fn add_routes(edit router: http.Router<Text>) {
+  router.query("GET /surveys/:id/interviewers", list_interviewers)
+}
+
+// ## Enrolling
 
 data Known is Row { id: Int, key: Text }
 
@@ -21,4 +32,59 @@ pub fn enroll(edit tx: Tx, turn: Turn, contractor: Contractor, codes: [Text]) ->
 
   ids = Map.of(known, each => (each.key, each.id))
   keys.map(key => ids.get(key) else panic("each code has been added"))
+}
+
+// ## The record
+
+data Line is Json, Row {
+  contractor_id: Int,
+  interviewer: Text,
+  interviews: Int,
+  checking: Int,
+  passed: Int,
+  rejected: Int,
+  verified: Int,
+  failed: Int,
+  unreachable: Int,
+  payable_unchecked: Int,
+}
+
+// Returns these interviewers' lines, in the order of their first batches.
+fn lines(edit tx: Tx, manager: Manager, ids: [Int]) -> List<Line> {
+  // This counts interviewer by interviewer and batch by batch, for the same reason as payables.
+  user = access.manager_as_user(manager)
+  tx.all<Line>("""
+    select v.contractor_id, v.code as interviewer, work.*
+    from {access.interviewers(manager)} v, lateral (
+      select coalesce(sum(b.size), 0) as interviews,
+        count(*) filter (where b.status = 'checking') as checking,
+        count(*) filter (where b.status = 'passed') as passed,
+        count(*) filter (where b.status = 'rejected') as rejected,
+        coalesce(sum(counted.verified), 0)::bigint as verified,
+        coalesce(sum(counted.failed), 0)::bigint as failed,
+        coalesce(sum(counted.unreachable), 0)::bigint as unreachable,
+        coalesce(sum(counted.placed_undrawn) filter (where b.status = 'passed'), 0)::bigint
+          as payable_unchecked
+      from {access.batches(user)} b, lateral (
+        select count(*) filter (where c.state = 'verified') as verified,
+          count(*) filter (where c.state = 'failed') as failed,
+          count(*) filter (where c.state = 'unreachable') as unreachable,
+          count(*) filter (where c.state is null and i.standing = 'placed') as placed_undrawn
+        from {access.interviews(user)} i
+          left join {access.checks(user)} c on c.interview_id = i.id and c.batch_id = b.id
+        where i.batch_id = b.id
+      ) counted
+      where b.interviewer_id = v.id
+    ) work
+    where v.id = any({ids}) order by v.id
+    """)
+}
+
+data Listed is Row { id: Int }
+
+fn list_interviewers(manager: Manager, edit tx: Tx, id: Int, paging: Paging) -> Page<Line> {
+  survey = surveys.find(edit tx, access.manager_as_user(manager), id)
+  rows = access.interviewers(manager).where("survey_id = {survey.id}")
+  page = tx.page<Listed>(rows, "id", paging.page())
+  Page { items: lines(edit tx, manager, page.items.map(each => each.id)), next: page.next }
 }

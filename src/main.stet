@@ -15,6 +15,7 @@ import ./checking
 import ./contracts
 import ./database
 import ./deliveries
+import ./interviewers
 import ./payables
 import ./progress
 import ./samples
@@ -28,6 +29,7 @@ claim never uses access.checks except [
   samples.list_open_checks,
   checking.record_result,
   progress.show_progress,
+  interviewers.list_interviewers,
 ]
 
 claim never uses access.Turn.checks except [samples.draw, checking.record_result]
@@ -41,6 +43,7 @@ fn add_routes(edit router: http.Router<Text>) {
   batches.add_routes(edit router)
   samples.add_routes(edit router)
   checking.add_routes(edit router)
+  interviewers.add_routes(edit router)
   payables.add_routes(edit router)
   progress.add_routes(edit router)
   router.health("/healthz", () => true)

@@ -26,6 +26,10 @@ fn Firm.client(self, work: Fieldwork) -> read TestClient {
   if self == :kea { work.kea.client } else { work.tui.client }
 }
 
+fn Firm.id(self, work: Fieldwork) -> Int {
+  if self == :kea { work.kea.id } else { work.tui.id }
+}
+
 type Interviewer = ana | ben
 data Work { interviewer: Interviewer, quota: Quota }
 type Works = List<Work> where 1 <= it.size <= 9
@@ -40,7 +44,12 @@ type Status = checking | passed | rejected
 type Standing = placed | surplus | rejected
 type Check = unsampled | open | verified | failed | unreachable | withdrawn
 
-data Batch { id: Int, firm: Firm, status: Status = :checking }
+data Batch { id: Int, firm: Firm, interviewer: Interviewer, status: Status = :checking }
+
+// Each firm's ana is a different person.
+type Who = (Firm, Interviewer)
+
+fn Batch.who(self) -> Who { (@firm, @interviewer) }
 
 data Interview {
   reference: Text,
@@ -81,8 +90,8 @@ fn Model.deliver(edit self, work: Fieldwork, firm: Firm, works: [Work]) {
 
   reply = scenes.deliver(firm.client(work), work.survey, sent)
   expect reply.int_at("batches.size") == batch_of.size
-  for at in 0..batch_of.size {
-    @batches.push(Batch { id: reply.int_at("batches.{at}.id"), firm })
+  for at, interviewer in batch_of.keys() {
+    @batches.push(Batch { id: reply.int_at("batches.{at}.id"), firm, interviewer })
   }
 }
 
@@ -154,6 +163,7 @@ fn Model.compare(self, work: Fieldwork) {
   @check_what_is_paid()
   @compare_payables(work)
   @compare_progress(work)
+  @compare_record(work)
 }
 
 fn Model.is_payable(self, interview: Interview) -> Bool {
@@ -210,6 +220,27 @@ fn Model.compare_progress(self, work: Fieldwork) {
         == hopeful.count(each => @batches[each.batch].status == status)
     }
   }
+}
+
+fn Model.compare_record(self, work: Fieldwork) {
+  var lines = List<scenes.Line>()
+  for who, batches in @batches.group_by(batch => batch.who()) {
+    own = @interviews.filter(each => @batches[each.batch].who() == who)
+    lines.push(scenes.Line {
+      contractor_id: who.0.id(work),
+      interviewer: who.1.name,
+      interviews: own.size,
+      checking: batches.count(batch => batch.status == :checking),
+      passed: batches.count(batch => batch.status == :passed),
+      rejected: batches.count(batch => batch.status == :rejected),
+      verified: own.count(each => each.check == :verified),
+      failed: own.count(each => each.check == :failed),
+      unreachable: own.count(each => each.check == :unreachable),
+      payable_unchecked: own.count(each => each.check == :unsampled and @is_payable(each)),
+    })
+  }
+
+  expect work.lines() == lines
 }
 
 // What each contractor is told of their own interviews, and of the checks on them.

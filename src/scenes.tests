@@ -167,3 +167,52 @@ pub fn Fieldwork.record_next(self, interviewer: Str, state: Str) -> Text {
 pub fn Fieldwork.owed_to(self, contractor: Person) -> Text {
   contractor.client.get("/surveys/{@survey}/payables").json_at("total")
 }
+
+// Delivers work whose references are new, however much the interviewer has delivered before.
+// Returns the id of the first batch. Each part is an interviewer and how many interviews.
+pub fn Fieldwork.send(self, contractor: Person, parts: [(Str, Size)]) -> Int {
+  so_far = test_db.rows("select id from interview").size
+  var interviews = List<Interview>()
+  for (interviewer, count) in parts {
+    for _ in 0..count {
+      interviews.push(Interview { reference: "r{so_far + interviews.size + 1}", interviewer })
+    }
+  }
+
+  deliver(contractor.client, @survey, interviews).int_at("batches.0.id")
+}
+
+// Records these findings for a batch's open checks, in order, and returns its status after the
+// last.
+pub fn Fieldwork.record_in(self, batch: Int, findings: [(Size, Str)]) -> Text {
+  for (count, state) in findings {
+    for _ in 0..count {
+      check = @open_checks().first_where(check => check.batch_id == batch)
+        else panic("the batch has no open check")
+      expect @record(check, state).status() == 200
+    }
+  }
+
+  manager().get("/batches/{batch}").text_at("status")
+}
+
+pub data Line is Json {
+  contractor_id: Int,
+  interviewer: Text,
+  interviews: Int = 0,
+  checking: Int = 0,
+  passed: Int = 0,
+  rejected: Int = 0,
+  verified: Int = 0,
+  failed: Int = 0,
+  unreachable: Int = 0,
+  payable_unchecked: Int = 0,
+}
+
+// The first page of the record of interviewers. A reply that leaves out a field isn't taken.
+pub fn Fieldwork.lines(self, query: Str = "") -> List<Line> {
+  items = manager().get("/surveys/{@survey}/interviewers{query}").json_at("items")
+  lines = json.decode<List<Line>>(items) catch e { panic("the lines can't be read: {e}") }
+  expect json.encode(lines) == items
+  lines
+}
