@@ -390,5 +390,67 @@ pub Migrations is db.Schema {
         """,
     ),
     db_rules.on_delete("interviewer_is_kept", "interviewer", "false"),
+
+    // An interviewer is watched while they have interviews still to verify. A batch is marked if
+    // they were watched at any time while it was being checked, and all of it is then drawn.
+    db.step(
+      "add_watches",
+      """
+        alter table interviewer add column still_to_verify int not null default 0
+          check (still_to_verify between 0 and 5000);
+        create index watched_interviewers on interviewer (survey_id, contractor_id)
+          where still_to_verify > 0;
+        alter table batch add column was_watched boolean not null default false
+        """,
+    ).block_rollback(),
+    db_rules.always(
+      "batch_follows_its_plan_v3",
+      "batch",
+      """
+        (select case
+          when count(*) filter (where c.state = 'failed') >= s.reject_at
+              or count(*) filter (where c.state in ('failed', 'unreachable')) = batch.size
+            then batch.status = 'rejected' and not bool_or(c.state = 'open')
+          else
+            batch.status = case when bool_or(c.state = 'open') then 'checking' else 'passed' end
+            and not bool_or(c.state = 'withdrawn')
+            and count(*) = case
+              when batch.was_watched then batch.size
+              when count(*) filter (where c.state = 'unreachable')
+                  >= greatest(s.min_sample, ceil(batch.size * s.sample_percent / 100.0))
+                then batch.size
+              else least(
+                batch.size,
+                greatest(s.min_sample, ceil(batch.size * s.sample_percent / 100.0))
+                  * (1 + count(*) filter (where c.state = 'failed'))
+                  + count(*) filter (where c.state = 'unreachable'))
+              end
+          end
+        from survey s, spot_check c
+        where s.id = batch.survey_id and c.survey_id = batch.survey_id and c.batch_id = batch.id
+        group by s.id)
+        """,
+    ),
+    db_rules.drop("batch_follows_its_plan_v2"),
+    db_rules.always(
+      "watch_marks_undecided_batches",
+      "interviewer",
+      """
+        still_to_verify = 0 or not exists (
+          select 1 from batch
+          where interviewer_id = interviewer.id and status = 'checking' and not was_watched)
+        """,
+    ),
+
+    // A mark is never lost, and only comes from a watch on the batch's own interviewer.
+    db_rules.on_insert("batch_begins_unmarked", "batch", "not new.was_watched"),
+    db_rules.on_update(
+      "mark_follows_its_own_watch",
+      "batch",
+      """
+        new.was_watched = old.was_watched or new.was_watched and exists (
+          select 1 from interviewer where id = new.interviewer_id and still_to_verify > 0)
+        """,
+    ),
   ]
 }

@@ -89,15 +89,16 @@ test "the database refuses a write that breaks a rule" {
 // Adds a batch for Kea, with its interviews. `sample` has a letter for each check: o for open, v
 // for verified, f for failed, u for unreachable and w for withdrawn. The quota has to have room for
 // all of the interviews.
-fn add_batch(size: Int, sample: Str, status: Str) -> Sql {
+fn add_batch(size: Int, sample: Str, status: Str, was_watched: Bool = false) -> Sql {
   """
     with v as (
       insert into interviewer (survey_id, contractor_id, code)
       select 1, 2, 'a' || count(*) from interviewer returning id, code
     ), b as (
-      insert into batch
-        (survey_id, contractor_id, interviewer_id, interviewer, size, status, delivered_at)
-      select 1, 2, id, code, {size}, {status}, now() from v returning id, status
+      insert into batch (
+        survey_id, contractor_id, interviewer_id, interviewer, size, status, was_watched,
+        delivered_at)
+      select 1, 2, id, code, {size}, {status}, {was_watched}, now() from v returning id, status
     ), work as (
       select nextval('interview_id_seq') as id, b.id as batch_id, b.status,
         case substr({sample}, n, 1)
@@ -170,6 +171,57 @@ test "the database holds a batch to its survey's plan" {
     ] {
       expect_refused("batch_follows_its_plan", add_batch(size, sample, status))
     }
+  })
+}
+
+test "the database has all of a watched batch drawn, and decided by the same plan" {
+  steps = database.Migrations.steps
+    + [db_rules.drop("check_precedes_decision"), db_rules.drop("batch_begins_unmarked")]
+  test_db.run(main.main, steps, () => {
+    _ = start_fieldwork([("Otago", 1000)])
+    for (sample, status) in [
+      ("oooooooo", "checking"),
+      ("vvvvvvvo", "checking"),
+      ("vvvvvvfu", "passed"),
+      ("ffvwwwww", "rejected"),
+    ] {
+      expect refusal_of(add_batch(8, sample, status, was_watched: true)) is none
+    }
+
+    for (sample, status) in [
+      ("ooo", "checking"),       // It only has the usual sample.
+      ("vvvvvvv", "passed"),     // One interview wasn't drawn.
+      ("ffvvvvvv", "passed"),    // It's at the usual limit.
+      ("fwwwwwww", "rejected"),  // It's under that.
+    ] {
+      expect_refused("batch_follows_its_plan", add_batch(8, sample, status, was_watched: true))
+    }
+  })
+}
+
+test "the database marks a watched interviewer's undecided batches for good, and nobody else's" {
+  with_server(() => {
+    // These batches are so small that all of each is drawn, so only a mark can be wrong.
+    work = start_fieldwork([("Otago", 9)])
+    for contractor in [work.kea, work.tui] { _ = work.send(contractor, [("a", 2)]) }
+
+    watch: Sql = "update interviewer set still_to_verify = 30 where id = 1"
+    expect_refused("watch_marks_undecided_batches", watch)
+    expect_refused(
+      "mark_follows_its_own_watch",
+      "with watched as ({watch}) update batch set was_watched = true",
+    )
+    expect_refused("batch_begins_unmarked", add_batch(2, "oo", "checking", was_watched: true))
+
+    expect refusal_of("with watched as ({watch}) update batch set was_watched = true where id = 1")
+      is none
+    expect_refused(
+      "mark_follows_its_own_watch",
+      """
+        with ended as (update interviewer set still_to_verify = 0)
+        update batch set was_watched = false
+        """,
+    )
   })
 }
 
