@@ -24,6 +24,7 @@ fn set_up_contractor(name: Str) -> Customer {
   work.record_all("{name}-a", "verified")
   work.record_all("{name}-b", "failed")
   _ = work.record_next("{name}-c", "unreachable")
+  expect work.watch(contractor, "{name}-a").status() == 200
   for path in [
     "/surveys/{survey}/batches",
     "/batches/{batch}/interviews",
@@ -38,7 +39,7 @@ fn set_up_contractor(name: Str) -> Customer {
     staff: [manager(), checker.client],
     staff_only: [
       "/accounts/*", "/checks/*", "POST /surveys", "/surveys/:id/contracts",
-      "/surveys/:id/progress", "/surveys/:id/interviewers",
+      "/surveys/:id/progress", "/surveys/:id/interviewers", "/surveys/:id/watches",
     ],
     refused: [
       (checker.client, "POST DELETE /*"),

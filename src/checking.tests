@@ -2,7 +2,8 @@ import keys
 import tasks
 import server/scenarios { TestClient }
 import ./scenes {
-  Fieldwork, deliver, manager, references, start_at_one_rate, start_fieldwork, with_server, work_of,
+  Fieldwork, deliver, manager, references, sample_size, start_at_one_rate, start_fieldwork,
+  with_server, work_of,
 }
 
 with scenarios
@@ -153,10 +154,6 @@ fn deliver_batch(work: Fieldwork, interviewer: Str, size: Size) -> Int {
 fn fields(client: TestClient, path: Str, field: Str) -> List<Text> {
   reply = client.get(path)
   List.filled_by(reply.int_at("items.size"), at => reply.text_at("items.{at}.{field}"))
-}
-
-fn sample_size(batch: Int) -> Int {
-  manager().get("/batches/{batch}/sample").int_at("items.size")
 }
 
 fn progress_count(work: Fieldwork, name: Str) -> Int {

@@ -8,7 +8,7 @@ import server/test_db
 import ./database
 import ./main
 import ./sampling { Plan }
-import ./scenes { Fieldwork, deliver, start_fieldwork, with_server, work_of }
+import ./scenes { Fieldwork, Line, deliver, start_fieldwork, with_server, work_of }
 
 with scenarios
 with keys.Keys, KeyChecks = scenes.test_keys()
@@ -388,9 +388,11 @@ const old_rows: Sql = """
     (3, 1, 1, 'open', null, null), (4, 2, 1, 'open', null, null)
   """
 
-fn with_old_rows(scene: fn(Fieldwork)) {
-  steps = database.Migrations.steps[..steps_before_unreachable]
-  test_db.run(main.main, steps, inserts: [old_rows], () => {
+fn with_old_rows(scene: fn(Fieldwork)) { upgrade(steps_before_unreachable, [old_rows], scene) }
+
+// Starts the server on a database that has had only some of the steps, and holds these rows.
+fn upgrade(step_count: Size, inserts: [Sql], scene: fn(Fieldwork)) {
+  test_db.run(main.main, database.Migrations.steps[..step_count], inserts: inserts, () => {
     (kea, tui) = (scenes.sign_in(2, "kea"), scenes.sign_in(3, "tui"))
     scene(Fieldwork { survey: 1, kea, tui, checker: scenes.sign_in(4, "cho") })
   })
@@ -413,16 +415,68 @@ test "a reference from before the upgrade is taken only for the contractor who d
   })
 }
 
-test "batches from before the upgrade are joined by later ones under the same code" {
-  with_old_rows(work => {
-    _ = deliver(work.kea.client, work.survey, [
-      scenes.Interview { reference: "x", interviewer: "A" },
-    ])
-    _ = deliver(work.kea.client, work.survey, work_of("B", 1))
-    owners = test_db.rows("""
-      select v.contractor_id || v.code
-      from batch b join interviewer v on v.id = b.interviewer_id order by b.id
-      """)
-    expect owners.map(cells => cells[0] else panic("a code isn't null")) == ["2a", "3b", "2a", "2B"]
+// How many steps there were before watches.
+const steps_before_watches = 37
+
+// Kea has three batches of 20, by iv7, iv8 and IV7, and Tui has one by iv7. Each has three checks.
+const batches_before_watches: Sql = """
+  insert into account (name, role) values ('kea', 'contractor'), ('tui', 'contractor'), ('cho', 'checker');
+  insert into survey (name, opens_at, closes_at, sample_percent, min_sample, reject_at)
+    values ('Housing', now(), now() + interval '10 days', 10, 3, 2);
+  insert into quota (survey_id, region, household_type, target) values (1, 'Otago', 'single', 200);
+  insert into contract values (1, 2, 40), (1, 3, 40);
+  with b as (
+    insert into batch (survey_id, contractor_id, interviewer, size, delivered_at)
+    values (1, 2, 'iv7', 20, now()), (1, 3, 'iv7', 20, now()),
+      (1, 2, 'iv8', 20, now()), (1, 2, 'IV7', 20, now())
+    returning id, contractor_id
+  ), i as (
+    insert into interview (survey_id, batch_id, contractor_id, quota_id, reference, standing)
+    select 1, id, contractor_id, 1, id || '-' || n, 'placed' from b, generate_series(1, 20) n
+    order by id, n returning id, batch_id
+  )
+  insert into spot_check select id, batch_id, 1 from i where id % 20 in (1, 2, 3)
+  """
+
+// The first of those is rejected, and iv8's passes.
+const decisions_before_watches: Sql = """
+  with c as (
+    update spot_check set (state, checker_id, checked_at)
+      = (case batch_id when 1 then 'failed' else 'verified' end, 4, now())
+    where (batch_id = 3 or interview_id in (1, 2))
+  ), w as (update spot_check set state = 'withdrawn' where interview_id = 3),
+    i as (update interview set standing = 'rejected' where batch_id = 1)
+  update batch set status = case id when 1 then 'rejected' else 'passed' end where id in (1, 3)
+  """
+
+test "work from before watches is in the record, starts no watch, and its codes aren't new" {
+  upgrade(steps_before_watches, [batches_before_watches, decisions_before_watches], work => {
+    expect scenes.manager().get("/surveys/1").int_at("plan.clear_after") == 30
+    expect work.lines() == [
+      Line {
+        contractor_id: 2,
+        interviewer: "iv7",
+        interviews: 40,
+        checking: 1,
+        rejected: 1,
+        failed: 2,
+      },
+      Line { contractor_id: 3, interviewer: "iv7", interviews: 20, checking: 1 },
+      Line {
+        contractor_id: 2,
+        interviewer: "iv8",
+        interviews: 20,
+        passed: 1,
+        verified: 3,
+        payable_unchecked: 17,
+      },
+    ]
+
+    expect work.open_checks_of("IV7").size == 3
+    expect work.watch(work.kea, "iv7").status() == 200 and work.open_checks_of("IV7").size == 20
+    expect scenes.sample_size(work.send(work.kea, [("iv8", 20)])) == 3 and work.lines().size == 3
+
+    // The upgrade has left the rules on.
+    expect_refused("decision_is_final", "update batch set delivered_at = now() where id = 3")
   })
 }

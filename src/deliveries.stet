@@ -9,12 +9,13 @@ import server/row
 import server/verbs { Verbs }
 import ./access { Contractor, Turn }
 import ./batches { Batch }
-import ./inputs { Name }
+import ./inputs { Code, Name }
 import ./interviewers
 import ./places { Standing }
 import ./samples
 import ./sampling
 import ./surveys
+import ./watches
 
 pub fn add_routes(edit router: http.Router<Text>) {
   router.with(http.Options { max_body: 5 << 20, cpu: 2s }, group => {
@@ -24,14 +25,6 @@ pub fn add_routes(edit router: http.Router<Text>) {
 
 // This bounds what one contractor can make the service store.
 const max_interviews_per_contract = 200_000
-
-// References and interviewers are codes, which leave no room for an address or an email. Their case
-// is kept, but ignored when they're compared.
-type Code = Text
-  where 1 <= it.size <= 64 and it.bytes.all(b => is_code_byte(b)),
-    "must be 1 to 64 letters, digits, hyphens, underscores or dots"
-
-fn is_code_byte(b: u8) -> Bool { b.is_letter() or b.is_digit() or b is '-' | '_' | '.' }
 
 data NewInterview is Json { reference: Code, interviewer: Code, region: Name, household_type: Name }
 type NewInterviews = List<NewInterview> where 1 <= it.size <= sampling.max_batch_size
@@ -49,8 +42,11 @@ data InterviewRow is Row {
 }
 
 fn deliver(contractor: Contractor, edit tx: Tx, id: Int, delivery: Delivery) -> Created<Delivered> {
-  // The reply is settled before the sample is drawn, so it can't depend on that.
+  // The reply is settled before the sample is drawn or watches are applied, so it can't depend on
+  // those.
   claim before add_batches { samples.draw never called }
+  claim before add_batches { samples.draw_in_full never called }
+  claim before add_batches { watches.cover_delivery never called }
   claim if succeeds {
     last add_batches returned added and result.value == Delivered { batches: added }
   }
@@ -69,7 +65,12 @@ fn deliver(contractor: Contractor, edit tx: Tx, id: Int, delivery: Delivery) -> 
   quota_ids = match_quotas(quotas, interviews)
   refuse_repeats(edit tx, turn, contractor, interviews)
   refuse_excess(edit tx, turn, contractor, interviews.size)
-  added = add_batches(edit tx, turn, contractor, interviews, now)
+
+  groups = interviews.group_by(interview => interview.interviewer.lower_ascii()).values()
+  codes: List<Text> = groups.map(group => copy group[0].interviewer)
+  sizes = groups.map(group => group.size)
+  interviewer_ids = interviewers.enroll(edit tx, turn, contractor, codes)
+  added = add_batches(edit tx, turn, contractor, interviewer_ids, codes, sizes, now)
 
   // Ids are given in this order, and the lowest is the earliest when a place is handed out.
   batch_ids = Map.of(added, batch => (batch.interviewer.lower_ascii(), batch.id.value))
@@ -85,6 +86,7 @@ fn deliver(contractor: Contractor, edit tx: Tx, id: Int, delivery: Delivery) -> 
   _ = tx.insert_all(turn.interviews(), rows)
   places.fill(edit tx, turn, quota_ids)
   samples.draw_first(edit tx, turn, survey.plan, added)
+  watches.cover_delivery(edit tx, turn, interviewer_ids)
   Created(Delivered { batches: added })
 }
 
@@ -163,18 +165,17 @@ fn add_batches(
   edit tx: Tx,
   turn: Turn,
   contractor: Contractor,
-  interviews: [NewInterview],
+  interviewer_ids: [Int],
+  codes: [Text],
+  sizes: [Int],
   now: Moment,
 ) -> List<Batch> {
-  groups = interviews.group_by(interview => interview.interviewer.lower_ascii()).values()
-  codes: List<Text> = groups.map(group => copy group[0].interviewer)
-  sizes = groups.map(group => group.size)
-  ids = interviewers.enroll(edit tx, turn, contractor, codes)
   tx.execute_all<Batch>("""
     insert into {turn.batches()}
       (survey_id, contractor_id, interviewer_id, interviewer, size, delivered_at)
     select {turn.survey_id}, {contractor.user.id}, work.id, work.code, work.size, {now}
-    from unnest({ids}::bigint[], {codes}::text[], {sizes}::bigint[]) work (id, code, size)
+    from unnest({interviewer_ids}::bigint[], {codes}::text[], {sizes}::bigint[])
+      work (id, code, size)
     returning *
     """)
 }

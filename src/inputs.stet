@@ -8,3 +8,11 @@ pub type Paging = owned.Wanted<500>
 pub type Name = Text
   where it.char_count() <= 100 and not unicode.trim(it).is_empty(),
     "must be 1 to 100 characters, and not blank"
+
+// References and interviewers are codes, which leave no room for an address or an email. Their case
+// is kept, but ignored when they're compared.
+pub type Code = Text
+  where 1 <= it.size <= 64 and it.bytes.all(b => is_code_byte(b)),
+    "must be 1 to 64 letters, digits, hyphens, underscores or dots"
+
+fn is_code_byte(b: u8) -> Bool { b.is_letter() or b.is_digit() or b is '-' | '_' | '.' }

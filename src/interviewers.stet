@@ -3,6 +3,7 @@ import json { Json }
 import sql { Row }
 import server/db { Page, Tx }
 import server/http
+import server/row_ids
 import server/verbs { Verbs }
 import ./access { Contractor, Manager, Turn }
 import ./inputs { Paging }
@@ -36,7 +37,7 @@ pub fn enroll(edit tx: Tx, turn: Turn, contractor: Contractor, codes: [Text]) ->
 
 // ## The record
 
-data Line is Json, Row {
+pub data Line is Json, Row {
   contractor_id: Int,
   interviewer: Text,
   interviews: Int,
@@ -47,14 +48,20 @@ data Line is Json, Row {
   failed: Int,
   unreachable: Int,
   payable_unchecked: Int,
+  is_watched: Bool,
+  still_to_verify: Int,
 }
 
+// An interviewer is never deleted, so a repeated request can be shown their code again.
+pub Line is row_ids.Searchable { skip interviewer }
+
 // Returns these interviewers' lines, in the order of their first batches.
-fn lines(edit tx: Tx, manager: Manager, ids: [Int]) -> List<Line> {
+pub fn lines(edit tx: Tx, manager: Manager, ids: [Int]) -> List<Line> {
   // This counts interviewer by interviewer and batch by batch, for the same reason as payables.
   user = access.manager_as_user(manager)
   tx.all<Line>("""
-    select v.contractor_id, v.code as interviewer, work.*
+    select v.contractor_id, v.code as interviewer, work.*,
+      v.still_to_verify > 0 as is_watched, v.still_to_verify
     from {access.interviewers(manager)} v, lateral (
       select coalesce(sum(b.size), 0) as interviews,
         count(*) filter (where b.status = 'checking') as checking,
@@ -80,11 +87,19 @@ fn lines(edit tx: Tx, manager: Manager, ids: [Int]) -> List<Line> {
     """)
 }
 
+data Filter is http.Query { watched: Bool? = none }
 data Listed is Row { id: Int }
 
-fn list_interviewers(manager: Manager, edit tx: Tx, id: Int, paging: Paging) -> Page<Line> {
+fn list_interviewers(
+  manager: Manager,
+  edit tx: Tx,
+  id: Int,
+  filter: Filter,
+  paging: Paging,
+) -> Page<Line> {
   survey = surveys.find(edit tx, access.manager_as_user(manager), id)
-  rows = access.interviewers(manager).where("survey_id = {survey.id}")
+  var rows = access.interviewers(manager).where("survey_id = {survey.id}")
+  if filter.watched is some(wanted) { rows = rows.where("(still_to_verify > 0) = {wanted}") }
   page = tx.page<Listed>(rows, "id", paging.page())
   Page { items: lines(edit tx, manager, page.items.map(each => each.id)), next: page.next }
 }

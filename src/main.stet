@@ -20,6 +20,7 @@ import ./payables
 import ./progress
 import ./samples
 import ./surveys
+import ./watches
 
 // These are all the handlers that reach a stored sample. A contractor may call two of them,
 // `show_sample` and `deliver`, whose own claims say why they give nothing away. Before you add one,
@@ -30,10 +31,17 @@ claim never uses access.checks except [
   checking.record_result,
   progress.show_progress,
   interviewers.list_interviewers,
+  watches.start_watch,
 ]
 
-claim never uses access.Turn.checks except [samples.draw, checking.record_result]
+claim never uses access.Turn.checks except [
+  samples.draw,
+  samples.draw_in_full,
+  checking.record_result,
+]
+
 claim never uses samples.draw except [deliveries.deliver, checking.record_result]
+claim never uses samples.draw_in_full except [deliveries.deliver, watches.start_watch]
 
 fn add_routes(edit router: http.Router<Text>) {
   accounts.add_routes(edit router)
@@ -44,6 +52,7 @@ fn add_routes(edit router: http.Router<Text>) {
   samples.add_routes(edit router)
   checking.add_routes(edit router)
   interviewers.add_routes(edit router)
+  watches.add_routes(edit router)
   payables.add_routes(edit router)
   progress.add_routes(edit router)
   router.health("/healthz", () => true)

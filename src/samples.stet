@@ -59,6 +59,23 @@ pub fn draw(edit tx: Tx, turn: Turn, counts: Map<Int, Int>) {
   _ = tx.insert_all(turn.checks(), checks)
 }
 
+// Draws all the rest of each batch that's still being checked, for interviewers who are watched.
+// That may be a whole contract's interviews, so they stay in the database.
+pub fn draw_in_full(edit tx: Tx, turn: Turn, interviewer_ids: [Int]) {
+  batch_ids = tx.execute_all<Int>("""
+    update {turn.batches()} set was_watched = true
+    where interviewer_id = any({interviewer_ids}) and status = 'checking' and not was_watched
+    returning id
+    """)
+
+  tx.execute("""
+    insert into {turn.checks()} (interview_id, batch_id, survey_id)
+    select i.id, i.batch_id, i.survey_id from {turn.interviews()} i
+    where i.batch_id = any({batch_ids})
+    on conflict (interview_id) do nothing
+    """)
+}
+
 // ## Showing
 
 data Check is Json, Row {

@@ -207,6 +207,8 @@ pub data Line is Json {
   failed: Int = 0,
   unreachable: Int = 0,
   payable_unchecked: Int = 0,
+  is_watched: Bool = false,
+  still_to_verify: Int = 0,
 }
 
 // The first page of the record of interviewers. A reply that leaves out a field isn't taken.
@@ -215,4 +217,18 @@ pub fn Fieldwork.lines(self, query: Str = "") -> List<Line> {
   lines = json.decode<List<Line>>(items) catch e { panic("the lines can't be read: {e}") }
   expect json.encode(lines) == items
   lines
+}
+
+pub fn Fieldwork.watch(
+  self,
+  contractor: Person,
+  interviewer: Str,
+  client: TestClient = manager(),
+) -> Reply {
+  body = json.object().put("contractor_id", contractor.id).put("interviewer", interviewer)
+  client.post("/surveys/{@survey}/watches", body.finish())
+}
+
+pub fn sample_size(batch: Int) -> Int {
+  manager().get("/batches/{batch}/sample").int_at("items.size")
 }

@@ -1,0 +1,55 @@
+// Starts and ends watches, and has a watched interviewer's work drawn in full.
+import error
+import json { Json }
+import server/db { Tx }
+import server/http
+import server/row
+import server/verbs { Verbs }
+import ./access { Manager, Turn }
+import ./inputs { Code }
+import ./interviewers { Line }
+import ./samples
+import ./sampling { Count, Plan }
+import ./surveys
+import ./watching { Event }
+
+pub fn add_routes(edit router: http.Router<Text>) {
+  router.change("POST /surveys/:id/watches", start_watch)
+}
+
+data NewWatch is Json { contractor_id: Int, interviewer: Code }
+
+fn start_watch(manager: Manager, edit tx: Tx, id: Int, new: NewWatch) -> Line {
+  user = access.manager_as_user(manager)
+  turn = access.take_turn(edit tx, user, id)
+  interviewer_id = error.found(tx.one<Int>("""
+    select id from {turn.interviewers()}
+    where lower(code collate "C") = {new.interviewer.lower_ascii()}
+      and contractor_id = {new.contractor_id}
+    """))
+
+  plan = surveys.find(edit tx, user, id).plan
+  follow(edit tx, turn, plan, interviewer_id, :watch_started)
+  interviewers.lines(edit tx, manager, [interviewer_id])[0]
+}
+
+// Brings an interviewer's watch up to date with what has just happened to them.
+fn follow(edit tx: Tx, turn: Turn, plan: Plan, interviewer_id: Int, event: Event) {
+  rows = turn.interviewers()
+  before =
+    row.required(tx.one<Count>("select still_to_verify from {rows} where id = {interviewer_id}"))
+  after = watching.still_to_verify(plan.clear_after, before, event)
+  if after == before { return }
+
+  tx.must_change("update {rows} set still_to_verify = {after} where id = {interviewer_id}")
+  if before == 0 { samples.draw_in_full(edit tx, turn, [interviewer_id]) }
+}
+
+// Draws all that has just been delivered by any of these interviewers who are watched.
+pub fn cover_delivery(edit tx: Tx, turn: Turn, interviewer_ids: [Int]) {
+  watched = tx.all<Int>(
+    "select id from {turn.interviewers()} where id = any({interviewer_ids}) and still_to_verify > 0"
+  )
+
+  if not watched.is_empty() { samples.draw_in_full(edit tx, turn, watched) }
+}
