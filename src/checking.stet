@@ -1,4 +1,5 @@
-// Checkers record what they found, and each result may widen a sample or decide its batch.
+// Checkers record what they found, and each result may widen a sample or decide its batch. A
+// decision may start or end a watch on its interviewer.
 //
 // Nothing that a contractor can see changes until the batch is decided. So an interview that has
 // failed or is unreachable keeps its standing until then, since losing it would give away part of
@@ -16,6 +17,7 @@ import ./places
 import ./samples { CheckState }
 import ./sampling { Count, Plan, Tally }
 import ./surveys
+import ./watches
 
 pub fn add_routes(edit router: http.Router<Text>) {
   router.change("PUT /checks/:interview_id", record_result)
@@ -89,10 +91,12 @@ fn advance(edit tx: Tx, turn: Turn, plan: Plan, batch: Batch) -> Status {
     }
     :pass => {
       pass(edit tx, turn, batch)
+      watches.follow_decision(edit tx, turn, plan, batch.id.value, :batch_passed(verified, failed))
       :passed
     }
     :reject => {
       reject(edit tx, turn, batch)
+      watches.follow_decision(edit tx, turn, plan, batch.id.value, :batch_rejected)
       :rejected
     }
   }

@@ -452,5 +452,15 @@ pub Migrations is db.Schema {
           select 1 from interviewer where id = new.interviewer_id and still_to_verify > 0)
         """,
     ),
+    db_rules.on_update(
+      "rejection_starts_a_watch",
+      "batch",
+      """
+        new.status <> 'rejected' or exists (
+          select 1 from interviewer v, survey s
+          where v.id = new.interviewer_id and s.id = new.survey_id
+            and v.still_to_verify = s.clear_after)
+        """,
+    ),
   ]
 }

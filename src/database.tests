@@ -225,6 +225,21 @@ test "the database marks a watched interviewer's undecided batches for good, and
   })
 }
 
+test "the database doesn't let a batch be rejected without a watch" {
+  with_server(() => {
+    work = start_fieldwork([("Otago", 9)])
+    _ = work.send(work.kea, [("a", 1)])
+    expect_refused(
+      "rejection_starts_a_watch",
+      """
+        with checked as (update spot_check set state = 'failed', checker_id = 4, checked_at = now()),
+          lost as (update interview set standing = 'rejected')
+        update batch set status = 'rejected'
+        """,
+    )
+  })
+}
+
 test "the database doesn't let an unreachable interview keep its place in a passed batch" {
   with_server(() => {
     work = start_fieldwork([("Otago", 9)])

@@ -41,7 +41,12 @@ claim never uses access.Turn.checks except [
 ]
 
 claim never uses samples.draw except [deliveries.deliver, checking.record_result]
-claim never uses samples.draw_in_full except [deliveries.deliver, watches.start_watch]
+
+claim never uses samples.draw_in_full except [
+  deliveries.deliver,
+  checking.record_result,
+  watches.start_watch,
+]
 
 fn add_routes(edit router: http.Router<Text>) {
   accounts.add_routes(edit router)

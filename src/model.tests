@@ -36,7 +36,14 @@ type Works = List<Work> where 1 <= it.size <= 9
 
 // A u8 picks one of the open checks. `give_up` records it as unreachable, and `verify_batch`
 // verifies all of the sample that it's in.
-type Action = deliver(Firm, Works) | verify(u8) | fail_check(u8) | give_up(u8) | verify_batch(u8)
+type Action =
+  | deliver(Firm, Works)
+  | verify(u8)
+  | fail_check(u8)
+  | give_up(u8)
+  | verify_batch(u8)
+  | watch(Firm, Interviewer)
+
 type Actions = List<Action> where it.size <= 14
 type RejectAt = Int where 1 <= it <= 3
 
@@ -44,7 +51,13 @@ type Status = checking | passed | rejected
 type Standing = placed | surplus | rejected
 type Check = unsampled | open | verified | failed | unreachable | withdrawn
 
-data Batch { id: Int, firm: Firm, interviewer: Interviewer, status: Status = :checking }
+data Batch {
+  id: Int,
+  firm: Firm,
+  interviewer: Interviewer,
+  status: Status = :checking,
+  was_watched: Bool = false,
+}
 
 // Each firm's ana is a different person.
 type Who = (Firm, Interviewer)
@@ -59,7 +72,16 @@ data Interview {
   check: Check = :unsampled,
 }
 
-data Model { reject_at: Int, batches: List<Batch> = [], interviews: List<Interview> = [] }
+const clear_after = 4
+
+data Model {
+  reject_at: Int,
+  batches: List<Batch> = [],
+  interviews: List<Interview> = [],
+
+  // Those who are watched, with how many interviews they've had verified toward the end of it.
+  watched: Map<Who, Int> = Map(),
+}
 
 fn Model.count_checks(self, batch: Int, check: Check) -> Int {
   @interviews.count(each => each.batch == batch and each.check == check)
@@ -114,6 +136,19 @@ fn Model.record(edit self, work: Fieldwork, check: scenes.OpenCheck, found: Chec
 
 fn Model.decide(edit self, batch: Int, status: Status) {
   @batches[batch].status = status
+  who = @batches[batch].who()
+  if status == :rejected {
+    @watched[who] = 0
+  } else if @watched.get(who) is some(so_far) {
+    earned = if @count_checks(batch, :failed) > 0 {
+      0
+    } else {
+      so_far + @count_checks(batch, :verified)
+    }
+
+    if earned >= clear_after { _ = @watched.swap_remove(who) } else { @watched[who] = earned }
+  }
+
   var freed = List<Quota>()
   for edit each in @interviews {
     if each.batch != batch { continue }
@@ -131,6 +166,14 @@ fn Model.decide(edit self, batch: Int, status: Status) {
   }
 }
 
+fn Model.watch(edit self, work: Fieldwork, firm: Firm, interviewer: Interviewer) {
+  is_known = @batches.any(batch => batch.who() == (firm, interviewer))
+  if is_known { @watched[(firm, interviewer)] = 0 }
+
+  contractor = if firm == :kea { work.kea } else { work.tui }
+  expect work.watch(contractor, interviewer.name).status() == if is_known { 200 } else { 404 }
+}
+
 // The plan's first sample is 30% and at least 2, which is 3 for a batch of 7 to 9.
 fn Model.first_sample(self, batch: Int) -> Int {
   if @size_of(batch) >= 7 { 3 } else { 2 }
@@ -143,6 +186,10 @@ fn Model.follow_draws(edit self, open: [scenes.OpenCheck]) {
     expect is_open == (each.check == :open)
   }
 
+  for edit batch in @batches {
+    if batch.status == :checking and @watched.has(batch.who()) { batch.was_watched = true }
+  }
+
   for at, batch in @batches {
     size = @size_of(at)
     first = @first_sample(at)
@@ -150,7 +197,8 @@ fn Model.follow_draws(edit self, open: [scenes.OpenCheck]) {
     if batch.status == :rejected { continue }
     unreachable = @count_checks(at, :unreachable)
     wanted = first + first * @count_checks(at, :failed) + unreachable
-    expect sampled == if unreachable >= first { size } else { min(size, wanted) }
+    expect sampled
+      == if batch.was_watched or unreachable >= first { size } else { min(size, wanted) }
   }
 }
 
@@ -170,11 +218,12 @@ fn Model.is_payable(self, interview: Interview) -> Bool {
   @batches[interview.batch].status == :passed and interview.standing == :placed
 }
 
-// The model could share a mistake with the server, so this holds it to rules 8 and 9 in NOTES.md.
+// The model could share a mistake with the server, so this holds it to rules 8, 9 and 11 in
+// NOTES.md.
 fn Model.check_what_is_paid(self) {
   for each in @interviews {
     if not @is_payable(each) or each.check == :verified { continue }
-    expect each.check == :unsampled
+    expect each.check == :unsampled and not @batches[each.batch].was_watched
 
     (verified, failed) = (@count_checks(each.batch, :verified), @count_checks(each.batch, :failed))
     expect verified + failed >= @first_sample(each.batch) * (1 + failed)
@@ -237,6 +286,8 @@ fn Model.compare_record(self, work: Fieldwork) {
       failed: own.count(each => each.check == :failed),
       unreachable: own.count(each => each.check == :unreachable),
       payable_unchecked: own.count(each => each.check == :unsampled and @is_payable(each)),
+      is_watched: @watched.has(who),
+      still_to_verify: if @watched.get(who) is some(earned) { clear_after - earned } else { 0 },
     })
   }
 
@@ -290,12 +341,14 @@ fn play(reject_at: RejectAt, actions: [Action]) {
       target: quota.target,
     })
 
-    work = scenes.start_with_quotas(quotas, Plan { sample_percent: 30, min_sample: 2, reject_at })
+    plan = Plan { sample_percent: 30, min_sample: 2, reject_at, clear_after }
+    work = scenes.start_with_quotas(quotas, plan)
     add_other_survey(work, quotas)
     var model = Model { reject_at }, open = List<scenes.OpenCheck>()
     for action in actions {
       match action {
         :deliver(firm, works) => model.deliver(work, firm, works)
+        :watch(firm, interviewer) => model.watch(work, firm, interviewer)
         :verify(_) | :fail_check(_) | :give_up(_) | :verify_batch(_) if open.is_empty() => continue
         :verify(pick) => model.record(work, open[pick % open.size], :verified)
         :fail_check(pick) => model.record(work, open[pick % open.size], :failed)
@@ -346,4 +399,21 @@ test "the server agrees with the model over long fieldwork" {
   }
 
   play(each(2, 3), actions)
+}
+
+// Most results here are good, so that watches end as well as start.
+test "the server agrees with the model as watches come and go" {
+  set_time_limit(5m)
+  var rng = random.new(each(1, 2, 3)), actions = List<Action>()
+  for _ in 0..10 {
+    (firm, interviewer) = (Firm.all[rng.below(2)], Interviewer.all[rng.below(Interviewer.all.size)])
+    works = List.filled_by(1 + rng.below(6), _ => Work { interviewer, quota: :south_single })
+    actions.push(:deliver(firm, works))
+    if rng.chance(0.25) { actions.push(:watch(firm, interviewer)) }
+    if rng.chance(0.4) { actions.push(:fail_check(u8(rng.below(256)))) }
+    if rng.chance(0.2) { actions.push(:give_up(u8(rng.below(256)))) }
+    if rng.chance(0.9) { actions.push(:verify_batch(u8(rng.below(256)))) }
+  }
+
+  play(2, actions)
 }

@@ -77,9 +77,9 @@ pub fn start_fieldwork(targets: [(Str, Int)], plan: Plan = Plan {}) -> Fieldwork
   start_with_quotas(singles(targets), plan)
 }
 
-// The same with one quota and the default plan, and with both contractors at $40.00.
-pub fn start_at_one_rate(target: Int = 20) -> Fieldwork {
-  start_with_quotas(singles([("Otago", target)]), tui_rate: "40.00")
+// The same with one quota, and with both contractors at $40.00.
+pub fn start_at_one_rate(target: Int = 20, plan: Plan = Plan {}) -> Fieldwork {
+  start_with_quotas(singles([("Otago", target)]), plan, tui_rate: "40.00")
 }
 
 pub fn start_with_quotas(

@@ -33,6 +33,13 @@ fn start_watch(manager: Manager, edit tx: Tx, id: Int, new: NewWatch) -> Line {
   interviewers.lines(edit tx, manager, [interviewer_id])[0]
 }
 
+// Call this once the batch's decision is saved, so that a new watch leaves that batch alone.
+pub fn follow_decision(edit tx: Tx, turn: Turn, plan: Plan, batch_id: Int, decision: Event) {
+  interviewer_id =
+    row.required(tx.one<Int>("select interviewer_id from {turn.batches()} where id = {batch_id}"))
+  follow(edit tx, turn, plan, interviewer_id, decision)
+}
+
 // Brings an interviewer's watch up to date with what has just happened to them.
 fn follow(edit tx: Tx, turn: Turn, plan: Plan, interviewer_id: Int, event: Event) {
   rows = turn.interviewers()

@@ -1,6 +1,7 @@
 import json
 import keys
 import server/scenarios
+import ./sampling { Plan }
 import ./scenes { Fieldwork, manager, sample_size, start_at_one_rate, with_server }
 
 with scenarios
@@ -25,6 +26,10 @@ test "a manager's watch draws the rest of a batch, and replies with the intervie
     expect reply.status() == 200 and reply.text_at("interviewer") == "iv7"
     expect reply.int_at("still_to_verify") == 30 and work.open_checks().size == 19
     expect reply.body == json.encode(work.lines()[0]) and work.lines()[0].is_watched
+
+    // The check that was made before the watch counts too.
+    expect work.record_in(batch, [(19, "verified")]) == "passed" and still_to_verify(work) == 10
+    expect work.watch(work.kea, "iv7").int_at("still_to_verify") == 30
   })
 }
 
@@ -81,5 +86,127 @@ test "only a manager starts a watch, on a code that has delivered, and nobody en
 
     expect work.watch(work.kea, "iv 7").status() == 400 and still_to_verify(work) == 0
     expect manager().delete("/surveys/{work.survey}/watches").status() == 405
+  })
+}
+
+// ## Decisions
+
+fn catch_iv7(work: Fieldwork) {
+  expect work.record_in(work.send(work.kea, [("iv7", 20)]), [(2, "failed")]) == "rejected"
+}
+
+test "a rejection has that contractor's interviewer watched" {
+  with_server(() => {
+    work = start_at_one_rate(target: 200)
+    catch_iv7(work)
+    expect work.lines() == [
+      scenes.Line {
+        contractor_id: work.kea.id,
+        interviewer: "iv7",
+        interviews: 20,
+        rejected: 1,
+        failed: 2,
+        is_watched: true,
+        still_to_verify: 30,
+      },
+    ]
+
+    next = work.send(work.kea, [("IV7", 20)])
+    expect sample_size(next) == 20 and work.kea.client.get("/batches/{next}/sample").status() == 403
+    expect sample_size(work.send(work.tui, [("iv7", 20)])) == 3
+    expect work.lines().map(line => (line.contractor_id, line.interviews, line.is_watched))
+      == [(work.kea.id, 40, true), (work.tui.id, 20, false)]
+    expect codes(work, "") == ["iv7", "iv7"]
+  })
+}
+
+test "a rejection, and not a failure, draws the rest of the interviewer's undecided batches" {
+  with_server(() => {
+    work = start_at_one_rate(target: 200)
+    [a, b, c, d] = ["iv7", "iv7", "iv7", "iv8"].map(code => work.send(work.kea, [(code, 20)]))
+      else panic("there are four")
+    _ = work.record_in(a, [(3, "verified")])
+    _ = work.record_in(b, [(1, "verified")])
+    _ = work.record_in(c, [(1, "failed")])
+    expect work.lines()[0].failed == 1 and not work.lines()[0].is_watched and sample_size(b) == 3
+
+    expect work.record_in(c, [(1, "failed")]) == "rejected"
+    expect [a, b, c, d].map(id => sample_size(id)) == [3, 20, 6, 3]
+    expect work.open_checks_of("iv7").size == 19 and work.owed_to(work.kea) == "800.00"
+
+    line = work.lines()[0]
+    expect (line.checking, line.passed, line.rejected) == (1, 1, 1)
+    expect line.verified == 4 and line.payable_unchecked == 17
+  })
+}
+
+test "verified interviews end a watch, and a batch that was drawn in full stays so" {
+  with_server(() => {
+    work = start_at_one_rate(target: 200)
+    catch_iv7(work)
+    first = work.send(work.kea, [("iv7", 20)])
+    expect work.record_in(first, [(18, "verified"), (2, "unreachable")]) == "passed"
+    expect work.owed_to(work.kea) == "720.00" and still_to_verify(work) == 12
+
+    (twelve, twenty) = (work.send(work.kea, [("iv7", 12)]), work.send(work.kea, [("iv7", 20)]))
+    expect work.record_in(twelve, [(12, "verified")]) == "passed"
+    expect not work.lines()[0].is_watched and still_to_verify(work) == 0
+    expect work.open_checks().size == 20 and sample_size(work.send(work.kea, [("iv7", 20)])) == 3
+
+    // It still needs every result, and its failure doesn't start the watch again.
+    expect work.record_in(twenty, [(18, "verified"), (1, "failed")]) == "checking"
+    expect work.record_in(twenty, [(1, "verified")]) == "passed" and still_to_verify(work) == 0
+  })
+}
+
+test "a batch that passes with a failure puts the number back, once it's decided" {
+  with_server(() => {
+    work = start_at_one_rate(target: 200)
+    catch_iv7(work)
+    _ = work.record_in(work.send(work.kea, [("iv7", 20)]), [(20, "verified")])
+    expect still_to_verify(work) == 10
+
+    next = work.send(work.kea, [("iv7", 20)])
+    _ = work.record_in(next, [(1, "failed"), (18, "verified")])
+    expect still_to_verify(work) == 10
+    expect work.record_in(next, [(1, "verified")]) == "passed" and still_to_verify(work) == 30
+    expect work.owed_to(work.kea) == "1560.00"
+  })
+}
+
+test "decisions count in the order in which they're made, and a repeated result counts once" {
+  with_server(() => {
+    work = start_at_one_rate(plan: Plan { clear_after: 5 })
+    catch_iv7(work)
+    (early, late) = (work.send(work.kea, [("iv7", 2)]), work.send(work.kea, [("iv7", 1)]))
+    _ = work.record_in(work.send(work.kea, [("iv7", 3)]), [(3, "verified")])
+    expect still_to_verify(work) == 2
+
+    [verified, last, failed] = work.open_checks() else panic("those two are all that's open")
+    expect failed.batch_id == late and last.batch_id == early
+    for (check, state, left) in [
+      (failed, "failed", 5),
+      (verified, "verified", 5),
+      (last, "verified", 3),
+      (last, "verified", 3),
+      (failed, "failed", 3),
+    ] {
+      expect work.record(check, state).status() == 200 and still_to_verify(work) == left
+    }
+  })
+}
+
+test "a batch that nobody could reach starts a watch, even after the close" {
+  with_server(() => {
+    work = start_at_one_rate(target: 20)
+    (first, small) = (work.send(work.kea, [("iv7", 20)]), work.send(work.kea, [("iv7", 2)]))
+    _ = work.record_in(work.send(work.tui, [("t", 5)]), [(3, "verified")])
+    expect work.lines()[1].payable_unchecked == 0
+    scenes.skip(241h)
+
+    expect work.record_in(small, [(2, "unreachable")]) == "rejected" and sample_size(first) == 20
+    expect work.record_in(first, [(2, "failed")]) == "rejected"
+    expect work.owed_to(work.tui) == "200.00" and work.lines()[1].payable_unchecked == 2
+    expect manager().get("/surveys/{work.survey}/quotas").int_at("quotas.0.open") == 15
   })
 }
