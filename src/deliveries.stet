@@ -69,8 +69,8 @@ fn deliver(contractor: Contractor, edit tx: Tx, id: Int, delivery: Delivery) -> 
   groups = interviews.group_by(interview => interview.interviewer.lower_ascii()).values()
   codes: List<Text> = groups.map(group => copy group[0].interviewer)
   sizes = groups.map(group => group.size)
-  interviewer_ids = interviewers.enroll(edit tx, turn, contractor, codes)
-  added = add_batches(edit tx, turn, contractor, interviewer_ids, codes, sizes, now)
+  enrolled = interviewers.enroll(edit tx, turn, contractor, codes)
+  added = add_batches(edit tx, turn, contractor, enrolled.ids, codes, sizes, now)
 
   // Ids are given in this order, and the lowest is the earliest when a place is handed out.
   batch_ids = Map.of(added, batch => (batch.interviewer.lower_ascii(), batch.id.value))
@@ -86,7 +86,7 @@ fn deliver(contractor: Contractor, edit tx: Tx, id: Int, delivery: Delivery) -> 
   _ = tx.insert_all(turn.interviews(), rows)
   places.fill(edit tx, turn, quota_ids)
   samples.draw_first(edit tx, turn, survey.plan, added)
-  watches.cover_delivery(edit tx, turn, interviewer_ids)
+  watches.cover_delivery(edit tx, turn, survey.plan, contractor, enrolled)
   Created(Delivered { batches: added })
 }
 

@@ -17,12 +17,14 @@ pub fn add_routes(edit router: http.Router<Text>) {
 
 data Known is Row { id: Int, key: Text }
 
-// Adds those of the contractor's codes that are new, and returns each code's interviewer's id.
-pub fn enroll(edit tx: Tx, turn: Turn, contractor: Contractor, codes: [Text]) -> List<Int> {
-  tx.execute("""
+// `ids` has the interviewer for each of a delivery's codes, and `new_ids` those that it added.
+pub data Enrolled { ids: List<Int>, new_ids: List<Int> }
+
+pub fn enroll(edit tx: Tx, turn: Turn, contractor: Contractor, codes: [Text]) -> Enrolled {
+  new_ids = tx.execute_all<Int>("""
     insert into {turn.interviewers()} (survey_id, contractor_id, code)
     select {turn.survey_id}, {contractor.user.id}, code from unnest({codes}::text[]) code
-    on conflict do nothing
+    on conflict do nothing returning id
     """)
 
   keys = codes.map(code => code.lower_ascii())
@@ -31,8 +33,8 @@ pub fn enroll(edit tx: Tx, turn: Turn, contractor: Contractor, codes: [Text]) ->
     where lower(code collate "C") = any({keys}) and contractor_id = {contractor.user.id}
     """)
 
-  ids = Map.of(known, each => (each.key, each.id))
-  keys.map(key => ids.get(key) else panic("each code has been added"))
+  by_key = Map.of(known, each => (each.key, each.id))
+  Enrolled { ids: keys.map(key => by_key.get(key) else panic("each code has been added")), new_ids }
 }
 
 // ## The record

@@ -30,7 +30,7 @@ fn Firm.id(self, work: Fieldwork) -> Int {
   if self == :kea { work.kea.id } else { work.tui.id }
 }
 
-type Interviewer = ana | ben
+type Interviewer = ana | ben | cam
 data Work { interviewer: Interviewer, quota: Quota }
 type Works = List<Work> where 1 <= it.size <= 9
 
@@ -89,6 +89,8 @@ fn Model.count_checks(self, batch: Int, check: Check) -> Int {
 
 fn Model.size_of(self, batch: Int) -> Int { @interviews.count(each => each.batch == batch) }
 
+fn Model.knows(self, who: Who) -> Bool { @batches.any(batch => batch.who() == who) }
+
 fn Model.placed_in(self, quota: Quota) -> Int {
   @interviews.count(each => each.quota == quota and each.standing == :placed)
 }
@@ -112,7 +114,9 @@ fn Model.deliver(edit self, work: Fieldwork, firm: Firm, works: [Work]) {
 
   reply = scenes.deliver(firm.client(work), work.survey, sent)
   expect reply.int_at("batches.size") == batch_of.size
+  is_under_suspicion = @watched.any((who, _) => who.0 == firm)
   for at, interviewer in batch_of.keys() {
+    if is_under_suspicion and not @knows((firm, interviewer)) { @watched[(firm, interviewer)] = 0 }
     @batches.push(Batch { id: reply.int_at("batches.{at}.id"), firm, interviewer })
   }
 }
@@ -167,7 +171,7 @@ fn Model.decide(edit self, batch: Int, status: Status) {
 }
 
 fn Model.watch(edit self, work: Fieldwork, firm: Firm, interviewer: Interviewer) {
-  is_known = @batches.any(batch => batch.who() == (firm, interviewer))
+  is_known = @knows((firm, interviewer))
   if is_known { @watched[(firm, interviewer)] = 0 }
 
   contractor = if firm == :kea { work.kea } else { work.tui }

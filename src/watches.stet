@@ -5,9 +5,9 @@ import server/db { Tx }
 import server/http
 import server/row
 import server/verbs { Verbs }
-import ./access { Manager, Turn }
+import ./access { Contractor, Manager, Turn }
 import ./inputs { Code }
-import ./interviewers { Line }
+import ./interviewers { Enrolled, Line }
 import ./samples
 import ./sampling { Count, Plan }
 import ./surveys
@@ -52,11 +52,21 @@ fn follow(edit tx: Tx, turn: Turn, plan: Plan, interviewer_id: Int, event: Event
   if before == 0 { samples.draw_in_full(edit tx, turn, [interviewer_id]) }
 }
 
-// Draws all that has just been delivered by any of these interviewers who are watched.
-pub fn cover_delivery(edit tx: Tx, turn: Turn, interviewer_ids: [Int]) {
-  watched = tx.all<Int>(
-    "select id from {turn.interviewers()} where id = any({interviewer_ids}) and still_to_verify > 0"
-  )
+// Draws all that watched interviewers have just delivered. While any of the contractor's
+// interviewers is watched, so is each new one, or a new code would be a way out.
+pub fn cover_delivery(
+  edit tx: Tx,
+  turn: Turn,
+  plan: Plan,
+  contractor: Contractor,
+  enrolled: Enrolled,
+) {
+  rows = turn.interviewers()
+  watched = rows.where("contractor_id = {contractor.user.id} and still_to_verify > 0")
+  if tx.one<Int>("select id from {watched} limit 1") is none { return }
 
-  if not watched.is_empty() { samples.draw_in_full(edit tx, turn, watched) }
+  at_start = watching.still_to_verify(plan.clear_after, 0, :watch_started)
+  tx.execute("update {rows} set still_to_verify = {at_start} where id = any({enrolled.new_ids})")
+  ids = tx.all<Int>("select id from {watched} where id = any({enrolled.ids})")
+  samples.draw_in_full(edit tx, turn, ids)
 }

@@ -210,3 +210,50 @@ test "a batch that nobody could reach starts a watch, even after the close" {
     expect manager().get("/surveys/{work.survey}/quotas").int_at("quotas.0.open") == 15
   })
 }
+
+// ## New codes
+
+test "a contractor's new code is watched while any of their interviewers is" {
+  with_server(() => {
+    work = start_at_one_rate(target: 200, plan: Plan { clear_after: 5 })
+    _ = work.send(work.kea, [("iv8", 20)])
+    catch_iv7(work)
+    iv8 = work.send(work.kea, [("iv8", 20), ("iv9", 20)])
+    iv9 = iv8 + 1
+    expect sample_size(iv8) == 3 and sample_size(iv9) == 20
+    expect sample_size(work.send(work.tui, [("iv9", 20)])) == 3
+    expect work.lines("?watched=true").map(line => (line.contractor_id, line.still_to_verify))
+      == [(work.kea.id, 5), (work.kea.id, 5)]
+    expect codes(work, "?watched=true") == ["iv7", "iv9"]
+
+    _ = work.record_in(work.send(work.kea, [("iv7", 5)]), [(5, "verified")])
+    expect codes(work, "?watched=true") == ["iv9"]
+
+    _ = work.record_in(iv9, [(20, "verified")])
+    expect sample_size(work.send(work.kea, [("iv10", 20)])) == 3
+  })
+}
+
+test "a code isn't new in another case, and a refused delivery doesn't make it old" {
+  with_server(() => {
+    work = start_at_one_rate(target: 200)
+    _ = work.send(work.kea, [("iv8", 1)])
+    refused = scenes.work_of("iv9", 1, region: "Nowhere")
+    expect scenes.deliver(work.kea.client, work.survey, refused).status() == 400
+    catch_iv7(work)
+
+    first = work.send(work.kea, [("IV8", 20), ("iv9", 20), ("iv10", 20)])
+    expect [first, first + 1, first + 2].map(id => sample_size(id)) == [3, 20, 20]
+  })
+}
+
+test "a watch in one survey doesn't reach a new code in another" {
+  with_server(() => {
+    work = start_at_one_rate()
+    catch_iv7(work)
+    other = Fieldwork { ..copy work, survey: scenes.order_survey([("Otago", 1)]).int_at("id") }
+    _ = scenes.add_contract(other.survey, work.kea)
+    _ = other.send(work.kea, [("iv7", 20), ("iv8", 20)])
+    expect other.open_checks().size == 6 and codes(other, "?watched=true") == []
+  })
+}
