@@ -27,10 +27,13 @@ with running():
         assert deliver([200_000])[1]["code"] == "too_many_interviews"
 
         batches = contractor.list_all(f"{survey}/batches")
-        for check in checker.list_all(f"/batches/{batches[0]['id']}/sample")[:2]:
-            assert record(checker, check, "failed")[0] == 200
         for check in checker.list_all(f"/batches/{batches[20]['id']}/sample"):
             assert record(checker, check, "verified")[0] == 200
+
+        # This rejection starts a watch, which draws the rest of the other 38 batches.
+        for check in checker.list_all(f"/batches/{batches[0]['id']}/sample")[:2]:
+            assert record(checker, check, "failed")[0] == 200
+        assert len(checker.list_all(f"/batches/{batches[39]['id']}/sample")) == 5000
 
         assert len(contractor.list_all(f"/batches/{batches[20]['id']}/interviews")) == 5000
         assert len(contractor.list_all(f"/batches/{batches[20]['id']}/sample")) == 500

@@ -20,7 +20,9 @@ import ./surveys
 import ./watches
 
 pub fn add_routes(edit router: http.Router<Text>) {
-  router.change("PUT /checks/:interview_id", record_result)
+  router.with(http.Options { time_limit: watches.time_to_draw }, group => {
+    group.change("PUT /checks/:interview_id", record_result)
+  })
 }
 
 type Finding = verified | failed | unreachable

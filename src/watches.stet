@@ -13,8 +13,14 @@ import ./sampling { Count, Plan }
 import ./surveys
 import ./watching { Event }
 
+// For a route that can start a watch. Drawing a whole contract's interviews takes about 20 s, which
+// is too near the usual limit of 30 s.
+pub const time_to_draw = 5m
+
 pub fn add_routes(edit router: http.Router<Text>) {
-  router.change("POST /surveys/:id/watches", start_watch)
+  router.with(http.Options { time_limit: time_to_draw }, group => {
+    group.change("POST /surveys/:id/watches", start_watch)
+  })
 }
 
 data NewWatch is Json { contractor_id: Int, interviewer: Code }

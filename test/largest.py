@@ -1,6 +1,8 @@
 #!/usr/bin/env python3
 # Sends the largest survey and deliveries that the limits allow, and decides the largest batch.
-from service import Client, add_contractor, add_person, interview, order_survey, record, running
+from service import (
+    Client, add_contractor, add_person, interview, order_survey, record, running, watch,
+)
 
 with running():
     manager = Client()
@@ -9,7 +11,7 @@ with running():
         {"region": f"{n:04}" + "𠮷" * 96, "household_type": "𠮷" * 100, "target": 5}
         for n in range(1000)
     ]
-    survey = order_survey(quotas, sample_percent=1, min_sample=2)
+    survey = order_survey(quotas, sample_percent=1, min_sample=2, clear_after=5000)
     contractor = add_contractor(survey, 10_000)
 
     def deliver(prefix, interviewer_of, count=5000, sender=contractor):
@@ -53,3 +55,18 @@ with running():
     assert sorted(check["state"] for check in sample) == ["open"] * 4950 + ["unreachable"] * 50
     progress = manager.call("GET", f"{survey}/progress")["quotas"]
     assert sum(quota["checking"] for quota in progress) == 5000 + 4950
+
+    # The first interviewer has been watched since their batch was rejected. So all of their next
+    # batch is drawn, and each of 5000 new codes is watched too.
+    [fourth] = deliver("e", lambda n: "A" * 64)[1]["batches"]
+    assert len(checker.list_all(f"/batches/{fourth['id']}/sample")) == 5000
+    assert len(deliver("f", lambda n: f"f{n:063}")[1]["batches"]) == 5000
+    lines = manager.list_all(f"{survey}/interviewers")
+    assert [line["still_to_verify"] for line in lines] == [5000] + [0] * 5002 + [5000] * 5000
+    assert lines[1]["payable_unchecked"] == 4950
+
+    # The rival has nobody watched, until a manager says so.
+    [fifth] = deliver("g", lambda n: "g" * 64, sender=rival)[1]["batches"]
+    assert len(checker.list_all(f"/batches/{fifth['id']}/sample")) == 50
+    assert watch(manager, fifth)["still_to_verify"] == 5000
+    assert len(checker.list_all(f"/batches/{fifth['id']}/sample")) == 5000

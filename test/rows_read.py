@@ -7,7 +7,7 @@ import time
 
 from service import (
     TABLES, Client, add_contractor, add_person, deliver_batches, order_survey, record, regions,
-    running, sql, update_statistics,
+    running, sql, update_statistics, watch,
 )
 
 # An earlier survey's quotas, interviews and batch size.
@@ -24,10 +24,10 @@ class Survey:
         self.contractor = add_contractor(self.path, 40)
         self.size = 0
 
-    def deliver(self, count, batch_size):
+    def deliver(self, count, batch_size, prefix="i"):
         numbers = range(self.size, self.size + count)
         self.size += count
-        return deliver_batches(self.contractor, self.path, self.quotas, numbers, batch_size)
+        return deliver_batches(self.contractor, self.path, self.quotas, numbers, batch_size, prefix)
 
 
 def start_survey():
@@ -45,6 +45,7 @@ def play(survey):
 
     large, usual, _ = [f"/batches/{survey.deliver(2000, size)[0]['id']}" for size in [2000, 20, 1]]
     unanswered = f"/batches/{survey.deliver(20, batch_size=20)[0]['id']}"
+    [suspect] = survey.deliver(500, batch_size=500, prefix="suspect")
     for check in checker.list_all(f"{usual}/sample"):
         assert record(checker, check, "verified")[0] == 200
     for check in checker.list_all(f"{unanswered}/sample"):
@@ -54,6 +55,12 @@ def play(survey):
             assert record(checker, check, "verified")[0] == 200
     for check in checker.list_all(f"{large}/sample")[:2]:
         assert record(checker, check, "failed")[0] == 200
+
+    # That rejection started a watch, so these new codes are watched. A manager watches an old one.
+    survey.deliver(500, batch_size=2, prefix="new")
+    watch(Client(), suspect)
+    Client().list_all(f"{survey.path}/interviewers")
+    Client().call("GET", f"{survey.path}/interviewers?watched=true")
 
     for client in [Client(), survey.contractor]:
         for report in ["payables", "quotas", "batches"]:

@@ -29,7 +29,7 @@ class Client:
         )
         started = time.monotonic()
         try:
-            reply = urllib.request.urlopen(request, timeout=60)
+            reply = urllib.request.urlopen(request, timeout=300)
         except urllib.error.HTTPError as refusal:
             reply = refusal
         with reply:
@@ -112,9 +112,9 @@ def interview(reference, interviewer, quota):
 
 
 # Spreads interviews with these references over the quotas, and returns their batches.
-def deliver_batches(contractor, survey, quotas, numbers, batch_size):
+def deliver_batches(contractor, survey, quotas, numbers, batch_size, prefix="i"):
     interviews = [
-        interview(str(n), f"i{at // batch_size}", quotas[n % len(quotas)])
+        interview(str(n), f"{prefix}{at // batch_size}", quotas[n % len(quotas)])
         for at, n in enumerate(numbers)
     ]
     return contractor.call("POST", f"{survey}/batches", {"interviews": interviews})["batches"]
@@ -122,3 +122,8 @@ def deliver_batches(contractor, survey, quotas, numbers, batch_size):
 
 def record(checker, check, state):
     return checker.send("PUT", f"/checks/{check['interview_id']}", {"state": state})
+
+
+def watch(manager, batch):
+    body = {"contractor_id": batch["contractor_id"], "interviewer": batch["interviewer"]}
+    return manager.call("POST", f"/surveys/{batch['survey_id']}/watches", body)
