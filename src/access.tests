@@ -112,6 +112,21 @@ test "a contractor can't tell that an interview has been checked" {
   })
 }
 
+test "a contractor can't tell that an interviewer is watched, or that a new code is" {
+  set_time_limit(5m)
+  two_worlds.run(with_server, worlds => {
+    work = start_fieldwork([("Otago", 9)])
+    _ = deliver(work.kea.client, work.survey, work_of("a", 9))
+    _ = worlds.secretly(
+      owner: manager(),
+      outsiders: [work.kea.client, work.tui.client],
+      () => work.watch(work.kea, "a"),
+    )
+
+    _ = work.send(work.kea, [("A", 5), ("b", 5)])
+  })
+}
+
 // Rigs the next request's draws. A roll of 0 takes the earliest interview that's left.
 fn rig(rolls: [Int]) {
   Random.below.answer_next(0)  // The server library rolls once for each request, before we do.

@@ -46,3 +46,29 @@ test "whatever fails, a retried unreachable result draws one more interview" {
     expect work.open_checks().size == 3
   })
 }
+
+test "whatever fails, a retried result comes off a watch once" {
+  set_time_limit(2m)
+  with_server(() => {
+    work = start_fieldwork([("Otago", 9)])
+    _ = deliver(work.kea.client, work.survey, work_of("a", 1))
+    _ = work.watch(work.kea, "a")
+    check = work.open_checks()[0]
+    _ = simulate(() => work.record(check, "verified"))
+
+    expect work.record(check, "verified").text_at("batch_status") == "passed"
+    expect work.lines()[0].still_to_verify == 29
+  })
+}
+
+test "whatever fails, a watch and its draws are saved together" {
+  set_time_limit(2m)
+  with_server(() => {
+    work = start_fieldwork([("Otago", 9)])
+    _ = deliver(work.kea.client, work.survey, work_of("a", 9))
+    _ = simulate(() => work.watch(work.kea, "a"))
+
+    expect (work.lines()[0].still_to_verify, work.open_checks().size) is (0, 3) | (30, 9)
+    expect work.watch(work.kea, "a").status() == 200 and work.open_checks().size == 9
+  })
+}

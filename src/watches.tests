@@ -1,5 +1,6 @@
 import json
 import keys
+import tasks
 import server/scenarios
 import ./sampling { Plan }
 import ./scenes { Fieldwork, manager, sample_size, start_at_one_rate, with_server }
@@ -255,5 +256,53 @@ test "a watch in one survey doesn't reach a new code in another" {
     _ = scenes.add_contract(other.survey, work.kea)
     _ = other.send(work.kea, [("iv7", 20), ("iv8", 20)])
     expect other.open_checks().size == 6 and codes(other, "?watched=true") == []
+  })
+}
+
+// ## Repeats and races
+
+test "a repeated request with the same idempotency key doesn't start the watch again" {
+  with_server(() => {
+    work = start_at_one_rate()
+    batch = work.send(work.kea, [("iv7", 2)])
+    once = manager().with_header("idempotency-key", "tip-off")
+    first = work.watch(work.kea, "iv7", once)
+    _ = work.record_in(batch, [(2, "verified")])
+    expect work.watch(work.kea, "iv7", once).body == first.body and still_to_verify(work) == 28
+  })
+}
+
+test "a watch that starts as a batch gets its last check, and as more arrives, misses nothing" {
+  is_by_manager = each(true, false)
+  first = each(0..3)
+  with_server(() => {
+    work = start_at_one_rate(target: 200)
+    (batch, doomed) = (work.send(work.kea, [("iv7", 20)]), work.send(work.kea, [("iv7", 1)]))
+    _ = work.record_in(batch, [(2, "verified")])
+    [last, fatal] = work.open_checks() else panic("each batch has one open")
+    expect fatal.batch_id == doomed
+
+    statuses = tasks.map_index(3, at => match (first + at) % 3 {
+      0 if is_by_manager => work.watch(work.kea, "iv7").status()
+      0 => work.record(fatal, "failed").status()
+      1 => work.record(last, "verified").status()
+      else => scenes.deliver(work.kea.client, work.survey, scenes.work_of("IV7", 10)).status()
+    })
+
+    // The batch either passed before the watch, or is drawn in full and still waits.
+    expect statuses.sorted() == [200, 200, 201] and still_to_verify(work) == 30
+    expect (sample_size(batch), work.owed_to(work.kea)) is (3, "800.00") | (20, "0.00")
+    expect work.open_checks_of("IV7").size == 10
+  })
+}
+
+test "batches that pass at once each come off the number" {
+  with_server(() => {
+    work = start_at_one_rate()
+    catch_iv7(work)
+    for _ in 0..4 { _ = work.send(work.kea, [("iv7", 1)]) }
+    open = work.open_checks()
+    expect tasks.map_index(4, at => work.record(open[at], "verified").status()) == [200; 4]
+    expect still_to_verify(work) == 26
   })
 }

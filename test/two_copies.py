@@ -4,7 +4,7 @@ import random
 from concurrent.futures import ThreadPoolExecutor
 
 from service import (
-    PORT, Client, add_contractor, add_person, interview, order_survey, record, running,
+    PORT, Client, add_contractor, add_person, interview, order_survey, record, running, watch,
 )
 
 QUOTAS = [{"region": region, "household_type": "single", "target": 40} for region in "ABC"]
@@ -35,9 +35,12 @@ with running(PORT), running(PORT + 1), ThreadPoolExecutor(8) as pool:
         assert status == 200 or answer["code"] == "withdrawn", answer
 
     # Both contractors send the same references, and each sends them twice, while the checks from
-    # the earlier deliveries come in.
+    # the earlier deliveries come in, and a manager starts watches.
     for number in range(10):
         checks = [pool.submit(check_one, check) for check in checker.list_all("/checks")]
+        if number % 3 == 2:
+            suspect = random.choice(Client().list_all(f"{survey}/batches"))
+            checks.append(pool.submit(watch, either_copy(Client()), suspect))
         sent = [[pool.submit(deliver, number, each) for _ in range(2)] for each in contractors]
         assert all(sorted(each.result() for each in pair) == [201, 409] for pair in sent)
         for check in checks:
@@ -59,3 +62,9 @@ with running(PORT), running(PORT + 1), ThreadPoolExecutor(8) as pool:
         assert standings == ["placed" if at < 40 else "surplus" for at in range(len(standings))]
         placed += standings.count("placed")
     assert Client().call("GET", f"{survey}/payables")["total"] == placed * 40
+
+    lines = Client().list_all(f"{survey}/interviewers")
+    assert [(line["interviews"], line["passed"] + line["rejected"]) for line in lines] == [(60, 10)] * 4
+
+    # Nobody who was rejected has been cleared without 30 verified interviews.
+    assert all(line["is_watched"] for line in lines if line["rejected"] and line["verified"] < 30)
