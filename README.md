@@ -6,6 +6,7 @@ An HTTP service on Postgres that fills a survey's interview quotas from contract
 2. A **contractor** delivers interview references. Each interviewer's part is a *batch*, and a secret sample is drawn from it. Each interview takes an open place in its quota, or else is surplus.
 3. A **checker** records each sampled interview as verified, failed or unreachable. A failure widens the sample, and enough of them reject the batch. An unreachable interview isn't paid for, and another is drawn in its stead. A batch passes once its whole sample has a result.
 4. A rejected interview's place goes to the earliest surplus interview for that quota, or else reopens. An interview is payable once its batch has passed and it holds a place.
+5. An interviewer whose batch is rejected is *watched*, and all of their work is checked until enough of it has been verified.
 
 NOTES.md has the rules in full.
 
@@ -19,7 +20,7 @@ It needs Postgres 14 or later to be installed.
 
 That serves http://127.0.0.1:8080, on a development database. In production, build it with `stet release`, and set DATABASE_URL, ADMIN_TOKEN, HOST, PORT, and HOSTS for the names that it answers to. It creates its own tables, and several copies can share them. ADMIN_TOKEN is the first manager's only token. To replace it, change that setting and restart every copy.
 
-To upgrade from a build that has no `unreachable` result, stop every copy first. The new build migrates the database, which took about 3 s for 200,000 interviews, and the old one won't start on it again.
+To upgrade from a build that has no watches, stop every copy first. The new build migrates the database, which takes a few seconds for 200,000 interviews, and the old one won't start on it again.
 
 On an empty database, this takes one interview from order to payment:
 
@@ -31,7 +32,7 @@ On an empty database, this takes one interview from order to payment:
     KEA=$(token 2) AROHA=$(token 3)
 
     call $ADMIN_TOKEN POST /surveys '{"name": "Housing", "closes_at": "2030-06-30T17:00:00+12:00",
-      "plan": {"sample_percent": 10, "min_sample": 3, "reject_at": 2},
+      "plan": {"sample_percent": 10, "min_sample": 3, "reject_at": 2, "clear_after": 30},
       "quotas": [{"region": "Otago", "household_type": "couple", "target": 1},
                  {"region": "Nelson", "household_type": "couple", "target": 20}]}'
     call $ADMIN_TOKEN POST /surveys/1/contracts '{"contractor_id": 2, "rate": 42.50}'
@@ -62,6 +63,8 @@ On an empty database, this takes one interview from order to payment:
 | `PUT /checks/:interview_id` | Checker | Records `verified`, `failed` or `unreachable` |
 | `GET /surveys/:id/payables` | Manager, contractor | What each contractor is owed, and the total |
 | `GET /surveys/:id/progress?at_risk=` | Manager | Each quota's counts and outlook |
+| `GET /surveys/:id/interviewers?watched=` | Manager | A line for each interviewer, in the order of their first batches |
+| `POST /surveys/:id/watches` | Manager | Starts or restarts a watch on a `contractor_id`'s `interviewer`, and returns their line |
 
 A contractor only reaches the surveys that they have a contract for, and their own batches and totals. A list with `items` has up to 500, and its `next` is the `?after=` for the following page. An error is `{"error": …}`, with a `code` or a `field` where one helps. To retry a write safely, send the same `idempotency-key` header.
 
@@ -75,14 +78,33 @@ In a progress report, `due` is how many interviews a quota needs by now, at an e
 | `behind` | Yes | It's short of what's due, even if they all pass |
 | `missed` | Yes | Fieldwork has closed, and it can't be filled |
 
+## Watches
+
+An interviewer is one contractor's code in one survey. A watch starts when a batch of theirs is rejected, when a manager starts it, or when their code is new while another of that contractor's is watched. All that they have being checked is then drawn, and so is all that they deliver. It ends once the plan's `clear_after` interviews have been verified, in an unbroken run of batches that pass with no failure.
+
+| In an interviewer's line | Is |
+|-|-|
+| `contractor_id`, `interviewer` | Who they are, with the code as it was first spelled |
+| `interviews` | How many they've delivered |
+| `checking`, `passed`, `rejected` | Their batches |
+| `verified`, `failed`, `unreachable` | Every result so far, whether or not its batch is decided |
+| `payable_unchecked` | Their payable interviews that were never drawn |
+| `is_watched`, `still_to_verify` | Their watch. The number is 0 if there's none |
+
+A watch has these limits:
+- **The service can't tell when work is sent under a colleague's code.** That work gets the usual sample unless the colleague is watched too. The same goes for a spare code that the contractor delivered under before the watch.
+- No field or refusal tells a contractor of a watch, but they can guess it from a rejection, from how long a batch takes, or from a decided batch's sample having all of it.
+- Starting a watch on someone with a whole contract's 200,000 interviews being checked takes about 20 s. That survey's other deliveries and results wait for it.
+
 ## How far to trust it
 
 A proof can't see what a SQL statement does, so each one stops at the database.
 
 **Proved**
 - **Checking.** A batch passes only when its whole sample has a result, and that sample is at least the plan's size. Unchecked interviews pass only if checkers reached as many households as the plan asks, and verified more than half of the sample, counting the unreachable in it. A batch is rejected exactly when its failures reach the plan's limit, or all of it has failed or is unreachable. Unless the whole batch is in the sample already, any other failure widens it, and an unreachable result draws one more, or all the rest once there are as many of those as the first sample had. Counting a batch's checks and saving its outcome aren't proved, but the database checks the outcome, below.
-- **The draw.** It has the size that was asked for, and takes no interview twice. It rolls the system's dice once for each pick, and different rolls give different picks, so every sample is as likely as any other if the dice are fair. That it's handed all of a batch's undrawn interviews, and that its picks are what's saved, is only tested.
-- **The sample's secrecy.** Only five routes reach the stored checks, and three of those take a checker or a manager. `GET /batches/:id/sample` reads none for a contractor until it has found the batch decided, and the reply to an accepted delivery is settled before its sample is drawn. That relies on `checks` and `Turn.checks` in src/access.stet being the only ways to that table. It's only tested that withdrawn checks stay hidden, and that no other row or refusal gives the sample away.
+- **Watches.** A rejection or a manager sets the number still to verify to `clear_after`, and a batch that passes starts no watch. After any history of those events, a watch ends exactly when `clear_after` interviews have been verified, in batches that passed with no failure since it last started or its number went back. That each decision reaches this rule once, with the right counts, and that its answer is saved, is only tested.
+- **The random draw.** It has the size that was asked for, and takes no interview twice. It rolls the system's dice once for each pick, and different rolls give different picks, so every sample is as likely as any other if the dice are fair. That it's handed all of a batch's undrawn interviews, and that its picks are what's saved, is only tested.
+- **The sample's secrecy.** Only seven routes reach the stored checks, and five of those take a checker or a manager. `GET /batches/:id/sample` reads none for a contractor until it has found the batch decided, and the reply to an accepted delivery is settled before its sample is drawn or any watch is applied to it. That relies on `checks` and `Turn.checks` in src/access.stet being the only ways to that table. It's only tested that withdrawn checks stay hidden, and that no other row or refusal gives the sample away.
 - **Quotas.** A delivered interview is matched to a quota of its own region and household type, and is refused for having no quota only if there's none. Saving that match is only tested.
 - **Payment.** A contractor's amount is their rate times the number of their interviews that hold a place and whose batch has passed, and the total is the sum of those amounts. That's from the queries' rows to the reply. The queries, which read the rates and count the interviews, are only tested.
 - **Quotas at risk.** While fieldwork is open, a quota is at risk exactly when the share of it that has passed is less than the share of the time that has gone. It's `behind` exactly when that would still be so if all that's being checked passed. It's `secure` exactly when enough have passed. Its line counts only its own interviews, and `?at_risk=true` leaves out none that's at risk. That too is from the query's rows to the reply, and the query, which counts interviews by quota, status, standing and check, is only tested.
@@ -90,14 +112,17 @@ A proof can't see what a SQL statement does, so each one stops at the database.
 **Checked by the database** at every commit, whichever route or program wrote:
 - A contractor delivers a reference once in a survey. Its interview belongs to its batch's contractor, stays in one batch and one quota, and is never deleted.
 - A quota is never overfilled. Its places are held by its earliest interviews that haven't been rejected, and none is open while a surplus interview waits.
-- A batch is rejected exactly when its failures reach its survey's limit, or all of it has failed or is unreachable. Otherwise its sample is exactly the plan's size for its interviews, failures and unreachable results, and it has passed exactly when all of that has a result.
+- A batch is rejected exactly when its failures reach its survey's limit, or all of it has failed or is unreachable. Otherwise its sample is exactly the plan's size for its interviews, failures and unreachable results, or all of it if it was watched, and it has passed exactly when all of that has a result.
+- A batch is marked as watched if its interviewer is watched while it's being checked. It never loses that mark or changes its interviewer, so none of it is paid for without being verified. Only a watch on its own interviewer can mark it, so no watch changes another contractor's sample.
+- When a batch is rejected, its interviewer is watched, with all of `clear_after` still to verify.
 - An interview is rejected exactly when its batch is, or when its batch has passed and its own check failed or was unreachable. So neither of those is ever payable.
 - A result, a decision, a rate, a survey's dates and plan, and a quota can't be changed or deleted, a decided batch gains no check, and an interview never goes back to surplus. So what's payable stays payable.
 
 **Only tested**
-- Who may call each route, the fieldwork dates, retries after crashes, and that batches and references from before an upgrade carry over.
-- That no reply to a contractor depends on which interviews were drawn, on a check of an undecided batch, or on a rival's rate or references. These tests play a scene in two worlds and compare the replies, but not how long they take. A contractor can guess that a very small batch is all sampled, and can work out the plan from their decided samples.
+- Who may call each route, the fieldwork dates, retries after crashes, and that batches, references and codes from before an upgrade carry over.
+- That a batch is given to the interviewer with its code, and that a new code is watched.
+- That no reply to a contractor depends on which interviews were drawn, on a check of an undecided batch, or on a rival's rate or references, and that a manager's watch changes none before a batch is decided. These tests play a scene in two worlds and compare the replies, but not how long they take. A contractor can guess that a very small batch is all sampled, and can work out the plan from their decided samples.
 - That the server's own samples are fair, at first, when they widen and when an unreachable interview is replaced. That's counted over about a thousand batches, which would miss a slight bias.
-- The payables and progress queries, against a plain model that has two household types and runs beside another survey.
+- The payables and progress queries, the interviewers' lines and their watches, against a plain model that has two household types and runs beside another survey.
 
 The tests also race two copies of the server, send the largest requests, and check that earlier surveys don't slow a new one. They need `psql`.
