@@ -1,7 +1,7 @@
 # Notes
 
 ## Open questions
-None.
+- Should a contractor's list of interviewers count results from batches that are still being checked, as a manager's does? The ticket on retraining asks for "the checks of that interviewer's work", but rule 10 forbids those, and a contractor who saw an early failure would know that more checks were coming. So they count once the batch is decided, and until then a contractor's figures can be lower than a manager's.
 
 ## Rules that must always hold
 1. An interview fills at most one quota place, and a quota never holds more interviews than were ordered.
@@ -17,6 +17,7 @@ None.
 11. If an interviewer was watched at any time while a batch of theirs was being checked, none of that batch is paid for without being verified.
 12. A watch ends only when `clear_after` interviews have been verified, in batches that passed with no failure since it last started or its number went back.
 13. A watch never takes back what's payable, and never changes the sample of another contractor's batch.
+14. A contractor's list of interviewers has only their own, and counts only their own work, even where another contractor uses the same code.
 
 ## Other rules
 - Each survey has its own plan. By default the first sample is 10% of the batch and at least 3, each failure widens it by as many again, and the second failure rejects the batch.
@@ -32,7 +33,8 @@ None.
 - All that a watched interviewer delivers is drawn. When a watch starts, so is the rest of each of their batches that's being checked. Those batches stay drawn in full after it ends.
 - A watch starts with the plan's `clear_after` still to verify, which is from 1 to 5,000, and 30 by default. When a batch of theirs passes with no failure, its verified interviews come off that number, even those verified before the watch. At zero the watch ends, and nobody can end it by hand.
 - The number goes back to `clear_after` when a batch of theirs passes with a failure or is rejected, or a manager starts the watch again. Only decisions count, in the order in which they're made.
-- No field or refusal tells a contractor of a watch.
+- No field or refusal tells a contractor of a watch. So a contractor who filters interviewers by `watched` gets 403, whether or not anyone is watched.
+- In a contractor's list of interviewers, `verified`, `failed` and `unreachable` count only decided batches. In a manager's, they count every result so far. `?failed=` goes by the figure that the caller is shown.
 - Starting a watch gets 404 if that contractor has delivered nothing under that code in the survey, and 400 if it isn't a well-formed code.
 - A survey from before watches has a `clear_after` of 30. Its earlier work counts in the record and its codes aren't new, but its earlier rejections start no watch.
 - A surplus interview isn't paid for until it moves up. Any for that quota that hasn't been rejected is eligible, from any contractor, whether its batch has passed or is still being checked.
