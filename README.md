@@ -63,7 +63,7 @@ On an empty database, this takes one interview from order to payment:
 | `PUT /checks/:interview_id` | Checker | Records `verified`, `failed` or `unreachable` |
 | `GET /surveys/:id/payables` | Manager, contractor | What each contractor is owed, and the total |
 | `GET /surveys/:id/progress?at_risk=` | Manager | Each quota's counts and outlook |
-| `GET /surveys/:id/interviewers?watched=` | Manager | A line for each interviewer, in the order of their first batches |
+| `GET /surveys/:id/interviewers?failed=&watched=` | Manager | A line for each interviewer, in the order of their first batches |
 | `POST /surveys/:id/watches` | Manager | Starts or restarts a watch on a `contractor_id`'s `interviewer`, and returns their line |
 
 A contractor only reaches the surveys that they have a contract for, and their own batches and totals. A list with `items` has up to 500, and its `next` is the `?after=` for the following page. An error is `{"error": …}`, with a `code` or a `field` where one helps. To retry a write safely, send the same `idempotency-key` header.

@@ -89,7 +89,7 @@ pub fn lines(edit tx: Tx, manager: Manager, ids: [Int]) -> List<Line> {
     """)
 }
 
-data Filter is http.Query { watched: Bool? = none }
+data Filter is http.Query { watched: Bool? = none, failed: Bool? = none }
 data Listed is Row { id: Int }
 
 fn list_interviewers(
@@ -99,9 +99,18 @@ fn list_interviewers(
   filter: Filter,
   paging: Paging,
 ) -> Page<Line> {
-  survey = surveys.find(edit tx, access.manager_as_user(manager), id)
+  user = access.manager_as_user(manager)
+  survey = surveys.find(edit tx, user, id)
   var rows = access.interviewers(manager).where("survey_id = {survey.id}")
   if filter.watched is some(wanted) { rows = rows.where("(still_to_verify > 0) = {wanted}") }
+  if filter.failed is some(wanted) {
+    rows = rows.where("""
+      {wanted} = exists (
+        select 1 from {access.batches(user)} b join {access.checks(user)} c on c.batch_id = b.id
+        where b.interviewer_id = interviewer.id and c.state = 'failed')
+      """)
+  }
+
   page = tx.page<Listed>(rows, "id", paging.page())
   Page { items: lines(edit tx, manager, page.items.map(each => each.id)), next: page.next }
 }

@@ -47,6 +47,22 @@ test "a line counts batches, every result so far, and what's payable without a c
   })
 }
 
+test "the filter on failures splits the lines, and combines with the one on watches" {
+  with_server(() => {
+    work = start_at_one_rate(target: 200)
+    first = work.send(work.kea, [("iv7", 20), ("iv8", 20), ("iv9", 20)])
+    expect work.record_in(first, [(3, "verified")]) == "passed"
+    expect work.record_in(first + 1, [(1, "failed"), (5, "verified")]) == "passed"
+    expect work.record_in(first + 2, [(2, "failed")]) == "rejected"
+
+    [iv7, iv8, iv9] = work.lines() else panic("there are three")
+    expect work.lines("?failed=true") == [iv8, iv9] and work.lines("?failed=false") == [iv7]
+    expect work.lines("?failed=true&watched=false") == [iv8]
+    expect work.lines("?failed=true&watched=true") == [iv9]
+    expect manager().get("/surveys/{work.survey}/interviewers?failed=maybe").status() == 400
+  })
+}
+
 test "only a manager reads the record" {
   with_server(() => {
     work = start_at_one_rate()

@@ -296,6 +296,8 @@ fn Model.compare_record(self, work: Fieldwork) {
   }
 
   expect work.lines() == lines
+  expect work.lines("?failed=true") == lines.filter(line => line.failed > 0)
+  expect work.lines("?failed=false") == lines.filter(line => line.failed == 0)
 }
 
 // What each contractor is told of their own interviews, and of the checks on them.
