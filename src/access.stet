@@ -50,6 +50,20 @@ pub Checker is verbs.Caller<Text> {
   }
 }
 
+pub check ManagerOrContractor { pub readonly user: User }
+
+pub ManagerOrContractor is verbs.Caller<Text> {
+  checks = ["manager or contractor"]
+  fn admit(take by: SignedIn<Text>, _given: (), edit _tx: verbs.NoDatabase) -> ManagerOrContractor {
+    user = user_of(by)
+    if user.role == :checker {
+      fail error.forbidden("only a manager or a contractor may do that")
+    }
+
+    ManagerOrContractor { user }
+  }
+}
+
 pub fn manager_as_user(manager: Manager) -> User { user_of(http.caller_of_staff(manager)) }
 
 fn user_in_role(caller: SignedIn<Text>, role: Role) -> User {
@@ -166,7 +180,11 @@ Interviewers is tables.Shared {
   fixed = ["survey_id", "contractor_id", "code"]
 }
 
-pub fn interviewers(_: Manager) -> sql.Rows<Interviewers> { Interviewers.rows().read_only() }
+// A row has its interviewer's watch, which is only for a manager to see or filter by.
+pub fn interviewers(user: User) -> sql.Rows<Interviewers> {
+  rows = Interviewers.rows().read_only()
+  if user.role == :manager { rows } else { rows.where("contractor_id = {user.id}") }
+}
 
 // ## Batches and their interviews
 

@@ -27,6 +27,7 @@ fn set_up_contractor(name: Str) -> Customer {
   expect work.watch(contractor, "{name}-a").status() == 200
   for path in [
     "/surveys/{survey}/batches",
+    "/surveys/{survey}/interviewers",
     "/batches/{batch}/interviews",
     "/batches/{batch}/sample",
   ] {
@@ -39,7 +40,7 @@ fn set_up_contractor(name: Str) -> Customer {
     staff: [manager(), checker.client],
     staff_only: [
       "/accounts/*", "/checks/*", "POST /surveys", "/surveys/:id/contracts",
-      "/surveys/:id/progress", "/surveys/:id/interviewers", "/surveys/:id/watches",
+      "/surveys/:id/progress", "/surveys/:id/watches",
     ],
     refused: [
       (checker.client, "POST DELETE /*"),

@@ -1,11 +1,12 @@
 // An interviewer is one contractor's code in one survey, without regard to case.
+import error
 import json { Json }
 import sql { Row }
 import server/db { Page, Tx }
 import server/http
 import server/row_ids
 import server/verbs { Verbs }
-import ./access { Contractor, Manager, Turn }
+import ./access { Contractor, ManagerOrContractor, Turn, User }
 import ./inputs { Paging }
 import ./surveys
 
@@ -57,14 +58,14 @@ pub data Line is Json, Row {
 // An interviewer is never deleted, so a repeated request can be shown their code again.
 pub Line is row_ids.Searchable { skip interviewer }
 
-// Returns these interviewers' lines, in the order of their first batches.
-pub fn lines(edit tx: Tx, manager: Manager, ids: [Int]) -> List<Line> {
+// Returns these interviewers' lines, in the order of their first batches. They count the checks
+// that the user may see, so a contractor's leave out those of undecided batches.
+pub fn lines(edit tx: Tx, user: User, ids: [Int]) -> List<Line> {
   // This counts interviewer by interviewer and batch by batch, for the same reason as payables.
-  user = access.manager_as_user(manager)
   tx.all<Line>("""
     select v.contractor_id, v.code as interviewer, work.*,
       v.still_to_verify > 0 as is_watched, v.still_to_verify
-    from {access.interviewers(manager)} v, lateral (
+    from {access.interviewers(user)} v, lateral (
       select coalesce(sum(b.size), 0) as interviews,
         count(*) filter (where b.status = 'checking') as checking,
         count(*) filter (where b.status = 'passed') as passed,
@@ -89,20 +90,73 @@ pub fn lines(edit tx: Tx, manager: Manager, ids: [Int]) -> List<Line> {
     """)
 }
 
+data LineView is Json {
+  contractor_id: Int,
+  interviewer: Text,
+  interviews: Int,
+  checking: Int,
+  passed: Int,
+  rejected: Int,
+  verified: Int,
+  failed: Int,
+  unreachable: Int,
+  payable_unchecked: Int? = none,
+  is_watched: Bool? = none,
+  still_to_verify: Int? = none,
+}
+
+// Only a manager is shown the watch, and how much is paid for without a check.
+fn Line.view(self, user: User) -> LineView {
+  work = LineView {
+    contractor_id: @contractor_id,
+    interviewer: @interviewer,
+    interviews: @interviews,
+    checking: @checking,
+    passed: @passed,
+    rejected: @rejected,
+    verified: @verified,
+    failed: @failed,
+    unreachable: @unreachable,
+  }
+
+  if user.role != :manager { return work }
+  LineView {
+    ..work,
+    payable_unchecked: @payable_unchecked,
+    is_watched: @is_watched,
+    still_to_verify: @still_to_verify,
+  }
+}
+
 data Filter is http.Query { watched: Bool? = none, failed: Bool? = none }
 data Listed is Row { id: Int }
 
 fn list_interviewers(
-  manager: Manager,
+  caller: ManagerOrContractor,
   edit tx: Tx,
   id: Int,
   filter: Filter,
   paging: Paging,
-) -> Page<Line> {
-  user = access.manager_as_user(manager)
+) -> Page<LineView> {
+  // The lines and the filter reach interviewers and checks only as the caller may see them.
+  claim before access.interviewers(viewer) { viewer == caller.user }
+  claim before access.checks(viewer) { viewer == caller.user }
+
+  // A contractor can't pick lines by their watch, and is shown none of a manager's fields.
+  claim if succeeds and caller.user.role == :contractor {
+    filter.watched is none and every line in result.items {
+      line.is_watched is none and line.still_to_verify is none and line.payable_unchecked is none
+    }
+  }
+
+  user = caller.user
   survey = surveys.find(edit tx, user, id)
-  var rows = access.interviewers(manager).where("survey_id = {survey.id}")
-  if filter.watched is some(wanted) { rows = rows.where("(still_to_verify > 0) = {wanted}") }
+  var rows = access.interviewers(user).where("survey_id = {survey.id}")
+  if filter.watched is some(wanted) {
+    if user.role != :manager { fail error.forbidden("only a manager may use that filter") }
+    rows = rows.where("(still_to_verify > 0) = {wanted}")
+  }
+
   if filter.failed is some(wanted) {
     rows = rows.where("""
       {wanted} = exists (
@@ -112,5 +166,6 @@ fn list_interviewers(
   }
 
   page = tx.page<Listed>(rows, "id", paging.page())
-  Page { items: lines(edit tx, manager, page.items.map(each => each.id)), next: page.next }
+  found = lines(edit tx, user, page.items.map(each => each.id))
+  Page { items: found.map(line => line.view(user)), next: page.next }
 }

@@ -22,9 +22,9 @@ import ./samples
 import ./surveys
 import ./watches
 
-// These are all the handlers that reach a stored sample. A contractor may call two of them,
-// `show_sample` and `deliver`, whose own claims say why they give nothing away. Before you add one,
-// give it such a claim, or make it the office's.
+// These are all the handlers that reach a stored sample. A contractor may call three of them,
+// `show_sample`, `list_interviewers` and `deliver`, whose own claims say why they give nothing
+// away. Before you add one, give it such a claim, or make it the office's.
 claim never uses access.checks except [
   samples.show_sample,
   samples.list_open_checks,

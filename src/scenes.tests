@@ -219,6 +219,26 @@ pub fn Fieldwork.lines(self, query: Str = "") -> List<Line> {
   lines
 }
 
+pub data OwnLine is Json {
+  contractor_id: Int,
+  interviewer: Text,
+  interviews: Int = 0,
+  checking: Int = 0,
+  passed: Int = 0,
+  rejected: Int = 0,
+  verified: Int = 0,
+  failed: Int = 0,
+  unreachable: Int = 0,
+}
+
+// The first page of a contractor's own list. A reply with more or fewer fields isn't taken.
+pub fn Fieldwork.own_lines(self, contractor: Person, query: Str = "") -> List<OwnLine> {
+  items = contractor.client.get("/surveys/{@survey}/interviewers{query}").json_at("items")
+  lines = json.decode<List<OwnLine>>(items) catch e { panic("the lines can't be read: {e}") }
+  expect json.encode(lines) == items
+  lines
+}
+
 pub fn Fieldwork.watch(
   self,
   contractor: Person,

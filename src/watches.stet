@@ -36,7 +36,7 @@ fn start_watch(manager: Manager, edit tx: Tx, id: Int, new: NewWatch) -> Line {
 
   plan = surveys.find(edit tx, user, id).plan
   follow(edit tx, turn, plan, interviewer_id, :watch_started)
-  interviewers.lines(edit tx, manager, [interviewer_id])[0]
+  interviewers.lines(edit tx, user, [interviewer_id])[0]
 }
 
 // Call this once the batch's decision is saved, so that a new watch leaves that batch alone.
