@@ -64,6 +64,15 @@ test "no request breaks a rule or gets a 500" (seed: request_search.Seed) {
   request_search.run(with_server, seed, set_up_contractor, requests: 200)
 }
 
+// The worlds only guess at a query's values, so this has them try each filter of the interviewers.
+fn try_filters(edit worlds: two_worlds.Worlds, work: Fieldwork) {
+  worlds.also_get(
+    ["failed=true", "failed=false", "watched=true", "watched=false"].map(
+      query => "/surveys/{work.survey}/interviewers?{query}"
+    )
+  )
+}
+
 test "a contractor can't tell what a check found, or that the sample was widened" {
   set_time_limit(5m)
   two_worlds.run(with_server, worlds => {
@@ -77,6 +86,8 @@ test "a contractor can't tell what a check found, or that the sample was widened
       () => work.record(check, "verified"),
       () => work.record(check, "failed"),
     )
+
+    try_filters(edit worlds, work)
   })
 }
 
@@ -125,6 +136,7 @@ test "a contractor can't tell that an interviewer is watched, or that a new code
     )
 
     _ = work.send(work.kea, [("A", 5), ("b", 5)])
+    try_filters(edit worlds, work)
   })
 }
 

@@ -5,7 +5,7 @@ import keys
 import random
 import server/scenarios { TestClient }
 import ./sampling { Plan }
-import ./scenes { Fieldwork, manager, with_server }
+import ./scenes { Fieldwork, Person, manager, with_server }
 
 with scenarios
 with keys.Keys, KeyChecks = scenes.test_keys()
@@ -24,6 +24,10 @@ table Firm | cents: Int {
 
 fn Firm.client(self, work: Fieldwork) -> read TestClient {
   if self == :kea { work.kea.client } else { work.tui.client }
+}
+
+fn Firm.person(self, work: Fieldwork) -> read Person {
+  if self == :kea { work.kea } else { work.tui }
 }
 
 fn Firm.id(self, work: Fieldwork) -> Int {
@@ -174,7 +178,7 @@ fn Model.watch(edit self, work: Fieldwork, firm: Firm, interviewer: Interviewer)
   is_known = @knows((firm, interviewer))
   if is_known { @watched[(firm, interviewer)] = 0 }
 
-  contractor = if firm == :kea { work.kea } else { work.tui }
+  contractor = firm.person(work)
   expect work.watch(contractor, interviewer.name).status() == if is_known { 200 } else { 404 }
 }
 
@@ -216,6 +220,7 @@ fn Model.compare(self, work: Fieldwork) {
   @compare_payables(work)
   @compare_progress(work)
   @compare_record(work)
+  for firm in Firm.all { @compare_own_record(work, firm) }
 }
 
 fn Model.is_payable(self, interview: Interview) -> Bool {
@@ -298,6 +303,31 @@ fn Model.compare_record(self, work: Fieldwork) {
   expect work.lines() == lines
   expect work.lines("?failed=true") == lines.filter(line => line.failed > 0)
   expect work.lines("?failed=false") == lines.filter(line => line.failed == 0)
+}
+
+// By rule 10, a contractor is only told the results of batches that have been decided.
+fn Model.compare_own_record(self, work: Fieldwork, firm: Firm) {
+  var lines = List<scenes.OwnLine>()
+  for who, batches in @batches.filter(batch => batch.firm == firm).group_by(batch => batch.who()) {
+    own = @interviews.filter(each => @batches[each.batch].who() == who)
+    decided = own.filter(each => @batches[each.batch].status != :checking)
+    lines.push(scenes.OwnLine {
+      contractor_id: firm.id(work),
+      interviewer: who.1.name,
+      interviews: own.size,
+      checking: batches.count(batch => batch.status == :checking),
+      passed: batches.count(batch => batch.status == :passed),
+      rejected: batches.count(batch => batch.status == :rejected),
+      verified: decided.count(each => each.check == :verified),
+      failed: decided.count(each => each.check == :failed),
+      unreachable: decided.count(each => each.check == :unreachable),
+    })
+  }
+
+  contractor = firm.person(work)
+  expect work.own_lines(contractor) == lines
+  expect work.own_lines(contractor, "?failed=true") == lines.filter(line => line.failed > 0)
+  expect work.own_lines(contractor, "?failed=false") == lines.filter(line => line.failed == 0)
 }
 
 // What each contractor is told of their own interviews, and of the checks on them.

@@ -34,10 +34,16 @@ with running(PORT), running(PORT + 1), ThreadPoolExecutor(8) as pool:
         status, answer = record(either_copy(checker), check, finding(check["reference"]))
         assert status == 200 or answer["code"] == "withdrawn", answer
 
+    # Each failure that's counted comes with a decision, however the reads fall among the results.
+    def read_failures(contractor):
+        for line in either_copy(contractor).call("GET", f"{survey}/interviewers?failed=true")["items"]:
+            assert 0 < line["failed"] <= line["passed"] + 2 * line["rejected"], line
+
     # Both contractors send the same references, and each sends them twice, while the checks from
-    # the earlier deliveries come in, and a manager starts watches.
+    # the earlier deliveries come in, a manager starts watches, and they read their own lists.
     for number in range(10):
         checks = [pool.submit(check_one, check) for check in checker.list_all("/checks")]
+        checks += [pool.submit(read_failures, each) for each in contractors]
         if number % 3 == 2:
             suspect = random.choice(Client().list_all(f"{survey}/batches"))
             checks.append(pool.submit(watch, either_copy(Client()), suspect))
@@ -65,6 +71,10 @@ with running(PORT), running(PORT + 1), ThreadPoolExecutor(8) as pool:
 
     lines = Client().list_all(f"{survey}/interviewers")
     assert [(line["interviews"], line["passed"] + line["rejected"]) for line in lines] == [(60, 10)] * 4
+
+    # Now that every batch is decided, each contractor has the same figures as a manager.
+    own = [line for each in contractors for line in each.list_all(f"{survey}/interviewers")]
+    assert len(own) == 4 and all(any(each.items() <= line.items() for line in lines) for each in own)
 
     # Nobody who was rejected has been cleared without 30 verified interviews.
     assert all(line["is_watched"] for line in lines if line["rejected"] and line["verified"] < 30)
