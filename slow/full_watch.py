@@ -19,6 +19,7 @@ with running():
         [batch] = deliver_batches(contractor, survey, quotas, range(start, start + 5000), 5000)
     assert watch(manager, batch)["interviews"] == 200_000
     assert sql("select count(*) from spot_check where state = 'open'") == "200000"
+    assert contractor.list_all(f"{survey}/interviewers?failed=false")[0]["interviews"] == 200_000
 
     # The first code is watched, and so are all that are new after it.
     contractor = add_contractor(survey, 40)
@@ -30,3 +31,6 @@ with running():
     lines = manager.list_all(f"{survey}/interviewers")
     assert [line["is_watched"] for line in lines] == [True] * 2 + [False] * 4999 + [True] * 195_000
     assert len(manager.call("GET", f"{survey}/interviewers?watched=false")["items"]) == 500
+    assert len(contractor.list_all(f"{survey}/interviewers")) == 200_000
+    for client in [manager, contractor]:
+        assert client.list_all(f"{survey}/interviewers?failed=true") == []

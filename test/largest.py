@@ -65,6 +65,12 @@ with running():
     assert [line["still_to_verify"] for line in lines] == [5000] + [0] * 5002 + [5000] * 5000
     assert lines[1]["payable_unchecked"] == 4950
 
+    # Each contractor lists their own, and the rival's results are still in an undecided batch.
+    own = contractor.list_all(f"{survey}/interviewers")
+    assert [line["interviews"] for line in own] == [10_000, 5000] + [1] * 10_000
+    assert contractor.list_all(f"{survey}/interviewers?failed=true") == own[:1]
+    assert [line["unreachable"] for line in rival.list_all(f"{survey}/interviewers")] == [0]
+
     # The rival has nobody watched, until a manager says so.
     [fifth] = deliver("g", lambda n: "g" * 64, sender=rival)[1]["batches"]
     assert len(checker.list_all(f"/batches/{fifth['id']}/sample")) == 50

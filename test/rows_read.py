@@ -59,10 +59,12 @@ def play(survey):
     # That rejection started a watch, so these new codes are watched. A manager watches an old one.
     survey.deliver(500, batch_size=2, prefix="new")
     watch(Client(), suspect)
-    Client().list_all(f"{survey.path}/interviewers")
     Client().call("GET", f"{survey.path}/interviewers?watched=true")
 
     for client in [Client(), survey.contractor]:
+        client.list_all(f"{survey.path}/interviewers")
+        for wanted in ["true", "false"]:
+            client.call("GET", f"{survey.path}/interviewers?failed={wanted}")
         for report in ["payables", "quotas", "batches"]:
             client.call("GET", f"{survey.path}/{report}")
         for listing in ["interviews", "sample"]:
