@@ -63,10 +63,10 @@ On an empty database, this takes one interview from order to payment:
 | `PUT /checks/:interview_id` | Checker | Records `verified`, `failed` or `unreachable` |
 | `GET /surveys/:id/payables` | Manager, contractor | What each contractor is owed, and the total |
 | `GET /surveys/:id/progress?at_risk=` | Manager | Each quota's counts and outlook |
-| `GET /surveys/:id/interviewers?failed=&watched=` | Manager | A line for each interviewer, in the order of their first batches |
+| `GET /surveys/:id/interviewers?failed=&watched=` | Manager, contractor | A line for each interviewer, in the order of their first batches. `failed=true` keeps those whose `failed` is above 0, and `false` the others. Only a manager may use `watched` |
 | `POST /surveys/:id/watches` | Manager | Starts or restarts a watch on a `contractor_id`'s `interviewer`, and returns their line |
 
-A contractor only reaches the surveys that they have a contract for, and their own batches and totals. A list with `items` has up to 500, and its `next` is the `?after=` for the following page. An error is `{"error": …}`, with a `code` or a `field` where one helps. To retry a write safely, send the same `idempotency-key` header.
+A contractor only reaches the surveys that they have a contract for, and their own batches, interviewers and totals. A list with `items` has up to 500, and its `next` is the `?after=` for the following page. An error is `{"error": …}`, with a `code` or a `field` where one helps. To retry a write safely, send the same `idempotency-key` header.
 
 In a progress report, `due` is how many interviews a quota needs by now, at an even pace from opening to close. `passed` and `checking` include surplus interviews, and leave out any that have failed a check or are unreachable.
 
@@ -87,13 +87,13 @@ An interviewer is one contractor's code in one survey. A watch starts when a bat
 | `contractor_id`, `interviewer` | Who they are, with the code as it was first spelled |
 | `interviews` | How many they've delivered |
 | `checking`, `passed`, `rejected` | Their batches |
-| `verified`, `failed`, `unreachable` | Every result so far, whether or not its batch is decided |
-| `payable_unchecked` | Their payable interviews that were never drawn |
-| `is_watched`, `still_to_verify` | Their watch. The number is 0 if there's none |
+| `verified`, `failed`, `unreachable` | For a manager, every result so far. For a contractor, those of decided batches |
+| `payable_unchecked` | Their payable interviews that were never drawn. Only a manager gets this |
+| `is_watched`, `still_to_verify` | Their watch. The number is 0 if there's none. Only a manager gets these |
 
 A watch has these limits:
 - **The service can't tell when work is sent under a colleague's code.** That work gets the usual sample unless the colleague is watched too. The same goes for a spare code that the contractor delivered under before the watch.
-- No field or refusal tells a contractor of a watch, but they can guess it from a rejection, from how long a batch takes, or from a decided batch's sample having all of it.
+- No field or refusal tells a contractor of a watch, but they can guess it from a rejection, from how long a batch takes, or from a decided batch's sample having all of it, which the counts in their list of interviewers can show too.
 - Starting a watch on someone with a whole contract's 200,000 interviews being checked takes about 20 s. That survey's other deliveries and results wait for it.
 
 ## How far to trust it
@@ -104,7 +104,8 @@ A proof can't see what a SQL statement does, so each one stops at the database.
 - **Checking.** A batch passes only when its whole sample has a result, and that sample is at least the plan's size. Unchecked interviews pass only if checkers reached as many households as the plan asks, and verified more than half of the sample, counting the unreachable in it. A batch is rejected exactly when its failures reach the plan's limit, or all of it has failed or is unreachable. Unless the whole batch is in the sample already, any other failure widens it, and an unreachable result draws one more, or all the rest once there are as many of those as the first sample had. Counting a batch's checks and saving its outcome aren't proved, but the database checks the outcome, below.
 - **Watches.** A rejection or a manager sets the number still to verify to `clear_after`, and a batch that passes starts no watch. After any history of those events, a watch ends exactly when `clear_after` interviews have been verified, in batches that passed with no failure since it last started or its number went back. That each decision reaches this rule once, with the right counts, and that its answer is saved, is only tested.
 - **The random draw.** It has the size that was asked for, and takes no interview twice. It rolls the system's dice once for each pick, and different rolls give different picks, so every sample is as likely as any other if the dice are fair. That it's handed all of a batch's undrawn interviews, and that its picks are what's saved, is only tested.
-- **The sample's secrecy.** Only seven routes reach the stored checks, and five of those take a checker or a manager. `GET /batches/:id/sample` reads none for a contractor until it has found the batch decided, and the reply to an accepted delivery is settled before its sample is drawn or any watch is applied to it. That relies on `checks` and `Turn.checks` in src/access.stet being the only ways to that table. It's only tested that withdrawn checks stay hidden, and that no other row or refusal gives the sample away.
+- **The sample's secrecy.** Only seven routes reach the stored checks, and four of those take a checker or a manager. `GET /batches/:id/sample` reads none for a contractor until it has found the batch decided, and the reply to an accepted delivery is settled before its sample is drawn or any watch is applied to it. That relies on `checks` and `Turn.checks` in src/access.stet being the only ways to that table. `GET /surveys/:id/interviewers` asks only for the caller's own view of the checks. It's only tested that a contractor's view leaves out undecided batches, that withdrawn checks stay hidden, and that no other row or refusal gives the sample away.
+- **A contractor's list of interviewers.** It has no `is_watched`, `still_to_verify` or `payable_unchecked`, and isn't given to a contractor who filters by `watched`. That its lines and figures are their own is only tested.
 - **Quotas.** A delivered interview is matched to a quota of its own region and household type, and is refused for having no quota only if there's none. Saving that match is only tested.
 - **Payment.** A contractor's amount is their rate times the number of their interviews that hold a place and whose batch has passed, and the total is the sum of those amounts. That's from the queries' rows to the reply. The queries, which read the rates and count the interviews, are only tested.
 - **Quotas at risk.** While fieldwork is open, a quota is at risk exactly when the share of it that has passed is less than the share of the time that has gone. It's `behind` exactly when that would still be so if all that's being checked passed. It's `secure` exactly when enough have passed. Its line counts only its own interviews, and `?at_risk=true` leaves out none that's at risk. That too is from the query's rows to the reply, and the query, which counts interviews by quota, status, standing and check, is only tested.
@@ -123,6 +124,6 @@ A proof can't see what a SQL statement does, so each one stops at the database.
 - That a batch is given to the interviewer with its code, and that a new code is watched.
 - That no reply to a contractor depends on which interviews were drawn, on a check of an undecided batch, or on a rival's rate or references, and that a manager's watch changes none before a batch is decided. These tests play a scene in two worlds and compare the replies, but not how long they take. A contractor can guess that a very small batch is all sampled, and can work out the plan from their decided samples.
 - That the server's own samples are fair, at first, when they widen and when an unreachable interview is replaced. That's counted over about a thousand batches, which would miss a slight bias.
-- The payables and progress queries, the interviewers' lines and their watches, against a plain model that has two household types and runs beside another survey.
+- The payables and progress queries, the interviewers' watches, and their lines as a manager and each contractor get them, with and without `?failed=`, against a plain model that has two household types and runs beside another survey.
 
 The tests also race two copies of the server, send the largest requests, and check that earlier surveys don't slow a new one. They need `psql`.
