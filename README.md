@@ -98,17 +98,23 @@ A watch has these limits:
 
 ## How far to trust it
 
-A proof can't see what a SQL statement does, so each one stops at the database.
+A proof can't see what a SQL statement does. So each rule here is proved of the rows and counts that the code is given. That the right ones are read, and that the answer is saved, is only tested, unless it's under "Checked by the database" below.
 
 **Proved**
-- **Checking.** A batch passes only when its whole sample has a result, and that sample is at least the plan's size. Unchecked interviews pass only if checkers reached as many households as the plan asks, and verified more than half of the sample, counting the unreachable in it. A batch is rejected exactly when its failures reach the plan's limit, or all of it has failed or is unreachable. Unless the whole batch is in the sample already, any other failure widens it, and an unreachable result draws one more, or all the rest once there are as many of those as the first sample had. Counting a batch's checks and saving its outcome aren't proved, but the database checks the outcome, below.
-- **Watches.** A rejection or a manager sets the number still to verify to `clear_after`, and a batch that passes starts no watch. After any history of those events, a watch ends exactly when `clear_after` interviews have been verified, in batches that passed with no failure since it last started or its number went back. That each decision reaches this rule once, with the right counts, and that its answer is saved, is only tested.
-- **The random draw.** It has the size that was asked for, and takes no interview twice. It rolls the system's dice once for each pick, and different rolls give different picks, so every sample is as likely as any other if the dice are fair. That it's handed all of a batch's undrawn interviews, and that its picks are what's saved, is only tested.
-- **The sample's secrecy.** Only seven routes reach the stored checks, and four of those take a checker or a manager. `GET /batches/:id/sample` reads none for a contractor until it has found the batch decided, and the reply to an accepted delivery is settled before its sample is drawn or any watch is applied to it. That relies on `checks` and `Turn.checks` in src/access.stet being the only ways to that table. `GET /surveys/:id/interviewers` asks only for the caller's own view of the checks. It's only tested that a contractor's view leaves out undecided batches, that withdrawn checks stay hidden, and that no other row or refusal gives the sample away.
+- **Passing a batch.** It passes only when its whole sample has a result, and that sample is at least the plan's size. Unchecked interviews pass only if checkers reached as many households as the plan asks, and verified more than half of the sample, counting the unreachable in it.
+- **Rejecting a batch.** It's rejected exactly when its failures reach the plan's limit, or all of it has failed or is unreachable.
+- **Widening a sample.** While some of a batch is undrawn, a failure that doesn't reject it widens the sample, and an unreachable result draws one more. Once the unreachable are as many as the first sample, all the rest is drawn.
+- **The random draw.** It has the size that was asked for, and takes no interview twice. Every sample is as likely as any other, if the system's random numbers are fair.
+- **Watches.** A rejection or a manager starts a watch with `clear_after` interviews still to verify, and a batch that passes starts none. It ends exactly when that many have been verified, in batches that passed with no failure since it last started or its number went back. A batch counts when it's decided, so some of its checks may be from before the watch. That each decision is counted, and only once, is only tested.
+- **Part of the sample's secrecy.** A contractor mustn't see the sample before it's checked. As a whole that's only tested, and these parts are proved:
+  - When a contractor asks for a batch's sample, no check is read until that batch is found to be decided.
+  - The reply to an accepted delivery is settled before its sample is drawn, or any watch is applied to it.
+  - A list of interviewers asks only for the caller's own view of the checks. That a contractor's view leaves out undecided batches and withdrawn checks is only tested.
+  - Just four other routes read checks, provided that src/access.stet offers no way to them but `checks` and `Turn.checks`. They are the two under `/checks`, the progress report, and starting a watch. That contractors can't call them is only tested.
 - **A contractor's list of interviewers.** It has no `is_watched`, `still_to_verify` or `payable_unchecked`, and isn't given to a contractor who filters by `watched`. That its lines and figures are their own is only tested.
-- **Quotas.** A delivered interview is matched to a quota of its own region and household type, and is refused for having no quota only if there's none. Saving that match is only tested.
-- **Payment.** A contractor's amount is their rate times the number of their interviews that hold a place and whose batch has passed, and the total is the sum of those amounts. That's from the queries' rows to the reply. The queries, which read the rates and count the interviews, are only tested.
-- **Quotas at risk.** While fieldwork is open, a quota is at risk exactly when the share of it that has passed is less than the share of the time that has gone. It's `behind` exactly when that would still be so if all that's being checked passed. It's `secure` exactly when enough have passed. Its line counts only its own interviews, and `?at_risk=true` leaves out none that's at risk. That too is from the query's rows to the reply, and the query, which counts interviews by quota, status, standing and check, is only tested.
+- **Quotas.** A delivered interview is matched to a quota of its own region and household type. It's refused for having no quota only if there's none.
+- **Payment.** A contractor's amount is their rate times the number of their interviews that hold a place and whose batch has passed. The total is the sum of those amounts.
+- **Quotas at risk.** While fieldwork is open, a quota is at risk exactly when the share of it that has passed is less than the share of the time that has gone. It's `behind` exactly when it would still be at risk if all that's being checked passed, and `secure` exactly when enough have passed to fill it. Its line counts only its own interviews, and `?at_risk=true` leaves out none that's at risk.
 
 **Checked by the database** at every commit, whichever route or program wrote:
 - A contractor delivers a reference once in a survey. Its interview belongs to its batch's contractor, stays in one batch and one quota, and is never deleted.
@@ -120,7 +126,7 @@ A proof can't see what a SQL statement does, so each one stops at the database.
 - A result, a decision, a rate, a survey's dates and plan, and a quota can't be changed or deleted, a decided batch gains no check, and an interview never goes back to surplus. So what's payable stays payable.
 
 **Only tested**
-- Who may call each route, the fieldwork dates, retries after crashes, and that batches, references and codes from before an upgrade carry over.
+- Signing in, who may call each route, the fieldwork dates, retries after crashes, and that batches, references and codes from before an upgrade carry over.
 - That a batch is given to the interviewer with its code, and that a new code is watched.
 - That no reply to a contractor depends on which interviews were drawn, on a check of an undecided batch, or on a rival's rate or references, and that a manager's watch changes none before a batch is decided. These tests play a scene in two worlds and compare the replies, but not how long they take. A contractor can guess that a very small batch is all sampled, and can work out the plan from their decided samples.
 - That the server's own samples are fair, at first, when they widen and when an unreachable interview is replaced. That's counted over about a thousand batches, which would miss a slight bias.
