@@ -33,3 +33,36 @@ The first four follow README.md or NOTES.md, but could cost you.
 - Odd names, macrons, codes such as `NULL`, dates from year 0 to 9999, rates, cursors and filters. A repeat of a delivery with 5,000 batches, and one idempotency key from two contractors.
 - The upgrade from the build before watches, with 200,000 interviews in 20,000 batches. It took under 2 s, and the payable total was unchanged.
 - The time of each fieldwork route, after about 30 random histories of earlier surveys.
+
+## 2027-01-07, a second review, at 5193835
+
+Two more bugs, both in ending someone's token, and three more questions. I saw each on the built program, with Postgres 15 at its default settings. The code hasn't changed, so the two bugs above are still open.
+
+### Bugs
+
+**1. A manager whose token is ended can give themselves a new one, and go on as a manager.**
+- Input: add a second manager, Mere, and issue her token. She sends the headers of `POST /accounts/:id/token` for her own account, with `content-length: 2`, and holds back the body. The first manager sends `DELETE /accounts/:id/token` for her. Half a second later, she sends the body, `{}`.
+- Right answer: after the 204, Mere has no token that works. Ending a token is the only way to remove someone. NOTES.md lets a request that's under way finish, but not hand back lasting access.
+- What it did: the `DELETE` got 204, and her old token got 401, so she looked removed. Her held request then got 201 with a new token. A minute later she used that to give a contractor a rate of $10,000, which can't be changed.
+- She needn't know when it's coming. A request could be held for 2 s, though not for 3 s. One loop that held each for 0.8 s, and sent the next with the token that it got, outlasted 20 of 20 `DELETE`s at random times. Each of those got 204.
+
+**2. A checker's token can't be ended while it's busy recording results in several surveys.**
+- Input: order eight surveys with the default plan and one quota of 100,000. In each, Kea delivers 30,000 interviews in batches of 20, at $40. With one checker's token, 16 callers, two for each survey, record the open checks as `verified`, one after another. After a second, a manager sends `DELETE /accounts/:id/token` for that checker.
+- Right answer: 204 at once, and 401 for the checker's later requests, as happens when all 16 are in one survey. NOTES.md spares only a request that's already under way. A stolen token that's run by a script is when ending it matters most, since results are final.
+- What it did: the `DELETE` waited 30 s and got 503, and the token still worked. It accepted 19,145 results that were sent after the `DELETE`, and the amount owed went from $165,600 to $5,304,000. Replacing the token by `POST` did the same.
+- It takes less too. Three surveys were enough for the 503, each with one batch of 5,000 sampled at 100%, and four callers. Eight surveys with 5,000 interviews each, on the default plan, held the `DELETE` for 8 s in both runs, by when nearly all 6,000 checks were verified. Two or three surveys with batches of 20 didn't hold it up.
+
+### For the owner to decide
+
+These follow README.md or NOTES.md, but could cost you.
+1. **Should work from before a watch be enough to end it?** `iv0` delivered a batch of 30 and then one of 20, and the 20 were rejected. The earlier 30 were drawn and verified, which ended the watch. So the first 20 that they delivered after being caught had a sample of 3, and 17 became payable unchecked.
+2. **Should a manager see who recorded a result?** The database keeps the checker and the time, but no route shows them. After a token is misused, as in bug 2, finding which batches it passed takes SQL.
+3. **Should a manager be able to end one contract?** No route does. The only way to stop a firm delivering to one survey is to end its token, which also shuts it out of its other surveys and its payable totals.
+
+### What else I tried, and found right
+- Upgrades from three earlier builds (27cce05, 36bdf14 and c99cefe), with two copies starting at once. The oldest had 200,000 interviews, and took 7 s. Payables, places, batches and open checks were unchanged, and a retry from before the upgrade got its first reply.
+- A dump and a restore. Cutting every database connection about once a second under load, which lost and doubled nothing.
+- Writing straight to the database to lose a watch's mark, pass or reject a batch, or delete or truncate checks. All that README.md rules out was refused.
+- Misspelled and repeated fields, NUL, invalid UTF-8, dates with no zone, and fractions of a cent, which all got 400. A retry after the close and with a new token. A delivery that took 100 s to upload. README.md's example.
+- Deliveries and watches in eight surveys at once, with no deadlock. Of 16 of the largest deliveries at once, seven got a 503 that said to check before trying again, which I count as the load that you chose not to limit.
+- Each fieldwork list and filter, in a database that grew to 630,000 interviews, and in 41 runs that each began with a small earlier survey. No read took over 2 s but `?failed=true`, which is the first review's bug 2. That once slowed a contractor's list too, to 2 s.
