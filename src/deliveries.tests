@@ -1,7 +1,11 @@
+import json
 import keys
 import tasks
 import server/scenarios { wait }
-import ./scenes { Interview, manager, references, start_fieldwork, with_server, work_of }
+import ./scenes {
+  Fieldwork, Interview, after, hold_batches, manager, references, start_fieldwork, with_server,
+  work_of,
+}
 
 with scenarios
 with keys.Keys, KeyChecks = scenes.test_keys()
@@ -100,6 +104,48 @@ test "deliveries are taken only while fieldwork is open" {
     expect scenes.deliver(kea.client, survey, work_of("a", 1)).status() == 201
     wait(1h)
     expect scenes.deliver(kea.client, survey, work_of("b", 1)).text_at("code") == "closed"
+  })
+}
+
+// Fieldwork with one quota, for the hour that begins at `opens_at`.
+fn start_for_an_hour(opens_at: Moment) -> Fieldwork {
+  body = json.object()
+    .put("name", "Short")
+    .put("opens_at", opens_at)
+    .put("closes_at", opens_at + 1h)
+    .put("quotas", [scenes.Quota { region: "Otago", household_type: "single", target: 100 }])
+  scenes.add_people(manager().post("/surveys", body.finish()).int_at("id"), tui_rate: "40.00")
+}
+
+fn start_closing_in(time: Duration) -> Fieldwork { start_for_an_hour(Clock.now() + time - 1h) }
+
+test "a delivery that arrives before the close is taken, though it waits for a rival's" {
+  with_server(() => {
+    work = start_closing_in(5s)
+    (_, kea, tui, late) = tasks.all(
+      () => hold_batches(10s),
+      () => after(1s, () => scenes.deliver(work.kea.client, work.survey, work_of("a", 2))),
+      () => after(2s, () => scenes.deliver(work.tui.client, work.survey, work_of("b", 2))),
+      () => after(6s, () => scenes.deliver(work.tui.client, work.survey, work_of("c", 2))),
+    )
+
+    expect kea.status() == 201 and tui.status() == 201
+    expect late.status() == 409 and late.text_at("code") == "closed"
+    expect references("placed") == "a1 a2 b1 b2"
+  })
+}
+
+test "a delivery that's still uploading at the close is late, but a repeat of an earlier one isn't" {
+  with_server(() => {
+    work = start_closing_in(500ms)
+    tui = work.tui.client.with_header("idempotency-key", "monday")
+    first = scenes.deliver(tui, work.survey, work_of("a", 2))
+    late = scenes.deliver(work.tui.client.with_slow_body(1s), work.survey, work_of("b", 2))
+    expect late.status() == 409 and late.text_at("code") == "closed"
+
+    again = scenes.deliver(tui, work.survey, work_of("a", 2))
+    expect again.status() == 201 and again.body == first.body
+    expect references("placed") == "a1 a2"
   })
 }
 

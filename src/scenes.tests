@@ -2,6 +2,8 @@
 // and clock. The clock starts on 2027-03-01, just after 09:00 UTC.
 import json { Json }
 import keys { FakeKeys }
+import sql
+import tasks
 import server/db { Schema }
 import server/scenarios { Reply, TestClient, as_user }
 import server/test_db
@@ -23,6 +25,36 @@ pub fn skip(time: Duration) {
   scenarios.kill()
   scenarios.wait(time)
   scenarios.start([])
+}
+
+const wait_at_batches: [Sql] = [
+  """
+    create function wait_for_test() returns trigger language plpgsql
+    as 'begin perform pg_advisory_xact_lock_shared(1); return null; end'
+    """,
+  "create trigger waits before insert or update on batch execute function wait_for_test()",
+]
+
+// Stands in for slow work, such as a large watch. Until `time` has passed, a request that changes
+// any batch stops there, and keeps its connection and all of its locks.
+pub fn hold_batches(time: Duration) {
+  with db.Pool = db.new_pool(), db.Db = test_db.of_scene() {
+    {
+      for statement in wait_at_batches { _ = db.execute(db.unchecked(statement)) }
+      var nothing = ()
+      db.long_snapshot(edit nothing, (tx, _) => {
+        _ = tx.one<Int>("select 1 from pg_advisory_xact_lock(1)")
+        _ = tasks.sleep(time)
+      })
+    } catch e {
+      panic("the batches can't be held: {e}")
+    }
+  }
+}
+
+pub fn after<R: Owned>(time: Duration, step: fn() -> R) -> R {
+  _ = tasks.sleep(time)
+  step()
 }
 
 pub fn with_token(name: Str, token: Str) -> TestClient {
@@ -87,7 +119,10 @@ pub fn start_with_quotas(
   plan: Plan = Plan {},
   tui_rate: Str = "55.50",
 ) -> Fieldwork {
-  survey = order_quotas(quotas, plan).int_at("id")
+  add_people(order_quotas(quotas, plan).int_at("id"), tui_rate)
+}
+
+pub fn add_people(survey: Int, tui_rate: Str) -> Fieldwork {
   (kea, tui) = (add_person("kea", "contractor"), add_person("tui", "contractor"))
   expect add_contract(survey, kea, "40.00").status() == 201
   expect add_contract(survey, tui, tui_rate).status() == 201
