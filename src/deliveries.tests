@@ -1,6 +1,7 @@
 import json
 import keys
 import tasks
+import time
 import server/scenarios { wait }
 import ./scenes {
   Fieldwork, Interview, after, hold_batches, manager, references, start_fieldwork, with_server,
@@ -146,6 +147,60 @@ test "a delivery that's still uploading at the close is late, but a repeat of an
     again = scenes.deliver(tui, work.survey, work_of("a", 2))
     expect again.status() == 201 and again.body == first.body
     expect references("placed") == "a1 a2"
+  })
+}
+
+type Edge = opening | close
+type Seconds = Int where 0 <= it <= 8
+
+// Twenty rivals are more than the server has connections, and most requests give up after 30 s.
+table Load | rivals: Int | lasts: Duration {
+  idle     | 0           | 0s
+  brief    | 1           | 10s
+  crowded  | 20          | 10s
+  long     | 20          | 20m
+}
+
+// The edge comes 5.5 s into the scene, and Tui begins just after `start`.
+data Attempt { edge: Edge, start: Seconds, upload: Seconds, load: Load, has_key: Bool }
+
+test "a delivery is judged by when its last byte arrived, whatever it then waits for" (
+  attempt: Attempt,
+) {
+  set_time_limit(2m)
+  with_server(() => {
+    edge_at = Clock.now() + 5.5s
+    work = start_for_an_hour(if attempt.edge == :opening { edge_at } else { edge_at - 1h })
+
+    // Before this survey opens, a rival can only hold it up from another.
+    busy = if attempt.edge == :close { work } else { scenes.start_at_one_rate() }
+    (start, upload) = (1s * attempt.start, 1s * attempt.upload)
+    var tui = work.tui.client.with_slow_body(upload).with_timeout(1h)
+    if attempt.has_key { tui = tui.with_header("idempotency-key", "monday") }
+
+    (_, rivals, reply) = tasks.all(
+      () => hold_batches(attempt.load.lasts),
+      () => after(100ms, () => tasks.map_index(attempt.load.rivals, at => {
+        scenes.deliver(busy.kea.client.with_timeout(1h), busy.survey, work_of("k{at}-", 1)).status()
+      })),
+      () => after(start + 200ms, () => scenes.deliver(tui, work.survey, work_of("t", 1))),
+    )
+
+    is_past_edge = start + upload > 5.5s
+    refusal: Str? = match attempt.edge {
+      :opening => if is_past_edge { none } else { "not_open" }
+      :close => if is_past_edge { "closed" } else { none }
+    }
+
+    expect rivals.all(status => status == 201)
+    expect references("placed").contains("t1") == (refusal is none)
+    if refusal is some(code) {
+      expect reply.status() == 409 and reply.text_at("code") == code
+    } else {
+      expect reply.status() == 201
+      delivered_at = time.parse(reply.text_at("batches.0.delivered_at")) else panic("it's a time")
+      expect delivered_at < edge_at - 5s + start + upload
+    }
   })
 }
 
