@@ -1,7 +1,7 @@
 # Notes
 
 ## Open questions
-- Should a contractor's list of interviewers count results from batches that are still being checked, as a manager's does? The ticket on retraining asks for "the checks of that interviewer's work", but rule 10 forbids those, and a contractor who saw an early failure would know that more checks were coming. So they count once the batch is decided, and until then a contractor's figures can be lower than a manager's.
+None.
 
 ## Rules that must always hold
 1. An interview fills at most one quota place, and a quota never holds more interviews than were ordered.
@@ -18,6 +18,7 @@
 12. A watch ends only when `clear_after` interviews have been verified, in batches that passed with no failure since it last started or its number went back.
 13. A watch never takes back what's payable, and never changes the sample of another contractor's batch.
 14. A contractor's list of interviewers has only their own, and counts only their own work, even where another contractor uses the same code.
+15. Nobody else's work makes an on-time delivery late, and a delivery that finishes arriving at or after the close is never taken.
 
 ## Other rules
 - Each survey has its own plan. By default the first sample is 10% of the batch and at least 3, each failure widens it by as many again, and the second failure rejects the batch.
@@ -39,7 +40,8 @@
 - A survey from before watches has a `clear_after` of 30. Its earlier work counts in the record and its codes aren't new, but its earlier rejections start no watch.
 - A surplus interview isn't paid for until it moves up. Any for that quota that hasn't been rejected is eligible, from any contractor, whether its batch has passed or is still being checked.
 - "Earliest" is the order in which deliveries were accepted, and then the order within a delivery.
-- Deliveries are taken from `opens_at` until just before `closes_at`. Checks, decisions and moving up go on after the close.
+- A delivery is taken if its last byte arrives from `opens_at` until just before `closes_at`, however long it then waits. That time is its `delivered_at`, which needn't be in the order of acceptance.
+- Checks, decisions and moving up go on after the close. So does accepting the deliveries that are still waiting, which can fill a quota that was just reported as `missed`.
 - A quota is at risk when its passed interviews are behind an even pace from the opening of fieldwork to its close.
 - A reference is unique among one contractor's interviews in one survey, including those that were rejected. The same reference from two contractors is two interviews.
 - A delivery is refused whole if any interview has no quota, or repeats one of that contractor's references.

@@ -78,6 +78,15 @@ In a progress report, `due` is how many interviews a quota needs by now, at an e
 | `behind` | Yes | It's short of what's due, even if they all pass |
 | `missed` | Yes | Fieldwork has closed, and it can't be filled |
 
+## The close of fieldwork
+
+A delivery is on time if the server has read all of it before `closes_at`, by that copy's clock. It then waits its turn, even past the close, so a contractor's software should wait for the reply. An on-time delivery can still get 503, and sending it again after the close is late unless it was taken:
+- It gives up after waiting 30 minutes. The largest deliveries take from 1 to 4 s each, and one survey's are taken one at a time.
+- A copy holds deliveries in up to a quarter of its memory, and has at most three deliveries, results and watches under way for each MiB. Past that, a delivery isn't read until there's room, so it may be late, and it gets 503 after 30 s.
+- One that's waiting is lost if its copy is stopped or the database goes down.
+
+The server looks up a delivery's token before it reads the rest. That uses connections that no delivery, result or watch can hold, so keep SQL_POOL at 3 or more.
+
 ## Watches
 
 An interviewer is one contractor's code in one survey. A watch starts when a batch of theirs is rejected, when a manager starts it, or when their code is new while another of that contractor's is watched. All that they have being checked is then drawn, and so is all that they deliver. It ends once the plan's `clear_after` interviews have been verified, in an unbroken run of batches that pass with no failure.
@@ -94,7 +103,7 @@ An interviewer is one contractor's code in one survey. A watch starts when a bat
 A watch has these limits:
 - **The service can't tell when work is sent under a colleague's code.** That work gets the usual sample unless the colleague is watched too. The same goes for a spare code that the contractor delivered under before the watch.
 - No field or refusal tells a contractor of a watch, but they can guess it from a rejection, from how long a batch takes, or from a decided batch's sample having all of it, which the counts in their list of interviewers can show too.
-- Starting a watch on someone with a whole contract's 200,000 interviews being checked takes about 20 s. That survey's other deliveries and results wait for it.
+- Starting a watch on someone with a whole contract's 200,000 interviews being checked takes about 20 s. That survey's other deliveries and results wait for it. If 14 of those are waiting on one copy of the server, they hold its connections, and so it delays other surveys too.
 
 ## How far to trust it
 

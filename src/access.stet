@@ -35,8 +35,12 @@ pub check Contractor { pub readonly user: User }
 pub Contractor is verbs.Caller<Text> {
   checks = ["contractor"]
   fn admit(take by: SignedIn<Text>, _given: (), edit _tx: verbs.NoDatabase) -> Contractor {
-    Contractor { user: user_in_role(by, :contractor) }
+    Contractor.of(by)
   }
+}
+
+pub fn Contractor.of(caller: SignedIn<Text>) -> Contractor {
+  Contractor { user: user_in_role(caller, :contractor) }
 }
 
 pub check Checker { pub readonly user: User }

@@ -4,9 +4,10 @@ import error
 import json { Json }
 import sql { Row }
 import server/db { Tx }
-import server/http { Created }
+import server/http { Created, SignedIn }
+import server/repeats
 import server/row
-import server/verbs { Verbs }
+import server/verbs { Caller }
 import ./access { Contractor, Turn }
 import ./batches { Batch }
 import ./inputs { Code, Name }
@@ -17,10 +18,38 @@ import ./sampling
 import ./surveys
 import ./watches
 
+data Inputs { id: Int, delivery: Delivery }
+
+const route = http.plan<http.Writes, Text, SignedIn<Text>>(
+  "POST /surveys/:id/batches",
+  Contractor.checks,
+  http.taken_by<Inputs>,
+)
+
+// A delivery that gives up waiting may be too late to send again, so it waits for as long as the
+// database library lets it.
+const time_to_wait = 30m
+
 pub fn add_routes(edit router: http.Router<Text>) {
-  router.with(http.Options { max_body: 5 << 20, cpu: 2s }, group => {
-    group.change("POST /surveys/:id/batches", deliver)
+  router.with(http.Options { max_body: 5 << 20, cpu: 2s, time_limit: time_to_wait }, group => {
+    // Anyone but a contractor is refused before they upload.
+    group.writes(route, receive, before_body: call => { _ = Contractor.of(call.verified()) })
   })
+}
+
+// This takes the steps of `router.change`, but notes the time first. By now all of the body has
+// arrived, and it has yet to wait for a connection, its idempotency key or its survey's turn.
+fn receive(call: http.Call<SignedIn<Text>>) -> http.Response {
+  arrived_at = Clock.now()
+  verbs.change_once<http.Router<Text>, Contractor, Inputs, Created<Delivered>, error.Error>(
+    call,
+    repeats.key_sent(call),
+    :optional,
+    (contractor, tx) => {
+      Inputs { id, delivery } = call.inputs<Inputs>()
+      deliver(contractor, edit tx, id, delivery, arrived_at)
+    },
+  )
 }
 
 // This bounds what one contractor can make the service store.
@@ -41,7 +70,13 @@ data InterviewRow is Row {
   standing: Standing = :surplus,
 }
 
-fn deliver(contractor: Contractor, edit tx: Tx, id: Int, delivery: Delivery) -> Created<Delivered> {
+fn deliver(
+  contractor: Contractor,
+  edit tx: Tx,
+  id: Int,
+  delivery: Delivery,
+  arrived_at: Moment,
+) -> Created<Delivered> {
   // The reply is settled before the sample is drawn or watches are applied, so it can't depend on
   // those.
   claim before add_batches { samples.draw never called }
@@ -53,12 +88,11 @@ fn deliver(contractor: Contractor, edit tx: Tx, id: Int, delivery: Delivery) -> 
 
   turn = access.take_turn(edit tx, contractor.user, id)
   survey = surveys.find(edit tx, contractor.user, id)
-  now = Clock.now()
-  if now < survey.opens_at {
+  if arrived_at < survey.opens_at {
     fail error.conflict("fieldwork hasn't opened", code: "not_open")
   }
 
-  if now >= survey.closes_at { fail error.conflict("fieldwork has closed", code: "closed") }
+  if arrived_at >= survey.closes_at { fail error.conflict("fieldwork has closed", code: "closed") }
 
   interviews = delivery.interviews
   quotas = tx.all<Quota>("select id, region, household_type from {turn.quotas()}")
@@ -70,7 +104,7 @@ fn deliver(contractor: Contractor, edit tx: Tx, id: Int, delivery: Delivery) -> 
   codes: List<Text> = groups.map(group => copy group[0].interviewer)
   sizes = groups.map(group => group.size)
   enrolled = interviewers.enroll(edit tx, turn, contractor, codes)
-  added = add_batches(edit tx, turn, contractor, enrolled.ids, codes, sizes, now)
+  added = add_batches(edit tx, turn, contractor, enrolled.ids, codes, sizes, arrived_at)
 
   // Ids are given in this order, and the lowest is the earliest when a place is handed out.
   batch_ids = Map.of(added, batch => (batch.interviewer.lower_ascii(), batch.id.value))
@@ -168,12 +202,12 @@ fn add_batches(
   interviewer_ids: [Int],
   codes: [Text],
   sizes: [Int],
-  now: Moment,
+  arrived_at: Moment,
 ) -> List<Batch> {
   tx.execute_all<Batch>("""
     insert into {turn.batches()}
       (survey_id, contractor_id, interviewer_id, interviewer, size, delivered_at)
-    select {turn.survey_id}, {contractor.user.id}, work.id, work.code, work.size, {now}
+    select {turn.survey_id}, {contractor.user.id}, work.id, work.code, work.size, {arrived_at}
     from unnest({interviewer_ids}::bigint[], {codes}::text[], {sizes}::bigint[])
       work (id, code, size)
     returning *
