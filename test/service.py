@@ -7,6 +7,7 @@ import time
 import urllib.error
 import urllib.request
 from dataclasses import dataclass
+from datetime import datetime, timezone
 
 ADMIN_TOKEN = "the-admin-token-for-scripts"
 PORT = int(os.environ["PORT"])
@@ -87,8 +88,16 @@ def add_person(role):
     return account, Client(Client().call("POST", f"/accounts/{account}/token")["token"])
 
 
-def order_survey(quotas, **plan):
-    body = {"name": "Housing", "closes_at": "2999-01-01T00:00:00Z", "plan": plan, "quotas": quotas}
+def sleep_until(moment):
+    time.sleep(max(moment - time.time(), 0))
+
+
+# `close` is a time as `time.time` gives it.
+def order_survey(quotas, close=None, **plan):
+    closes_at = "2999-01-01T00:00:00Z"
+    if close:
+        closes_at = datetime.fromtimestamp(close, timezone.utc).isoformat()
+    body = {"name": "Housing", "closes_at": closes_at, "plan": plan, "quotas": quotas}
     return f"/surveys/{Client().call('POST', '/surveys', body)['id']}"
 
 
