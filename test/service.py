@@ -34,7 +34,7 @@ class Client:
         except urllib.error.HTTPError as refusal:
             reply = refusal
         with reply:
-            answer = reply.status, json.load(reply)
+            answer = reply.status, None if reply.status == 204 else json.load(reply)
         if (seconds := time.monotonic() - started) > 0.5:
             print(f"{method} {path} took {seconds:.1f} s", flush=True)
         return answer
