@@ -1,9 +1,10 @@
 import keys
+import tasks
 import server/scenarios { TestClient, anonymous }
 import server/test_db
 import ./database
 import ./main
-import ./scenes { add_person, manager, with_server }
+import ./scenes { add_person, after, hold_batches, manager, with_server }
 
 with scenarios
 with Keys, keys.KeyChecks = scenes.test_keys()
@@ -97,6 +98,56 @@ test "a token works until a manager is told that it's ended, and no longer" (
         expect token.client.get("/surveys").status() == if token.is_ended { 401 } else { 200 }
       }
     }
+  })
+}
+
+// Ends or replaces a token, and returns the new one if there is one.
+fn end_token(client: TestClient, id: Int, method: Str) -> TestClient? {
+  reply = client.call(method, "/accounts/{id}/token", "")
+  expect reply.end == :status(if method == "POST" { 201 } else { 204 })
+  if method == "POST" { scenes.with_token("new", reply.text_at("token")) } else { none }
+}
+
+// Each role's writes are stopped partway, with all that they've locked. Twenty are more than the
+// server has connections, and with 600 reads behind them there's no slot for a request either.
+test "a token is ended at once, however it's being used" {
+  set_time_limit(5m)
+  role = each("contractor", "checker", "manager")
+  method = each("DELETE", "POST")
+  (writes, reads) = each((1, 0), (20, 0), (20, 600))
+  with_server(() => {
+    work = scenes.start_at_one_rate()
+    _ = work.send(work.tui, [("a", 1)])
+    check = work.open_checks()[0]
+    busy = match role {
+      "contractor" => work.kea
+      "checker" => work.checker
+      else => add_person("mere", "manager")
+    }
+
+    (_, statuses, _, _) = tasks.all(
+      () => hold_batches(20s),
+      () => after(1s, () => tasks.map_index(writes, at => {
+        reply = match role {
+          "contractor" => scenes.deliver(busy.client, work.survey, scenes.work_of("k{at}-", 1))
+          "checker" => work.record(check, "verified")
+          else => work.watch(work.tui, "a", busy.client)
+        }
+
+        reply.status()
+      })),
+      () => after(2s, () => tasks.map_index(reads, _ => busy.client.get("/batches/1").end)),
+      () => after(3s, () => {
+        new = end_token(manager().with_timeout(1s), busy.id, method)
+        if reads == 0 {
+          expect busy.client.get("/surveys").status() == 401
+          if new is some(client) { expect client.get("/surveys").status() == 200 }
+        }
+      }),
+    )
+
+    expect statuses.all(status => status is 200 | 201)
+    expect busy.client.get("/surveys").status() == 401
   })
 }
 
