@@ -462,5 +462,16 @@ pub Migrations is db.Schema {
             and v.still_to_verify = s.clear_after)
         """,
     ),
+
+    // Postgres counts a column with a plain unique index as a key, and won't change a key while any
+    // transaction is adding a row that refers to its row, as each result does to its checker. A
+    // partial index is just as unique, since nulls never clash, and makes no key.
+    db.step(
+      "token_is_not_a_key",
+      """
+        create unique index account_by_token on account (token_hash) where token_hash is not null;
+        alter table account drop constraint account_token_hash_key
+        """,
+    ).ignorable(),
   ]
 }

@@ -495,3 +495,10 @@ test "work from before watches is in the record, starts no watch, and its codes 
     expect_refused("decision_is_final", "update batch set delivered_at = now() where id = 3")
   })
 }
+
+test "no two accounts have the same token" {
+  with_server(() => {
+    _ = scenes.start_at_one_rate()
+    expect_refused("account_by_token", "update account set token_hash = sha256('one') where id > 1")
+  })
+}
