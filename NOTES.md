@@ -19,6 +19,7 @@ None.
 13. A watch never takes back what's payable, and never changes the sample of another contractor's batch.
 14. A contractor's list of interviewers has only their own, and counts only their own work, even where another contractor uses the same code.
 15. Nobody else's work makes an on-time delivery late, and a delivery that finishes arriving at or after the close is never taken.
+16. A manager can always end a token, other than the first manager's, however it's being used.
 
 ## Other rules
 - Each survey has its own plan. By default the first sample is 10% of the batch and at least 3, each failure widens it by as many again, and the second failure rejects the batch.

@@ -18,7 +18,7 @@ It needs Postgres 14 or later to be installed.
     export ADMIN_TOKEN=$(openssl rand -hex 16)
     kit/bin/with-database tmp/main &
 
-That serves http://127.0.0.1:8080, on a development database. In production, build it with `stet release`, and set DATABASE_URL, ADMIN_TOKEN, HOST, PORT, and HOSTS for the names that it answers to. It creates its own tables, and several copies can share them. ADMIN_TOKEN is the first manager's only token. To replace it, change that setting and restart every copy.
+That serves http://127.0.0.1:8080, on a development database. In production, build it with `stet release`, and set DATABASE_URL, ADMIN_TOKEN, HOST, PORT, and HOSTS for the names that it answers to. It creates its own tables, and several copies can share them. Each opens up to SQL_POOL connections, or 16, and one more that's kept for ending or replacing a token. ADMIN_TOKEN is the first manager's only token. To replace it, change that setting and restart every copy.
 
 To upgrade from a build that has no watches, stop every copy first. The new build migrates the database, which takes a few seconds for 200,000 interviews, and the old one won't start on it again.
 

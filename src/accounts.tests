@@ -48,6 +48,19 @@ test "a token ends when it's replaced or revoked" {
   })
 }
 
+test "a repeated DELETE leaves a later token alone, and a repeated POST issues another" {
+  with_server(() => {
+    ana = add_person("ana", "checker")
+    (ending, issuing) = (with_key("monday"), with_key("tuesday"))
+    _ = end_token(ending, ana.id, "DELETE")
+    tokens = List.filled_by(2, _ => end_token(issuing, ana.id, "POST") else panic("it's issued"))
+    _ = end_token(ending, ana.id, "DELETE")
+    expect tokens.map(client => client.get("/checks").status()) == [401, 200]
+  })
+}
+
+fn with_key(key: Str) -> TestClient { manager().with_header("idempotency-key", key) }
+
 test "ADMIN_TOKEN can't be revoked or replaced, and a manager who tries is told so" {
   with_server(() => {
     ana = add_person("ana", "manager").client
@@ -109,7 +122,7 @@ fn end_token(client: TestClient, id: Int, method: Str) -> TestClient? {
 }
 
 // Each role's writes are stopped partway, with all that they've locked. Twenty are more than the
-// server has connections, and with 600 reads behind them there's no slot for a request either.
+// server has connections, and 600 reads behind them are more than it runs at once.
 test "a token is ended at once, however it's being used" {
   set_time_limit(5m)
   role = each("contractor", "checker", "manager")

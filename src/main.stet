@@ -83,10 +83,16 @@ pub fn main() {
   var opened = db.open_from_settings(db.all_read_committed())
   opened.migrate<database.Migrations>()
 
+  // This shares its connections with `opened`, whose limit is SQL_POOL or 16. So the last one is
+  // always free for it.
+  var spare = db.open_from_settings(db.all_read_committed())
+  spare.set_max_connections((settings.int("SQL_POOL", 1) else 16) + 1)
+  given = settings.give(accounts.SpareConnection { database: spare })
+
   // Up to four cores serve requests. They share what's created above, and the database's
   // connections. Each has its own copy of anything that's created inside this call.
   cores.each(config.core_count(port), _ => {
-    with Db = opened {
+    with Db = opened, settings.Given = given {
       http.serve(
         host,
         port,
