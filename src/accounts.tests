@@ -164,6 +164,41 @@ test "a token is ended at once, however it's being used" {
   })
 }
 
+test "a manager can't outlast her token by holding back a request for a new one" {
+  with_server(() => {
+    mere = add_person("mere", "manager")
+    (held, _) = tasks.all(
+      () => mere.client.with_slow_body(1s).post("/accounts/{mere.id}/token", "\{}"),
+      () => after(200ms, () => end_token(manager(), mere.id, "DELETE")),
+    )
+
+    expect held.status() == 401 and held.body == mere.client.get("/surveys").body
+    expect test_db.rows("select id from account where token_hash is not null").is_empty()
+  })
+}
+
+test "a manager replaces her own token" {
+  with_server(() => {
+    mere = add_person("mere", "manager")
+    new = end_token(mere.client, mere.id, "POST") else panic("it's issued")
+    expect new.get("/accounts").status() == 200 and mere.client.get("/accounts").status() == 401
+  })
+}
+
+test "when two managers end each other's tokens at once, just one of them keeps theirs" {
+  with_server(() => {
+    pair = [add_person("mere", "manager"), add_person("hemi", "manager")]
+    statuses = tasks.map_index(2, at => {
+      pair[at].client.with_slow_body(1s)
+        .call("DELETE", "/accounts/{pair[1 - at].id}/token", "\{}")
+        .status()
+    })
+
+    afterward = pair.map(each => each.client.get("/accounts").status())
+    expect statuses + afterward is [204, 401, 200, 401] | [401, 204, 401, 200]
+  })
+}
+
 test "an upgrade ends a token that was stored for the first manager, and no other" {
   tokens: Sql = """
     update account set token_hash = sha256('first');
