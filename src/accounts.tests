@@ -177,6 +177,65 @@ test "a manager can't outlast her token by holding back a request for a new one"
   })
 }
 
+// A body that each route that writes would take from a manager, if it takes any. In a path, 1 is
+// the survey, 4 is its checker, 5 a contractor with no rate, and 6 the manager herself.
+table body_for(method: Str, route: Str) -> Str {
+  "POST"   | "/accounts"              => `{"name":"Ana","role":"manager"}`
+  "POST"   | "/accounts/:id/token"    => `{}`
+  "DELETE" | "/accounts/:id/token"    => `{}`
+  "POST"   | "/surveys/:id/contracts" => `{"contractor_id":5,"rate":10000}`
+  "POST"   | "/surveys/:id/watches"   => `{"contractor_id":2,"interviewer":"k0-"}`
+  "POST"   | "/surveys/:id/batches"   => `{}`
+  "PUT"    | "/checks/:interview_id"  => `{}`
+  "POST"   | "/surveys"               => new_survey
+  _        | _                        => panic("give this route a body")
+}
+
+const new_survey: Str = `{"name":"Rent","closes_at":"2028-01-01T00:00:00Z",`
+  + `"quotas":[{"region":"Otago","household_type":"single","target":2}]}`
+
+fn accounts_and_contracts() -> List<List<Text?>> {
+  test_db.rows(
+    "select account::text from account union select contract::text from contract order by 1"
+  )
+}
+
+// This finds the routes by itself, so it covers any that are added later. Her uploads finish after
+// her token has ended, and twenty deliveries then keep most of them waiting for a connection.
+test "once a manager's token has ended, no request of hers changes an account or a contract" {
+  set_time_limit(2m)
+  (ending, deliveries) = (each("DELETE", "POST"), each(0, 20))
+  with_server(() => {
+    work = scenes.start_at_one_rate()
+    (_, mere) = (add_person("weka", "contractor"), add_person("mere", "manager"))
+    var requests = List<(Text, Text, Text)>()
+    for (method, route) in scenarios.served_routes().filter(((method, _)) => method != "GET") {
+      for path in scenarios.fill_in_path(route, ["1", "4", "6"]) {
+        requests.push((method, path, body_for(method, route)))
+      }
+    }
+
+    (_, _, replies, when_ended) = tasks.all(
+      () => hold_batches(20s),
+      () => after(1s, () => tasks.map_index(deliveries, at => {
+        scenes.deliver(work.kea.client, work.survey, scenes.work_of("k{at}-", 1))
+      })),
+      () => after(2s, () => tasks.map(requests, ((method, path, body)) => {
+        mere.client.with_slow_body(1.5s).call(method, path, body).status()
+      })),
+      () => after(3s, () => {
+        _ = end_token(manager(), mere.id, ending)
+        accounts_and_contracts()
+      }),
+    )
+
+    expect accounts_and_contracts() == when_ended
+    for at, (_, path, _) in requests {
+      if path.starts_with("/accounts") or path.ends_with("/contracts") { expect replies[at] == 401 }
+    }
+  })
+}
+
 test "a manager replaces her own token" {
   with_server(() => {
     mere = add_person("mere", "manager")
