@@ -19,35 +19,38 @@ pub type Role = contractor | checker | manager
 pub Role is Json
 pub Role is Row
 
+// An account, and the token that it signed in with. The admin's isn't stored, so it has no hash.
+pub type Identity { account_id: Int, token_hash: [u8; 32]? }
+
 // main makes `manager` the library's staff role.
-pub type Manager = Staff<Text>
+pub type Manager = Staff<Identity>
 
 // Anyone who's signed in.
 pub check User { pub readonly id: Int, pub readonly role: Role }
 
-pub User is verbs.Caller<Text> {
+pub User is verbs.Caller<Identity> {
   checks = []
-  fn admit(take by: SignedIn<Text>, _given: (), edit _tx: verbs.NoDatabase) -> User { user_of(by) }
+  fn admit(take by: SignedIn<Identity>, _given: (), edit _tx: verbs.NoDatabase) -> User { user_of(by) }
 }
 
 pub check Contractor { pub readonly user: User }
 
-pub Contractor is verbs.Caller<Text> {
+pub Contractor is verbs.Caller<Identity> {
   checks = ["contractor"]
-  fn admit(take by: SignedIn<Text>, _given: (), edit _tx: verbs.NoDatabase) -> Contractor {
+  fn admit(take by: SignedIn<Identity>, _given: (), edit _tx: verbs.NoDatabase) -> Contractor {
     Contractor.of(by)
   }
 }
 
-pub fn Contractor.of(caller: SignedIn<Text>) -> Contractor {
+pub fn Contractor.of(caller: SignedIn<Identity>) -> Contractor {
   Contractor { user: user_in_role(caller, :contractor) }
 }
 
 pub check Checker { pub readonly user: User }
 
-pub Checker is verbs.Caller<Text> {
+pub Checker is verbs.Caller<Identity> {
   checks = ["checker"]
-  fn admit(take by: SignedIn<Text>, _given: (), edit _tx: verbs.NoDatabase) -> Checker {
+  fn admit(take by: SignedIn<Identity>, _given: (), edit _tx: verbs.NoDatabase) -> Checker {
     claim if succeeds { result.user.role == :checker }
 
     Checker { user: user_in_role(by, :checker) }
@@ -56,9 +59,9 @@ pub Checker is verbs.Caller<Text> {
 
 pub check ManagerOrContractor { pub readonly user: User }
 
-pub ManagerOrContractor is verbs.Caller<Text> {
+pub ManagerOrContractor is verbs.Caller<Identity> {
   checks = ["manager or contractor"]
-  fn admit(take by: SignedIn<Text>, _given: (), edit _tx: verbs.NoDatabase) -> ManagerOrContractor {
+  fn admit(take by: SignedIn<Identity>, _given: (), edit _tx: verbs.NoDatabase) -> ManagerOrContractor {
     user = user_of(by)
     if user.role == :checker {
       fail error.forbidden("only a manager or a contractor may do that")
@@ -70,15 +73,14 @@ pub ManagerOrContractor is verbs.Caller<Text> {
 
 pub fn manager_as_user(manager: Manager) -> User { user_of(http.caller_of_staff(manager)) }
 
-fn user_in_role(caller: SignedIn<Text>, role: Role) -> User {
+fn user_in_role(caller: SignedIn<Identity>, role: Role) -> User {
   user = user_of(caller)
   if user.role != role { fail error.forbidden("only a {role} may do that") }
   user
 }
 
-fn user_of(caller: SignedIn<Text>) -> User {
-  id = caller.id.to_int() else panic("sign_in names a caller by their account's id")
-  User { id, role: Role.all[caller.role] }
+fn user_of(caller: SignedIn<Identity>) -> User {
+  User { id: caller.id.account_id, role: Role.all[caller.role] }
 }
 
 // Managers and checkers work for the statistics office, and see every contractor's work.
@@ -95,20 +97,26 @@ pub const admin_id = 1
 data TokenOwner is Row { id: Int, role: Role }
 
 // The admin's token is a setting. Every other is stored, as its hash.
-pub fn sign_in(request: http.SignInRequest, admin_token: keys.Key) -> auth.SignIn<Text> {
+pub fn sign_in(request: http.SignInRequest, admin_token: keys.Key) -> auth.SignIn<Identity> {
   proof = auth.verify_key("ADMIN_TOKEN", request.bearer(), admin_token) catch e {
     return auth.key_unavailable(e)
   }
 
   if proof is not none {
-    return auth.by_proof_lookup(proof, _ => :found("{admin_id}", Int(Role.manager)))
+    admin = Identity { account_id: admin_id, token_hash: none }
+    return auth.by_proof_lookup_with_id(proof, _ => :found(admin, Int(Role.manager)), account_of)
   }
 
-  auth.by_hash(request.bearer(), hash => {
-    owner = Accounts.whole().find_by_token<TokenOwner>("token_hash", hash) else return :unknown
-    :found("{owner.id}", Int(owner.role))
-  })
+  auth.by_hash_with_id(request.bearer(), find_owner, account_of)
 }
+
+fn find_owner(hash: [u8; 32]) -> auth.LookupResult<Identity> {
+  owner = Accounts.whole().find_by_token<TokenOwner>("token_hash", hash) else return :unknown
+  :found(Identity { account_id: owner.id, token_hash: hash }, Int(owner.role))
+}
+
+// Idempotency keys go by this, so a retry under a new token still gets its first reply.
+fn account_of(identity: Identity) -> Text { "{identity.account_id}" }
 
 // ## Accounts
 

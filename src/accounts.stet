@@ -11,18 +11,18 @@ import server/repeats
 import server/row
 import server/row_ids { Id }
 import server/verbs { Verbs }
-import ./access { Accounts, Manager, Role }
+import ./access { Accounts, Identity, Manager, Role }
 import ./inputs { Name, Paging }
 
 data InPath { id: Int }
 
 const replace_route =
-  http.plan<http.Writes, Text, Manager>("POST /accounts/:id/token", [], http.taken_by<InPath>)
+  http.plan<http.Writes, Identity, Manager>("POST /accounts/:id/token", [], http.taken_by<InPath>)
 
 const revoke_route =
-  http.plan<http.Writes, Text, Manager>("DELETE /accounts/:id/token", [], http.taken_by<InPath>)
+  http.plan<http.Writes, Identity, Manager>("DELETE /accounts/:id/token", [], http.taken_by<InPath>)
 
-pub fn add_routes(edit router: http.Router<Text>) {
+pub fn add_routes(edit router: http.Router<Identity>) {
   router.change("POST /accounts", add_account)
   router.read("GET /accounts", list_accounts)
   router.writes(replace_route, call => change_token(call, :replace))
@@ -41,7 +41,7 @@ fn change_token(call: http.Call<Manager>, action: Action) -> http.Response {
   use: repeats.Use = if action == :replace { :ignored } else { :optional }
   spare = settings.Given<SpareConnection>.get()
   with Db = spare.database {
-    verbs.change_once<http.Router<Text>, Manager, InPath, http.Response, error.Error>(
+    verbs.change_once<http.Router<Identity>, Manager, InPath, http.Response, error.Error>(
       call,
       repeats.key_sent(call, use),
       use,

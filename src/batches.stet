@@ -7,13 +7,13 @@ import server/db { Page, Tx }
 import server/http
 import server/row_ids { Id }
 import server/verbs { Verbs }
-import ./access { Batches, User }
+import ./access { Batches, Identity, User }
 import ./inputs { Paging }
 import ./places { Standing }
 import ./sampling { Count }
 import ./surveys
 
-pub fn add_routes(edit router: http.Router<Text>) {
+pub fn add_routes(edit router: http.Router<Identity>) {
   router.query("GET /surveys/:id/batches", list_batches)
   router.query("GET /batches/:id", show_batch)
   router.query("GET /batches/:id/interviews", list_interviews)

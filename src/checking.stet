@@ -11,7 +11,7 @@ import server/db { Tx }
 import server/http
 import server/row
 import server/verbs { Verbs }
-import ./access { Checker, Turn }
+import ./access { Checker, Identity, Turn }
 import ./batches { Batch, Status }
 import ./places
 import ./samples { CheckState }
@@ -19,7 +19,7 @@ import ./sampling { Count, Plan, Tally }
 import ./surveys
 import ./watches
 
-pub fn add_routes(edit router: http.Router<Text>) {
+pub fn add_routes(edit router: http.Router<Identity>) {
   router.with(http.Options { time_limit: watches.time_to_draw }, group => {
     group.change("PUT /checks/:interview_id", record_result)
   })

@@ -5,10 +5,10 @@ import sql { Row }
 import server/db { Tx }
 import server/http { Created }
 import server/verbs { Verbs }
-import ./access { Manager, Role }
+import ./access { Identity, Manager, Role }
 import ./surveys { Survey }
 
-pub fn add_routes(edit router: http.Router<Text>) {
+pub fn add_routes(edit router: http.Router<Identity>) {
   router.change("POST /surveys/:id/contracts", add_contract)
 }
 

@@ -8,7 +8,7 @@ import server/http { Created, SignedIn }
 import server/repeats
 import server/row
 import server/verbs { Caller }
-import ./access { Contractor, Turn }
+import ./access { Contractor, Identity, Turn }
 import ./batches { Batch }
 import ./inputs { Code, Name }
 import ./interviewers
@@ -20,7 +20,7 @@ import ./watches
 
 data Inputs { id: Int, delivery: Delivery }
 
-const route = http.plan<http.Writes, Text, SignedIn<Text>>(
+const route = http.plan<http.Writes, Identity, SignedIn<Identity>>(
   "POST /surveys/:id/batches",
   Contractor.checks,
   http.taken_by<Inputs>,
@@ -30,7 +30,7 @@ const route = http.plan<http.Writes, Text, SignedIn<Text>>(
 // database library lets it.
 const time_to_wait = 30m
 
-pub fn add_routes(edit router: http.Router<Text>) {
+pub fn add_routes(edit router: http.Router<Identity>) {
   router.with(http.Options { max_body: 5 << 20, cpu: 2s, time_limit: time_to_wait }, group => {
     // Anyone but a contractor is refused before they upload.
     group.writes(route, receive, before_body: call => { _ = Contractor.of(call.verified()) })
@@ -39,9 +39,9 @@ pub fn add_routes(edit router: http.Router<Text>) {
 
 // This takes the steps of `router.change`, but notes the time first. By now all of the body has
 // arrived, and it has yet to wait for a connection, its idempotency key or its survey's turn.
-fn receive(call: http.Call<SignedIn<Text>>) -> http.Response {
+fn receive(call: http.Call<SignedIn<Identity>>) -> http.Response {
   arrived_at = Clock.now()
-  verbs.change_once<http.Router<Text>, Contractor, Inputs, Created<Delivered>, error.Error>(
+  verbs.change_once<http.Router<Identity>, Contractor, Inputs, Created<Delivered>, error.Error>(
     call,
     repeats.key_sent(call),
     :optional,

@@ -6,11 +6,11 @@ import server/db { Page, Tx }
 import server/http
 import server/row_ids
 import server/verbs { Verbs }
-import ./access { Contractor, ManagerOrContractor, Turn, User }
+import ./access { Contractor, Identity, ManagerOrContractor, Turn, User }
 import ./inputs { Paging }
 import ./surveys
 
-pub fn add_routes(edit router: http.Router<Text>) {
+pub fn add_routes(edit router: http.Router<Identity>) {
   router.query("GET /surveys/:id/interviewers", list_interviewers)
 }
 

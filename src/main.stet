@@ -8,7 +8,7 @@ import system
 import server/config
 import server/db { Db, Tx }
 import server/http
-import ./access { Role }
+import ./access { Identity, Role }
 import ./accounts
 import ./batches
 import ./checking
@@ -48,7 +48,7 @@ claim never uses samples.draw_in_full except [
   watches.start_watch,
 ]
 
-fn add_routes(edit router: http.Router<Text>) {
+fn add_routes(edit router: http.Router<Identity>) {
   accounts.add_routes(edit router)
   surveys.add_routes(edit router)
   contracts.add_routes(edit router)

@@ -6,13 +6,13 @@ import sql { Row }
 import server/db { Tx }
 import server/http
 import server/verbs { Verbs }
-import ./access { User }
+import ./access { Identity, User }
 import ./batches { Status }
 import ./contracts { Contract, Nzd }
 import ./places { Standing }
 import ./surveys
 
-pub fn add_routes(edit router: http.Router<Text>) {
+pub fn add_routes(edit router: http.Router<Identity>) {
   router.query("GET /surveys/:id/payables", show_payables)
 }
 

@@ -4,13 +4,13 @@ import sql { Row }
 import server/db { Tx }
 import server/http
 import server/verbs { Verbs }
-import ./access { Manager }
+import ./access { Identity, Manager }
 import ./batches { Status }
 import ./places { Standing }
 import ./samples { CheckState }
 import ./surveys { Target }
 
-pub fn add_routes(edit router: http.Router<Text>) {
+pub fn add_routes(edit router: http.Router<Identity>) {
   router.query("GET /surveys/:id/progress", show_progress)
 }
 

@@ -6,12 +6,12 @@ import sql { Row }
 import server/db { Page, Tx }
 import server/http
 import server/verbs { Verbs }
-import ./access { Checker, Turn, User }
+import ./access { Checker, Identity, Turn, User }
 import ./batches { Batch }
 import ./inputs { Paging }
 import ./sampling { Plan, Tally }
 
-pub fn add_routes(edit router: http.Router<Text>) {
+pub fn add_routes(edit router: http.Router<Identity>) {
   router.query("GET /checks", list_open_checks)
   router.query("GET /batches/:id/sample", show_sample)
 }

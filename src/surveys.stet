@@ -9,11 +9,11 @@ import server/http { Created }
 import server/row
 import server/row_ids { Id }
 import server/verbs { Verbs }
-import ./access { Manager, OpenQuota, Surveys, User }
+import ./access { Identity, Manager, OpenQuota, Surveys, User }
 import ./inputs { Name, Paging }
 import ./sampling { Plan }
 
-pub fn add_routes(edit router: http.Router<Text>) {
+pub fn add_routes(edit router: http.Router<Identity>) {
   router.with(http.Options { max_body: 1 << 20 }, group => {
     group.change("POST /surveys", add_survey)
   })

@@ -5,7 +5,7 @@ import server/db { Tx }
 import server/http
 import server/row
 import server/verbs { Verbs }
-import ./access { Contractor, Manager, Turn }
+import ./access { Contractor, Identity, Manager, Turn }
 import ./inputs { Code }
 import ./interviewers { Enrolled, Line }
 import ./samples
@@ -17,7 +17,7 @@ import ./watching { Event }
 // is too near the usual limit of 30 s.
 pub const time_to_draw = 5m
 
-pub fn add_routes(edit router: http.Router<Text>) {
+pub fn add_routes(edit router: http.Router<Identity>) {
   router.with(http.Options { time_limit: time_to_draw }, group => {
     group.change("POST /surveys/:id/watches", start_watch)
   })
