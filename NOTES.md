@@ -20,6 +20,7 @@ None.
 14. A contractor's list of interviewers has only their own, and counts only their own work, even where another contractor uses the same code.
 15. Nobody else's work makes an on-time delivery late, and a delivery that finishes arriving at or after the close is never taken.
 16. A manager can always end a token, other than the first manager's, however it's being used.
+17. An ended token can't give anyone access, take it away or set a rate.
 
 ## Other rules
 - Each survey has its own plan. By default the first sample is 10% of the batch and at least 3, each failure widens it by as many again, and the second failure rejects the batch.
@@ -49,7 +50,7 @@ None.
 - References and interviewers are codes of 1 to 64 ASCII letters, digits, hyphens, underscores or dots, compared without regard to case.
 - Regions and household types are the manager's own names, of up to 100 characters. They're compared without regard to case, outer spaces, or how a macron was typed.
 - A contractor's load isn't limited, so many large deliveries at once can delay other requests.
-- Ending a token doesn't stop a request that's already under way with it.
+- Once a manager's token has been ended or replaced, a request made with it gets 401 rather than changing an account, a token or a contract, even if it began earlier. Any other request that's under way may still finish, as may a delivery that's waiting its turn.
 - A survey's dates, plan and quotas can't be changed once it's ordered, and nor can a rate. None can be deleted, even if it was a mistake. A plan's `min_sample` is at least 2.
 - Payable totals are all that has been earned so far. The service doesn't record payments or add GST.
 - A survey has up to 1,000 quotas of up to 100,000 places. A delivery has up to 5,000 interviews, and a contract up to 200,000. A rate is from $0.01 to $10,000.

@@ -132,7 +132,7 @@ pub Accounts is row_ids.Table {
   fn column() -> row_ids.Column { Accounts.whole().ids_in("id") }
 }
 
-pub fn accounts(_: Manager) -> sql.Writable<Accounts, sql.Everyone> { Accounts.rows() }
+pub fn accounts(_: Manager) -> sql.Rows<Accounts> { Accounts.rows().read_only() }
 
 // ## Surveys
 
@@ -175,13 +175,37 @@ pub fn quotas(user: User) -> sql.Rows<Quotas> {
 pub type Contracts {}
 Contracts is tables.Shared { name = "contract" }
 
-pub fn all_contracts(_: Manager) -> sql.Writable<Contracts, sql.Everyone> { Contracts.rows() }
-
 // Only managers see rates that aren't their own.
 pub fn contracts(user: User) -> sql.Rows<Contracts> {
   rows = Contracts.rows().read_only()
   if user.role == :manager { rows } else { rows.where("contractor_id = {user.id}") }
 }
+
+// ## Changing accounts, tokens and contracts
+// A manager's token may be ended after their request has signed in. So these changes take turns,
+// and each looks the token up again once its turn has come. Their rows can only be changed through
+// an Authority.
+
+pub check Authority {}
+
+// Fails with 401 if the manager's token has been ended or replaced. Otherwise it can't be until the
+// commit. Call this from the handler: a caller's `admit` would hold the lock while a repeat waits
+// for its idempotency key.
+pub fn confirm_authority(edit tx: Tx, manager: Manager) -> Authority {
+  // Unlike a row's lock, an advisory one is granted in order, so no later request gets ahead.
+  _ = tx.one<Int>("select 1 from pg_advisory_xact_lock(hashtextextended('authority', 0))")
+
+  if manager.id.token_hash is some(hash) {
+    owner = tx.one<Int>("select id from {Accounts.rows()} where token_hash = {hash}")
+    if owner is none { fail error.new(401, "sign in to do this") }
+  }
+
+  Authority {}
+}
+
+pub fn Authority.accounts(self) -> sql.Writable<Accounts, sql.Everyone> { Accounts.rows() }
+
+pub fn Authority.contracts(self) -> sql.Writable<Contracts, sql.Everyone> { Contracts.rows() }
 
 // ## Interviewers
 

@@ -60,8 +60,9 @@ data NewAccount is Json { name: Name, role: Role }
 data Account is Json, Row { id: Id<Accounts>, name: Text, role: Role }
 
 fn add_account(manager: Manager, edit tx: Tx, new: NewAccount) -> Created<Account> {
+  authority = access.confirm_authority(edit tx, manager)
   Created(row.required(tx.execute_one<Account>("""
-    insert into {access.accounts(manager)} (name, role) values ({new.name}, {new.role})
+    insert into {authority.accounts()} (name, role) values ({new.name}, {new.role})
     returning *
     """)))
 }
@@ -83,6 +84,7 @@ fn revoke_token(manager: Manager, edit tx: Tx, id: Int) -> http.Response {
 }
 
 fn set_token(manager: Manager, edit tx: Tx, id: Int, hash: [u8; 32]?) {
+  authority = access.confirm_authority(edit tx, manager)
   if id == access.admin_id {
     fail error.conflict(
       "that account's token is the ADMIN_TOKEN setting, so change it there",
@@ -90,5 +92,5 @@ fn set_token(manager: Manager, edit tx: Tx, id: Int, hash: [u8; 32]?) {
     )
   }
 
-  tx.must_change("update {access.accounts(manager)} set token_hash = {hash} where id = {id}")
+  tx.must_change("update {authority.accounts()} set token_hash = {hash} where id = {id}")
 }

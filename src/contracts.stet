@@ -18,6 +18,7 @@ pub type Rate = Nzd where 0 < it <= 10_000
 pub data Contract is Json, Row { contractor_id: Int, rate: Rate }
 
 fn add_contract(manager: Manager, edit tx: Tx, id: Int, new: Contract) -> Created<Contract> {
+  authority = access.confirm_authority(edit tx, manager)
   survey = error.found(tx.find<Survey>(access.all_surveys(manager), id))
   role = tx.one<Role>("select role from {access.accounts(manager)} where id = {new.contractor_id}")
   if role != :contractor {
@@ -26,7 +27,7 @@ fn add_contract(manager: Manager, edit tx: Tx, id: Int, new: Contract) -> Create
 
   Created(
     tx.execute_one<Contract>("""
-      insert into {access.all_contracts(manager)} (survey_id, contractor_id, rate)
+      insert into {authority.contracts()} (survey_id, contractor_id, rate)
       values ({survey.id}, {new.contractor_id}, {new.rate})
       on conflict (survey_id, contractor_id) do nothing returning *
       """)
