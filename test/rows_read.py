@@ -10,8 +10,8 @@ from service import (
     running, sql, update_statistics, watch,
 )
 
-# An earlier survey's quotas, interviews and batch size.
-HISTORIES = [(2, 60, 6), (1, 10_000, 5000), (500, 10_000, 25)]
+# An earlier survey's quotas, interviews and batch size, and how many of its batches had a failure.
+HISTORIES = [(2, 60, 6, 0), (2, 60, 6, 10), (1, 10_000, 5000, 0), (500, 10_000, 25, 0)]
 
 # Postgres rightly scans a table of a few hundred rows in place of using its index.
 MAX_READS_PER_INTERVIEW = 500
@@ -36,12 +36,25 @@ def start_survey():
     return survey
 
 
+def fail_first_checks(batches):
+    _, checker = add_person("checker")
+    for batch in batches:
+        first = checker.list_all(f"/batches/{batch['id']}/sample")[0]
+        assert record(checker, first, "failed")[0] == 200
+
+
+def filter_by_failures(survey):
+    for client, wanted in itertools.product([Client(), survey.contractor], ["true", "false"]):
+        client.call("GET", f"{survey.path}/interviewers?failed={wanted}")
+
+
 def play(survey):
     _, checker = add_person("checker")
 
     # After a few calls, a connection keeps the plans that it made while the tables were small.
     for _ in range(24):
         survey.deliver(1, batch_size=1)
+        filter_by_failures(survey)
 
     large, usual, _ = [f"/batches/{survey.deliver(2000, size)[0]['id']}" for size in [2000, 20, 1]]
     unanswered = f"/batches/{survey.deliver(20, batch_size=20)[0]['id']}"
@@ -61,10 +74,9 @@ def play(survey):
     watch(Client(), suspect)
     Client().call("GET", f"{survey.path}/interviewers?watched=true")
 
+    filter_by_failures(survey)
     for client in [Client(), survey.contractor]:
         client.list_all(f"{survey.path}/interviewers")
-        for wanted in ["true", "false"]:
-            client.call("GET", f"{survey.path}/interviewers?failed={wanted}")
         for report in ["payables", "quotas", "batches"]:
             client.call("GET", f"{survey.path}/{report}")
         for listing in ["interviews", "sample"]:
@@ -99,10 +111,11 @@ def measure(history, is_in_statistics):
             sql(f"alter table {table} set (autovacuum_enabled = false)")
 
         if history:
-            quota_count, size, batch_size = history
+            quota_count, size, batch_size, failures = history
             earlier = Survey(regions(quota_count, target=size // quota_count // 2))
             while earlier.size < size:
-                earlier.deliver(min(size, 5000), batch_size)
+                batches = earlier.deliver(min(size, 5000), batch_size)
+            fail_first_checks(batches[:failures])
             survey = start_survey() if is_in_statistics else None
             update_statistics()
 
