@@ -158,10 +158,15 @@ fn list_interviewers(
   }
 
   if filter.failed is some(wanted) {
+    // This counts batch by batch, as `lines` does. Given a join or an `exists`, Postgres may expect
+    // to meet a failure soon, as in earlier surveys, and read every check for each interviewer.
     rows = rows.where("""
-      {wanted} = exists (
-        select 1 from {access.batches(user)} b join {access.checks(user)} c on c.batch_id = b.id
-        where b.interviewer_id = interviewer.id and c.state = 'failed')
+      {wanted} = (
+        select coalesce(sum(counted.failed), 0) > 0 from {access.batches(user)} b, lateral (
+          select count(*) filter (where c.state = 'failed') as failed
+          from {access.checks(user)} c where c.batch_id = b.id
+        ) counted
+        where b.interviewer_id = interviewer.id)
       """)
   }
 
