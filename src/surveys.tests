@@ -1,6 +1,9 @@
 import json
 import keys
 import server/scenarios { Reply }
+import server/test_db
+import ./database
+import ./main
 import ./scenes { add_person, manager, order_survey, with_server }
 
 with scenarios
@@ -64,6 +67,34 @@ test "the most distant dates read back" {
   with_server(() => {
     added = order_with(`"opens_at":"0001-01-01T00:00:00Z","closes_at":"9999-12-31T23:59:59Z"`)
     expect manager().get("/surveys/{added.int_at("id")}").body == added.body
+  })
+}
+
+test "a date is refused if its year in UTC is outside 1 to 9999" {
+  with_server(() => {
+    late = order_with(`"closes_at":"9999-12-31T23:59:59-05:00"`)
+    expect late.status() == 400 and late.text_at("field") == "closes_at"
+    early = order_with(`"opens_at":"0001-01-01T00:00:00+13:00","closes_at":"2027-04-01T00:00:00Z"`)
+    expect early.status() == 400 and early.text_at("field") == "opens_at"
+
+    id = order_with(`"closes_at":"9999-12-31T23:59:59Z"`).int_at("id")
+    expect manager().get("/surveys/{id}").text_at("closes_at") == "9999-12-31T23:59:59.000Z"
+  })
+}
+
+test "a survey that was stored with such dates still opens, and takes deliveries" {
+  stored: Sql = """
+    insert into survey (name, opens_at, closes_at, sample_percent, min_sample, reject_at)
+      values ('Housing', '0001-01-01 00:00:00+13', '9999-12-31 23:59:59-05', 10, 3, 2);
+    insert into quota (survey_id, region, household_type, target) values (1, 'Otago', 'single', 2)
+    """
+
+  test_db.run(main.main, database.Migrations.steps, inserts: [stored], () => {
+    expect manager().get("/surveys").text_at("items.0.closes_at") == "+010000-01-01T04:59:59.000Z"
+    expect manager().get("/surveys/1").text_at("opens_at") == "0000-12-31T11:00:00.000Z"
+    work = scenes.add_people(1, tui_rate: "40.00")
+    expect scenes.deliver(work.kea.client, 1, scenes.work_of("a", 1)).status() == 201
+    expect manager().get("/surveys/1/progress").status() == 200
   })
 }
 
