@@ -1,5 +1,6 @@
 import json
 import keys
+import time
 import server/scenarios { Reply }
 import server/test_db
 import ./database
@@ -79,6 +80,36 @@ test "a date is refused if its year in UTC is outside 1 to 9999" {
 
     id = order_with(`"closes_at":"9999-12-31T23:59:59Z"`).int_at("id")
     expect manager().get("/surveys/{id}").text_at("closes_at") == "9999-12-31T23:59:59.000Z"
+  })
+}
+
+// These zones put each date on both sides of its edge, by as little and as much as they can.
+test "a date near either end of time is refused by name, or comes back in a form that's readable" {
+  (field, written) = each(
+    ("opens_at", "0000-01-01T00:00:00"),
+    ("opens_at", "0000-12-31T23:59:59.999999"),
+    ("opens_at", "0001-01-01T00:00:00"),
+    ("closes_at", "9999-12-31T00:01:00"),
+    ("closes_at", "9999-12-31T23:59:59.999999"),
+  )
+
+  with_server(() => {
+    for (zone, minutes) in [
+      ("-23:59", -1439),
+      ("-00:01", -1),
+      ("Z", 0),
+      ("+00:01", 1),
+      ("+23:59", 1439),
+    ] {
+      in_utc = (time.parse("{written}Z") else panic("it's a time")) - 1m * minutes
+      other = if field == "opens_at" { `,"closes_at":"2027-04-01T00:00:00Z"` } else { "" }
+      reply = order_with("\"{field}\":\"{written}{zone}\"{other}")
+      if "{in_utc}".cut('-').0.to_u64() is some(year) and 1 <= year <= 9999 {
+        expect reply.status() == 201 and reply.text_at(field) == time.format(in_utc)
+      } else {
+        expect reply.status() == 400 and reply.text_at("field") == field
+      }
+    }
   })
 }
 
