@@ -51,6 +51,7 @@ None.
 - Regions and household types are the manager's own names, of up to 100 characters. They're compared without regard to case, outer spaces, or how a macron was typed.
 - A contractor's load isn't limited, so many large deliveries at once can delay other requests.
 - Once a manager's token has been ended or replaced, a request made with it gets 401 rather than changing an account, a token or a contract, even if it began earlier. Any other request that's under way may still finish, as may a delivery that's waiting its turn.
+- An `opens_at` or `closes_at` whose year in UTC is outside 1 to 9999 gets 400, naming the field. A survey that was already stored with one still works, and shows it as it is.
 - A survey's dates, plan and quotas can't be changed once it's ordered, and nor can a rate. None can be deleted, even if it was a mistake. A plan's `min_sample` is at least 2.
 - Payable totals are all that has been earned so far. The service doesn't record payments or add GST.
 - A survey has up to 1,000 quotas of up to 100,000 places. A delivery has up to 5,000 interviews, and a contract up to 200,000. A rate is from $0.01 to $10,000.

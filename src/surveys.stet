@@ -10,7 +10,7 @@ import server/row
 import server/row_ids { Id }
 import server/verbs { Verbs }
 import ./access { Identity, Manager, OpenQuota, Surveys, User }
-import ./inputs { Name, Paging }
+import ./inputs { DateTime, Name, Paging }
 import ./sampling { Plan }
 
 pub fn add_routes(edit router: http.Router<Identity>) {
@@ -51,8 +51,8 @@ type NewQuotas = List<NewQuota> where 1 <= it.size <= 1000
 
 data NewSurvey is Json {
   name: Name,
-  opens_at: Moment? = none,
-  closes_at: Moment,
+  opens_at: DateTime? = none,
+  closes_at: DateTime,
   plan: Plan = Plan {},
   quotas: NewQuotas,
 }
