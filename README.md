@@ -50,7 +50,7 @@ On an empty database, this takes one interview from order to payment:
 | Route | Who | What it does |
 |-|-|-|
 | `POST /accounts`, `GET /accounts` | Manager | Adds or lists accounts. A `role` is `manager`, `checker` or `contractor` |
-| `POST /accounts/:id/token` | Manager | Issues a token, and ends the last one. `DELETE` just ends it. For the first manager, both get 409 |
+| `POST /accounts/:id/token` | Manager | Issues a token, and ends the last one. `DELETE` just ends it. Neither waits for fieldwork. For the first manager, both get 409 |
 | `POST /surveys` | Manager | Orders a survey. `opens_at` is now unless it's given, and `plan` is as above |
 | `POST /surveys/:id/contracts` | Manager | Lets a contractor deliver, at a `rate` in NZD for each interview |
 | `GET /surveys`, `GET /surveys/:id` | Everyone | Surveys. Contractors aren't shown the plan |
@@ -135,10 +135,12 @@ A proof can't see what a SQL statement does. So each rule here is proved of the 
 - A result, a decision, a rate, a survey's dates and plan, and a quota can't be changed or deleted, a decided batch gains no check, and an interview never goes back to surplus. So what's payable stays payable.
 
 **Only tested**
-- Signing in, who may call each route, the fieldwork dates, retries after crashes, and that batches, references and codes from before an upgrade carry over.
+- Signing in, who may call each route, the range of a survey's dates, retries after crashes, and that batches, references and codes from before an upgrade carry over.
+- That a delivery is judged by when its last byte arrived, even behind others that hold every connection for 20 minutes.
+- That a token is ended at once however it's being used, and that an ended manager's requests then change no account, token or contract. Code can't write those tables without first looking the token up again, but what that lookup does is only tested.
 - That a batch is given to the interviewer with its code, and that a new code is watched.
 - That no reply to a contractor depends on which interviews were drawn, on a check of an undecided batch, or on a rival's rate or references, and that a manager's watch changes none before a batch is decided. These tests play a scene in two worlds and compare the replies, but not how long they take. A contractor can guess that a very small batch is all sampled, and can work out the plan from their decided samples.
 - That the server's own samples are fair, at first, when they widen and when an unreachable interview is replaced. That's counted over about a thousand batches, which would miss a slight bias.
 - The payables and progress queries, the interviewers' watches, and their lines as a manager and each contractor get them, with and without `?failed=`, against a plain model that has two household types and runs beside another survey.
 
-The tests also race two copies of the server, send the largest requests, and check that earlier surveys don't slow a new one. They need `psql`.
+The tests also race two copies of the server, send the largest requests, rush the close, and check that earlier surveys don't slow a new one. They need `psql`.
