@@ -161,7 +161,7 @@ table Load | rivals: Int | lasts: Duration {
   long     | 20          | 20m
 }
 
-// The edge comes 5.5 s into the scene, and Tui begins just after `start`.
+// The edge comes 5.5 s after the set-up, and Tui begins just after `start`.
 data Attempt { edge: Edge, start: Seconds, upload: Seconds, load: Load, has_key: Bool }
 
 test "a delivery is judged by when its last byte arrived, whatever it then waits for" (
@@ -169,7 +169,8 @@ test "a delivery is judged by when its last byte arrived, whatever it then waits
 ) {
   set_time_limit(2m)
   with_server(() => {
-    edge_at = Clock.now() + 5.5s
+    began = Clock.now() + 2s
+    edge_at = began + 5.5s
     work = start_for_an_hour(if attempt.edge == :opening { edge_at } else { edge_at - 1h })
 
     // Before this survey opens, a rival can only hold it up from another.
@@ -178,6 +179,7 @@ test "a delivery is judged by when its last byte arrived, whatever it then waits
     var tui = work.tui.client.with_slow_body(upload).with_timeout(1h)
     if attempt.has_key { tui = tui.with_header("idempotency-key", "monday") }
 
+    wait(began - Clock.now())
     (_, rivals, reply) = tasks.all(
       () => hold_batches(attempt.load.lasts),
       () => after(100ms, () => tasks.map_index(attempt.load.rivals, at => {
@@ -199,7 +201,7 @@ test "a delivery is judged by when its last byte arrived, whatever it then waits
     } else {
       expect reply.status() == 201
       delivered_at = time.parse(reply.text_at("batches.0.delivered_at")) else panic("it's a time")
-      expect delivered_at < edge_at - 5s + start + upload
+      expect 0s < delivered_at - (began + start + upload) < 500ms
     }
   })
 }
