@@ -30,7 +30,9 @@ pub check User { pub readonly id: Int, pub readonly role: Role }
 
 pub User is verbs.Caller<Identity> {
   checks = []
-  fn admit(take by: SignedIn<Identity>, _given: (), edit _tx: verbs.NoDatabase) -> User { user_of(by) }
+  fn admit(take by: SignedIn<Identity>, _given: (), edit _tx: verbs.NoDatabase) -> User {
+    user_of(by)
+  }
 }
 
 pub check Contractor { pub readonly user: User }
@@ -61,7 +63,11 @@ pub check ManagerOrContractor { pub readonly user: User }
 
 pub ManagerOrContractor is verbs.Caller<Identity> {
   checks = ["manager or contractor"]
-  fn admit(take by: SignedIn<Identity>, _given: (), edit _tx: verbs.NoDatabase) -> ManagerOrContractor {
+  fn admit(
+    take by: SignedIn<Identity>,
+    _given: (),
+    edit _tx: verbs.NoDatabase,
+  ) -> ManagerOrContractor {
     user = user_of(by)
     if user.role == :checker {
       fail error.forbidden("only a manager or a contractor may do that")

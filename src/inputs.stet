@@ -14,8 +14,7 @@ const earliest = time.Date { year: 1, month: 1, day: 1 }.start_of_day()
 const too_late = time.Date { year: 9999, month: 12, day: 31 }.start_of_day() + 24h
 
 // A time is sent back in UTC, where other programs can't read any other year.
-pub type DateTime = Moment
-  where earliest <= it < too_late, "must be in the years 1 to 9999, in UTC"
+pub type DateTime = Moment where earliest <= it < too_late, "must be in the years 1 to 9999, in UTC"
 
 // References and interviewers are codes, which leave no room for an address or an email. Their case
 // is kept, but ignored when they're compared.
