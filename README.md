@@ -81,7 +81,7 @@ In a progress report, `due` is how many interviews a quota needs by now, at an e
 ## The close of fieldwork
 
 A delivery is on time if the server has read all of it before `closes_at`, by that copy's clock. It then waits its turn, even past the close, so a contractor's software should wait for the reply. An on-time delivery can still get 503, and sending it again after the close is late unless it was taken:
-- It gives up after waiting 30 minutes. The largest deliveries take from 1 to 4 s each, and one survey's are taken one at a time.
+- It gives up after waiting 30 minutes. The largest deliveries take from 1 to 6 s each, and one survey's are taken one at a time.
 - A copy holds deliveries in up to a quarter of its memory, and has at most three deliveries, results and watches under way for each MiB. Past that, a delivery isn't read until there's room, so it may be late, and it gets 503 after 30 s.
 - One that's waiting is lost if its copy is stopped or the database goes down.
 
