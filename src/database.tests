@@ -317,7 +317,7 @@ test "a rate can't be changed by deleting its contract and adding it again" {
         insert into contract select survey_id, contractor_id, 1 from gone
         """,
     )
-    expect scenes.manager().get("/surveys/{work.survey}/payables").json_at("total") == "40.00"
+    expect work.total_owed() == "40.00"
   })
 }
 
@@ -376,7 +376,7 @@ test "a batch that has passed can't gain a failed check, whether it's new or ano
         where interview_id = (select min(interview_id) from spot_check where batch_id = 2)
         """,
     )
-    expect scenes.manager().get("/surveys/{work.survey}/payables").json_at("total") == "160.00"
+    expect work.total_owed() == "160.00"
   })
 }
 

@@ -30,7 +30,7 @@ test "whatever fails, a retried result rejects its batch and hands on the place 
 
     expect work.record(check, "failed").text_at("batch_status") == "rejected"
     expect references("placed") == "b1" and references("surplus") == "b2"
-    expect manager().get("/surveys/{work.survey}/payables").json_at("total") == "40.00"
+    expect work.total_owed() == "40.00"
   })
 }
 

@@ -5,25 +5,21 @@ import ./scenes { Fieldwork, deliver, manager, start_fieldwork, with_server, wor
 with scenarios
 with keys.Keys, KeyChecks = scenes.test_keys()
 
-fn total(work: Fieldwork) -> Text {
-  manager().get("/surveys/{work.survey}/payables").json_at("total")
-}
-
 test "an interview is payable once its batch passes and it holds a place" {
   with_server(() => {
     work = start_fieldwork([("Otago", 4)])
     _ = deliver(work.kea.client, work.survey, work_of("a", 2) + work_of("b", 1))
     id = deliver(work.tui.client, work.survey, work_of("c", 3)).int_at("batches.0.id")
-    expect total(work) == "0.00"
+    expect work.total_owed() == "0.00"
 
     work.record_all("c", "verified")
-    expect total(work) == "55.50"  // c2 and c3 are surplus.
+    expect work.total_owed() == "55.50"  // c2 and c3 are surplus.
     listed = work.tui.client.get("/batches/{id}/interviews")
     expect listed.json_at("items.0.is_payable") == "true"
     expect listed.json_at("items.1.is_payable") == "false"
 
     work.record_all("b", "failed")
-    expect total(work) == "111.00"  // c2 has moved up.
+    expect work.total_owed() == "111.00"  // c2 has moved up.
 
     work.record_all("a", "verified")
     payables = manager().get("/surveys/{work.survey}/payables")
@@ -41,7 +37,7 @@ test "an interview that failed its check isn't paid for, though its batch passed
     _ = deliver(work.kea.client, work.survey, work_of("a", 9))
     _ = work.record(work.open_checks()[0], "failed")
     work.record_all("a", "verified")
-    expect total(work) == "320.00"
+    expect work.total_owed() == "320.00"
   })
 }
 

@@ -51,7 +51,7 @@ test "a rejected interview's place passes over an earlier surplus one of another
     // d1 takes one of the two places. The other reopens, though s2 has passed and is waiting.
     expect references("placed") == "s1 d1" and references("surplus") == "s2"
     expect open_places(work) == [0, 1, 3]
-    expect manager().get("/surveys/{work.survey}/payables").json_at("total") == "40.00"
+    expect work.total_owed() == "40.00"
 
     progress = manager().get("/surveys/{work.survey}/progress?at_risk=true")
     expect progress.int_at("quotas.size") == 2

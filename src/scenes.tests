@@ -199,8 +199,14 @@ pub fn Fieldwork.record_next(self, interviewer: Str, state: Str) -> Text {
   @record(@open_checks_of(interviewer)[0], state).text_at("batch_status")
 }
 
-pub fn Fieldwork.owed_to(self, contractor: Person) -> Text {
-  contractor.client.get("/surveys/{@survey}/payables").json_at("total")
+// The survey's payable total, as a manager is told it.
+pub fn Fieldwork.total_owed(self) -> Text { @total_for(manager()) }
+
+// A contractor's own total, as they're told it.
+pub fn Fieldwork.owed_to(self, contractor: Person) -> Text { @total_for(contractor.client) }
+
+fn Fieldwork.total_for(self, client: TestClient) -> Text {
+  client.get("/surveys/{@survey}/payables").json_at("total")
 }
 
 // Delivers work whose references are new, however much the interviewer has delivered before.
@@ -246,14 +252,6 @@ pub data Line is Json {
   still_to_verify: Int = 0,
 }
 
-// The first page of the record of interviewers. A reply that leaves out a field isn't taken.
-pub fn Fieldwork.lines(self, query: Str = "") -> List<Line> {
-  items = manager().get("/surveys/{@survey}/interviewers{query}").json_at("items")
-  lines = json.decode<List<Line>>(items) catch e { panic("the lines can't be read: {e}") }
-  expect json.encode(lines) == items
-  lines
-}
-
 pub data OwnLine is Json {
   contractor_id: Int,
   interviewer: Text,
@@ -266,10 +264,18 @@ pub data OwnLine is Json {
   unreachable: Int = 0,
 }
 
-// The first page of a contractor's own list. A reply with more or fewer fields isn't taken.
+// The first page of a manager's list of interviewers.
+pub fn Fieldwork.lines(self, query: Str = "") -> List<Line> { @lines_for<Line>(manager(), query) }
+
+// The first page of a contractor's own list.
 pub fn Fieldwork.own_lines(self, contractor: Person, query: Str = "") -> List<OwnLine> {
-  items = contractor.client.get("/surveys/{@survey}/interviewers{query}").json_at("items")
-  lines = json.decode<List<OwnLine>>(items) catch e { panic("the lines can't be read: {e}") }
+  @lines_for<OwnLine>(contractor.client, query)
+}
+
+// The reply has to have exactly T's fields, in their order.
+fn Fieldwork.lines_for<T: Json + Owned>(self, client: TestClient, query: Str) -> List<T> {
+  items = client.get("/surveys/{@survey}/interviewers{query}").json_at("items")
+  lines = json.decode<List<T>>(items) catch e { panic("the lines can't be read: {e}") }
   expect json.encode(lines) == items
   lines
 }
