@@ -6,7 +6,7 @@ import server/scenarios { Reply }
 import server/test_db
 import server/two_worlds
 import ./scenes {
-  Fieldwork, Person, add_person, deliver, manager, start_fieldwork, with_server, work_of,
+  Fieldwork, Person, add_person, deliver, manager, quota_of, start_fieldwork, with_server, work_of,
 }
 
 with scenarios
@@ -15,7 +15,8 @@ with keys.Keys, KeyChecks = scenes.test_keys()
 // A contractor with a batch that has passed, one that's been rejected and one that's being checked.
 fn set_up_contractor(name: Str) -> Customer {
   (contractor, checker) = (add_person(name, "contractor"), add_person("office", "checker"))
-  survey = scenes.order_survey([("Otago", 3), ("{name} region", 1)], name: name).int_at("id")
+  survey = scenes.order_survey([quota_of("Otago", 3), quota_of("{name} region", 1)], name: name)
+    .int_at("id")
   _ = scenes.add_contract(survey, contractor)
   interviews = work_of("{name}-a", 2) + work_of("{name}-b", 2) + work_of("{name}-c", 4)
   batch = deliver(contractor.client, survey, interviews).int_at("batches.0.id")
@@ -76,7 +77,7 @@ fn try_filters(edit worlds: two_worlds.Worlds, work: Fieldwork) {
 test "a contractor can't tell what a check found, or that the sample was widened" {
   set_time_limit(5m)
   two_worlds.run(with_server, worlds => {
-    work = start_fieldwork([("Otago", 9)])
+    work = start_fieldwork([quota_of("Otago", 9)])
     _ = deliver(work.kea.client, work.survey, work_of("a", 9))
     _ = deliver(work.tui.client, work.survey, work_of("b", 1))
     check = work.open_checks()[0]
@@ -95,7 +96,7 @@ test "a contractor can't tell what a check found, or that the sample was widened
 test "a contractor can't tell that households were unreachable, or that all of a batch is drawn" {
   set_time_limit(5m)
   two_worlds.run(with_server, worlds => {
-    work = start_fieldwork([("Otago", 9)])
+    work = start_fieldwork([quota_of("Otago", 9)])
     _ = deliver(work.kea.client, work.survey, work_of("a", 9))
     _ = deliver(work.tui.client, work.survey, work_of("b", 1))
     sample = work.open_checks_of("a")
@@ -113,7 +114,7 @@ test "a contractor can't tell that households were unreachable, or that all of a
 test "a contractor can't tell that an interview has been checked" {
   set_time_limit(5m)
   two_worlds.run(with_server, worlds => {
-    work = start_fieldwork([("Otago", 9)])
+    work = start_fieldwork([quota_of("Otago", 9)])
     _ = deliver(work.kea.client, work.survey, work_of("a", 9))
     check = work.open_checks()[0]
     _ = worlds.secretly(
@@ -127,7 +128,7 @@ test "a contractor can't tell that an interview has been checked" {
 test "a contractor can't tell that an interviewer is watched, or that a new code is" {
   set_time_limit(5m)
   two_worlds.run(with_server, worlds => {
-    work = start_fieldwork([("Otago", 9)])
+    work = start_fieldwork([quota_of("Otago", 9)])
     _ = deliver(work.kea.client, work.survey, work_of("a", 9))
     _ = worlds.secretly(
       owner: manager(),
@@ -158,7 +159,7 @@ fn fail_check(work: Fieldwork, reference: Str) -> Reply {
 test "a contractor can't tell which interviews were drawn" {
   set_time_limit(5m)
   two_worlds.run(with_server, worlds => {
-    work = start_fieldwork([("Otago", 6)])
+    work = start_fieldwork([quota_of("Otago", 6)])
     _ = worlds.secretly_either(
       owner: work.checker.client,
       outsiders: [work.kea.client, work.tui.client],
@@ -185,7 +186,7 @@ fn deliver_and_draw(work: Fieldwork, rolls: [Int], expected: Str) -> Reply {
 test "a contractor can't tell which interviews widened a sample, even once they're withdrawn" {
   set_time_limit(5m)
   two_worlds.run(with_server, worlds => {
-    work = start_fieldwork([("Otago", 15)])
+    work = start_fieldwork([quota_of("Otago", 15)])
     rig([0, 0, 0, 0, 0, 0])
     _ = deliver(work.kea.client, work.survey, work_of("a", 9) + work_of("b", 9))
     _ = worlds.secretly_either(
@@ -212,7 +213,7 @@ fn widen_and_reject(work: Fieldwork, rolls: [Int], expected: Str) -> Reply {
 test "a contractor can't tell a rival's rate or references in the same survey" {
   set_time_limit(5m)
   two_worlds.run(with_server, worlds => {
-    work = start_fieldwork([("Otago", 3)])
+    work = start_fieldwork([quota_of("Otago", 3)])
     rival = add_person("weka", "contractor")
     _ = deliver(work.kea.client, work.survey, work_of("a", 1))
     work.record_all("a", "verified")

@@ -4,7 +4,7 @@ import server/scenarios { TestClient, anonymous }
 import server/test_db
 import ./database
 import ./main
-import ./scenes { add_person, after, hold_batches, manager, with_server }
+import ./scenes { add_person, after, hold_batches, manager, start_fieldwork, with_server }
 
 with scenarios
 with Keys, keys.KeyChecks = scenes.test_keys()
@@ -129,7 +129,7 @@ test "a token is ended at once, however it's being used" {
   method = each("DELETE", "POST")
   (writes, reads) = each((1, 0), (20, 0), (20, 600))
   with_server(() => {
-    work = scenes.start_at_one_rate()
+    work = start_fieldwork()
     _ = work.send(work.tui, [("a", 1)])
     check = work.open_checks()[0]
     busy = match role {
@@ -206,7 +206,7 @@ test "once a manager's token has ended, no request of hers changes an account or
   set_time_limit(2m)
   (ending, deliveries) = (each("DELETE", "POST"), each(0, 20))
   with_server(() => {
-    work = scenes.start_at_one_rate()
+    work = start_fieldwork()
     (_, mere) = (add_person("weka", "contractor"), add_person("mere", "manager"))
     var requests = List<(Text, Text, Text)>()
     for (method, route) in scenarios.served_routes().filter(((method, _)) => method != "GET") {

@@ -2,8 +2,8 @@ import keys
 import tasks
 import server/scenarios { TestClient }
 import ./scenes {
-  Fieldwork, deliver, manager, references, sample_size, start_at_one_rate, start_fieldwork,
-  with_server, work_of,
+  Fieldwork, deliver, manager, quota_of, references, sample_size, start_fieldwork, with_server,
+  work_of,
 }
 
 with scenarios
@@ -11,7 +11,7 @@ with keys.Keys, KeyChecks = scenes.test_keys()
 
 test "a batch passes with the last check of a clean sample" {
   with_server(() => {
-    work = start_fieldwork([("Otago", 9)])
+    work = start_fieldwork([quota_of("Otago", 9)])
     id = deliver(work.kea.client, work.survey, work_of("a", 9)).int_at("batches.0.id")
     statuses =
       work.open_checks().map(check => work.record(check, "verified").text_at("batch_status"))
@@ -23,7 +23,7 @@ test "a batch passes with the last check of a clean sample" {
 
 test "a failure widens the sample, and if the batch passes, only that interview loses its place" {
   with_server(() => {
-    work = start_fieldwork([("Otago", 9)])
+    work = start_fieldwork([quota_of("Otago", 9)])
     _ = deliver(work.kea.client, work.survey, work_of("a", 9))
     _ = deliver(work.tui.client, work.survey, work_of("b", 2))
 
@@ -38,7 +38,7 @@ test "a failure widens the sample, and if the batch passes, only that interview 
 
 test "a second failure rejects that interviewer's batch, and not a colleague's" {
   with_server(() => {
-    work = start_fieldwork([("Otago", 9)])
+    work = start_fieldwork([quota_of("Otago", 9)])
     id = deliver(work.kea.client, work.survey, work_of("a", 5) + work_of("b", 2))
       .int_at("batches.0.id")
     sample = work.open_checks_of("a")
@@ -59,7 +59,7 @@ test "a second failure rejects that interviewer's batch, and not a colleague's" 
 
 test "a rejected interview's place goes to the earliest eligible surplus, or else reopens" {
   with_server(() => {
-    work = start_fieldwork([("Otago", 2), ("Nelson", 1)])
+    work = start_fieldwork([quota_of("Otago", 2), quota_of("Nelson", 1)])
     _ = deliver(work.kea.client, work.survey, work_of("a", 3) + work_of("n", 2, "Nelson"))
     _ = deliver(work.tui.client, work.survey, work_of("b", 1) + work_of("c", 1))
     _ = deliver(work.kea.client, work.survey, work_of("d", 2))
@@ -81,7 +81,7 @@ test "a rejected interview's place goes to the earliest eligible surplus, or els
 
 test "a result can be repeated but not changed, and only a checker records one" {
   with_server(() => {
-    work = start_fieldwork([("Otago", 9)])
+    work = start_fieldwork([quota_of("Otago", 9)])
     _ = deliver(work.kea.client, work.survey, work_of("a", 20))
     check = work.open_checks()[0]
 
@@ -107,7 +107,7 @@ test "a result can be repeated but not changed, and only a checker records one" 
 
 test "checking goes on after fieldwork closes" {
   with_server(() => {
-    work = start_fieldwork([("Otago", 1)])
+    work = start_fieldwork([quota_of("Otago", 1)])
     _ = deliver(work.kea.client, work.survey, work_of("a", 1) + work_of("b", 1))
     scenes.skip(241h)
     work.record_all("a", "failed")
@@ -117,7 +117,7 @@ test "checking goes on after fieldwork closes" {
 
 test "results that arrive at once decide a batch once, while another delivery comes in" {
   with_server(() => {
-    work = start_fieldwork([("Otago", 3)])
+    work = start_fieldwork([quota_of("Otago", 3)])
     _ = deliver(work.kea.client, work.survey, work_of("a", 3) + work_of("b", 1))
     sample = work.open_checks_of("a")
     statuses = tasks.map_index(4, at => {
@@ -135,7 +135,7 @@ test "results that arrive at once decide a batch once, while another delivery co
 
 test "when checkers disagree at the same moment, one result stands" {
   with_server(() => {
-    work = start_fieldwork([("Otago", 1)])
+    work = start_fieldwork([quota_of("Otago", 1)])
     _ = deliver(work.kea.client, work.survey, work_of("a", 1))
     (check, states) = (work.open_checks()[0], ["verified", "failed"])
     statuses = tasks.map_index(2, at => work.record(check, states[at]).status())
@@ -162,7 +162,7 @@ fn progress_count(work: Fieldwork, name: Str) -> Int {
 
 test "another interview is drawn for an unreachable one, which isn't paid for" {
   with_server(() => {
-    work = start_at_one_rate()
+    work = start_fieldwork()
     id = deliver_batch(work, "a", 20)
     lost = work.open_checks()[0]
     reply = work.record(lost, "unreachable")
@@ -185,7 +185,7 @@ test "another interview is drawn for an unreachable one, which isn't paid for" {
 
 test "an unreachable interview's place goes to a rival's passed surplus" {
   with_server(() => {
-    work = start_at_one_rate(target: 3)
+    work = start_fieldwork([quota_of("Otago", 3)], tui_rate: "40.00")
     _ = deliver_batch(work, "a", 3)
     _ = deliver(work.tui.client, work.survey, work_of("b", 3))
     work.record_all("b", "verified")
@@ -199,7 +199,7 @@ test "an unreachable interview's place goes to a rival's passed surplus" {
 
 test "as many unreachable households as the first sample have the whole batch checked" {
   with_server(() => {
-    work = start_at_one_rate()
+    work = start_fieldwork()
     id = deliver_batch(work, "a", 20)
     sizes = work.open_checks().map(check => {
       expect work.record(check, "unreachable").text_at("batch_status") == "checking"
@@ -216,7 +216,7 @@ test "a failure and an unreachable household each add to the sample, in either o
   states = each(["failed", "unreachable"], ["unreachable", "failed"])
   is_rest_verified = each(true, false)
   with_server(() => {
-    work = start_at_one_rate()
+    work = start_fieldwork()
     id = deliver_batch(work, "a", 20)
     for state in states { expect work.record_next("a", state) == "checking" }
     expect sample_size(id) == 7 and work.open_checks().size == 5
@@ -232,7 +232,7 @@ test "a failure and an unreachable household each add to the sample, in either o
 
 test "a small batch passes only if some of it is verified" {
   with_server(() => {
-    work = start_at_one_rate()
+    work = start_fieldwork()
     for at, interviewer in ["a", "b", "c"] { _ = deliver_batch(work, interviewer, at + 1) }
 
     expect work.record_next("a", "unreachable") == "rejected"
@@ -246,7 +246,7 @@ test "a small batch passes only if some of it is verified" {
 
 test "an unreachable result is final, and can't replace another or a withdrawn check" {
   with_server(() => {
-    work = start_at_one_rate()
+    work = start_fieldwork()
     id = deliver_batch(work, "a", 20)
     [lost, verified, failed] = work.open_checks() else panic("the first sample has three")
     for _ in 0..2 { expect work.record(lost, "unreachable").status() == 200 }
@@ -274,7 +274,7 @@ test "an unreachable result is final, and can't replace another or a withdrawn c
 test "unreachable results that arrive at once, each sent twice, are each replaced once" {
   count = each(2, 3)
   with_server(() => {
-    work = start_at_one_rate()
+    work = start_fieldwork()
     id = deliver_batch(work, "a", 20)
     sample = work.open_checks()
     statuses = tasks.map_index(count * 2, at => work.record(sample[at / 2], "unreachable").status())

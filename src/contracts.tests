@@ -1,13 +1,14 @@
 import keys
 import server/scenarios
-import ./scenes { add_person, manager, order_survey, with_server }
+import ./scenes { add_person, manager, order_survey, quota_of, with_server }
 
 with scenarios
 with keys.Keys, KeyChecks = scenes.test_keys()
 
 test "a contractor gets one contract for a survey, at a rate in whole cents" {
   with_server(() => {
-    (survey, kea) = (order_survey([("Otago", 2)]).int_at("id"), add_person("kea", "contractor"))
+    (survey, kea) =
+      (order_survey([quota_of("Otago", 2)]).int_at("id"), add_person("kea", "contractor"))
     for rate in ["0", "-1", "10000.01", "42.505"] {
       expect scenes.add_contract(survey, kea, rate).status() == 400
     }
@@ -22,8 +23,10 @@ test "a contractor gets one contract for a survey, at a rate in whole cents" {
 test "a contractor sees only the surveys they work on, and not the sampling plan" {
   with_server(() => {
     (kea, cho) = (add_person("kea", "contractor"), add_person("cho", "checker"))
-    (ours, other) =
-      (order_survey([("Otago", 2)]).int_at("id"), order_survey([("Otago", 2)]).int_at("id"))
+    (ours, other) = (
+      order_survey([quota_of("Otago", 2)]).int_at("id"),
+      order_survey([quota_of("Otago", 2)]).int_at("id"),
+    )
     _ = scenes.add_contract(ours, kea)
 
     expect kea.client.get("/surveys").int_at("items.size") == 1

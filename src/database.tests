@@ -8,7 +8,7 @@ import server/test_db
 import ./database
 import ./main
 import ./sampling { Plan }
-import ./scenes { Fieldwork, Line, deliver, start_fieldwork, with_server, work_of }
+import ./scenes { Fieldwork, Line, deliver, quota_of, start_fieldwork, with_server, work_of }
 
 with scenarios
 with keys.Keys, KeyChecks = scenes.test_keys()
@@ -30,7 +30,7 @@ fn expect_refused(rule: Str, statement: Sql) {
 test "the database refuses a write that breaks a rule" {
   with_server(() => {
     // a1 has passed and holds a place, b1 is rejected, c1 holds the other place and c2 is surplus.
-    work = start_fieldwork([("Otago", 2)])
+    work = start_fieldwork([quota_of("Otago", 2)])
     _ = deliver(work.kea.client, work.survey, work_of("a", 1) + work_of("b", 1) + work_of("c", 2))
     work.record_all("a", "verified")
     work.record_all("b", "failed")
@@ -125,8 +125,18 @@ test "the database holds a batch to its survey's plan" {
   // `add_batch` writes a decision along with its checks, which another rule would refuse.
   steps = database.Migrations.steps + [db_rules.drop("check_precedes_decision")]
   test_db.run(main.main, steps, () => {
-    _ = start_fieldwork([("Otago", 1000)], Plan { sample_percent: 25, min_sample: 2, reject_at: 3 })
-    _ = scenes.order_survey([("Otago", 1)], Plan { sample_percent: 1, min_sample: 9, reject_at: 1 })
+    _ = start_fieldwork([quota_of("Otago", 1000)], Plan {
+      sample_percent: 25,
+      min_sample: 2,
+      reject_at: 3,
+    })
+
+    _ = scenes.order_survey([quota_of("Otago", 1)], Plan {
+      sample_percent: 1,
+      min_sample: 9,
+      reject_at: 1,
+    })
+
     for (size, sample, status) in [
       (1, "v", "passed"),
       (4, "vv", "passed"),
@@ -178,7 +188,7 @@ test "the database has all of a watched batch drawn, and decided by the same pla
   steps = database.Migrations.steps
     + [db_rules.drop("check_precedes_decision"), db_rules.drop("batch_begins_unmarked")]
   test_db.run(main.main, steps, () => {
-    _ = start_fieldwork([("Otago", 1000)])
+    _ = start_fieldwork([quota_of("Otago", 1000)])
     for (sample, status) in [
       ("oooooooo", "checking"),
       ("vvvvvvvo", "checking"),
@@ -202,7 +212,7 @@ test "the database has all of a watched batch drawn, and decided by the same pla
 test "the database marks a watched interviewer's undecided batches for good, and nobody else's" {
   with_server(() => {
     // These batches are so small that all of each is drawn, so only a mark can be wrong.
-    work = start_fieldwork([("Otago", 9)])
+    work = start_fieldwork([quota_of("Otago", 9)])
     for contractor in [work.kea, work.tui] { _ = work.send(contractor, [("a", 2)]) }
 
     watch: Sql = "update interviewer set still_to_verify = 30 where id = 1"
@@ -227,7 +237,7 @@ test "the database marks a watched interviewer's undecided batches for good, and
 
 test "the database doesn't let a batch be rejected without a watch" {
   with_server(() => {
-    work = start_fieldwork([("Otago", 9)])
+    work = start_fieldwork([quota_of("Otago", 9)])
     _ = work.send(work.kea, [("a", 1)])
     expect_refused(
       "rejection_starts_a_watch",
@@ -242,7 +252,7 @@ test "the database doesn't let a batch be rejected without a watch" {
 
 test "the database doesn't let an unreachable interview keep its place in a passed batch" {
   with_server(() => {
-    work = start_fieldwork([("Otago", 9)])
+    work = start_fieldwork([quota_of("Otago", 9)])
     _ = deliver(work.kea.client, work.survey, work_of("a", 2))
     _ = work.record(work.open_checks()[0], "verified")
 
@@ -261,7 +271,7 @@ test "the database doesn't let an unreachable interview keep its place in a pass
 test "the database refuses a write that would add to a passed batch, or take back what's payable" {
   with_server(() => {
     // a1 is payable, and b1 is waiting for its place.
-    work = start_fieldwork([("Otago", 1), ("Nelson", 1)])
+    work = start_fieldwork([quota_of("Otago", 1), quota_of("Nelson", 1)])
     _ = deliver(work.kea.client, work.survey, work_of("a", 1) + work_of("b", 1))
     work.record_all("a", "verified")
     _ = deliver(work.kea.client, work.survey, work_of("c", 4))
@@ -306,7 +316,7 @@ test "the database refuses a write that would add to a passed batch, or take bac
 
 test "a rate can't be changed by deleting its contract and adding it again" {
   with_server(() => {
-    work = start_fieldwork([("Otago", 1)])
+    work = start_fieldwork([quota_of("Otago", 1)])
     _ = deliver(work.kea.client, work.survey, work_of("a", 1))
     work.record_all("a", "verified")
 
@@ -325,7 +335,7 @@ test "a rate can't be changed by deleting its contract and adding it again" {
 // row that's back by the end of the statement, and it could come back with other values.
 test "no row of a survey's fieldwork can be deleted, even to be added again" {
   with_server(() => {
-    work = start_fieldwork([("Otago", 1)])
+    work = start_fieldwork([quota_of("Otago", 1)])
     _ = deliver(work.kea.client, work.survey, work_of("a", 1))
     work.record_all("a", "verified")
 
@@ -352,7 +362,7 @@ test "no row of a survey's fieldwork can be deleted, even to be added again" {
 // Each of these leaves the rows as if the sample had widened before its batch passed.
 test "a batch that has passed can't gain a failed check, whether it's new or another batch's" {
   with_server(() => {
-    work = start_fieldwork([("Otago", 9)])
+    work = start_fieldwork([quota_of("Otago", 9)])
     _ = deliver(work.kea.client, work.survey, work_of("a", 4) + work_of("b", 4))
     work.record_all("a", "verified")
 
@@ -498,7 +508,7 @@ test "work from before watches is in the record, starts no watch, and its codes 
 
 test "no two accounts have the same token" {
   with_server(() => {
-    _ = scenes.start_at_one_rate()
+    _ = start_fieldwork()
     expect_refused("account_by_token", "update account set token_hash = sha256('one') where id > 1")
   })
 }

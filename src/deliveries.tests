@@ -1,11 +1,10 @@
-import json
 import keys
 import tasks
 import time
 import server/scenarios { wait }
 import ./scenes {
-  Fieldwork, Interview, after, hold_batches, manager, references, start_fieldwork, with_server,
-  work_of,
+  Dates, Fieldwork, Interview, after, hold_batches, manager, quota_of, references, start_fieldwork,
+  with_server, work_of,
 }
 
 with scenarios
@@ -13,7 +12,7 @@ with keys.Keys, KeyChecks = scenes.test_keys()
 
 test "a delivery becomes one batch for each interviewer" {
   with_server(() => {
-    work = start_fieldwork([("Otago", 9)])
+    work = start_fieldwork([quota_of("Otago", 9)])
     late = Interview { reference: "x", interviewer: "A" }
     reply = scenes.deliver(work.kea.client, work.survey, work_of("a", 2) + work_of("b", 1) + [late])
     expect reply.status() == 201 and reply.int_at("batches.size") == 2
@@ -25,7 +24,7 @@ test "a delivery becomes one batch for each interviewer" {
 
 test "interviews take their quota's places in the order of delivery, and the rest are surplus" {
   with_server(() => {
-    work = start_fieldwork([("Otago", 3), ("Manawatū", 1)])
+    work = start_fieldwork([quota_of("Otago", 3), quota_of("Manawatū", 1)])
     _ = scenes.deliver(work.kea.client, work.survey, work_of("z", 2))
     mixed = work_of("m", 2, "MANAWATU\u{304}") + work_of("c", 1) + work_of("b", 1)
     _ = scenes.deliver(work.tui.client, work.survey, mixed)
@@ -36,7 +35,7 @@ test "interviews take their quota's places in the order of delivery, and the res
 
 test "a contractor delivers a reference once in a survey, in any case" {
   with_server(() => {
-    work = start_fieldwork([("Otago", 9)])
+    work = start_fieldwork([quota_of("Otago", 9)])
     for contractor in [work.kea, work.tui] {
       expect scenes.deliver(contractor.client, work.survey, work_of("a", 1)).status() == 201
       for repeat in [work_of("A", 1), work_of("B", 1)] {
@@ -51,7 +50,7 @@ test "a contractor delivers a reference once in a survey, in any case" {
 
 test "the same reference from two contractors is two interviews" {
   with_server(() => {
-    work = scenes.start_at_one_rate()
+    work = start_fieldwork(tui_rate: "40.00")
     (upper, lower) = (Interview { reference: "A-1001" }, Interview { reference: "a-1001" })
     expect scenes.deliver(work.kea.client, work.survey, [upper]).status() == 201
     expect scenes.deliver(work.tui.client, work.survey, [lower]).status() == 201
@@ -67,7 +66,7 @@ test "the same reference from two contractors is two interviews" {
 
 test "a delivery with a bad interview is refused whole" {
   with_server(() => {
-    work = start_fieldwork([("Otago", 9)])
+    work = start_fieldwork([quota_of("Otago", 9)])
     for bad in [
       Interview { reference: "x", region: "Nelson" },
       Interview { reference: "x", household_type: "couple" },
@@ -84,7 +83,7 @@ test "a delivery with a bad interview is refused whole" {
 
 test "only a contractor with a contract delivers" {
   with_server(() => {
-    work = start_fieldwork([("Otago", 9)])
+    work = start_fieldwork([quota_of("Otago", 9)])
     stranger = scenes.add_person("weka", "contractor")
     expect scenes.deliver(stranger.client, work.survey, work_of("a", 1)).status() == 404
     expect scenes.deliver(work.checker.client, work.survey, work_of("a", 1)).status() == 403
@@ -94,28 +93,19 @@ test "only a contractor with a contract delivers" {
 
 test "deliveries are taken only while fieldwork is open" {
   with_server(() => {
-    dates = `"opens_at":"2027-03-01T10:00:00Z","closes_at":"2027-03-01T11:00:00Z"`
-    quotas = `"quotas":[{"region":"Otago","household_type":"single","target":2}]`
-    survey = manager().post("/surveys", "\{\"name\":\"Short\",{dates},{quotas}}").int_at("id")
-    kea = scenes.add_person("kea", "contractor")
-    _ = scenes.add_contract(survey, kea)
-
-    expect scenes.deliver(kea.client, survey, work_of("a", 1)).text_at("code") == "not_open"
+    work = start_for_an_hour(Clock.now() + 1h)
+    expect scenes.deliver(work.kea.client, work.survey, work_of("a", 1)).text_at("code")
+      == "not_open"
     wait(1h)
-    expect scenes.deliver(kea.client, survey, work_of("a", 1)).status() == 201
+    expect scenes.deliver(work.kea.client, work.survey, work_of("a", 1)).status() == 201
     wait(1h)
-    expect scenes.deliver(kea.client, survey, work_of("b", 1)).text_at("code") == "closed"
+    expect scenes.deliver(work.kea.client, work.survey, work_of("b", 1)).text_at("code") == "closed"
   })
 }
 
 // Fieldwork with one quota, for the hour that begins at `opens_at`.
 fn start_for_an_hour(opens_at: Moment) -> Fieldwork {
-  body = json.object()
-    .put("name", "Short")
-    .put("opens_at", opens_at)
-    .put("closes_at", opens_at + 1h)
-    .put("quotas", [scenes.Quota { region: "Otago", household_type: "single", target: 100 }])
-  scenes.add_people(manager().post("/surveys", body.finish()).int_at("id"), tui_rate: "40.00")
+  start_fieldwork([quota_of("Otago", 100)], dates: Dates { opens_at, closes_at: opens_at + 1h })
 }
 
 fn start_closing_in(time: Duration) -> Fieldwork { start_for_an_hour(Clock.now() + time - 1h) }
@@ -174,7 +164,7 @@ test "a delivery is judged by when its last byte arrived, whatever it then waits
     work = start_for_an_hour(if attempt.edge == :opening { edge_at } else { edge_at - 1h })
 
     // Before this survey opens, a rival can only hold it up from another.
-    busy = if attempt.edge == :close { work } else { scenes.start_at_one_rate() }
+    busy = if attempt.edge == :close { work } else { start_fieldwork() }
     (start, upload) = (1s * attempt.start, 1s * attempt.upload)
     var tui = work.tui.client.with_slow_body(upload).with_timeout(1h)
     if attempt.has_key { tui = tui.with_header("idempotency-key", "monday") }
@@ -208,7 +198,7 @@ test "a delivery is judged by when its last byte arrived, whatever it then waits
 
 test "deliveries that arrive at once share no place, and repeat no contractor's reference" {
   with_server(() => {
-    work = start_fieldwork([("Otago", 3)])
+    work = start_fieldwork([quota_of("Otago", 3)])
     deliveries = [(work.kea, "a"), (work.tui, "A"), (work.tui, "A")]
     statuses = tasks.map_index(3, at => {
       (contractor, interviewer) = deliveries[at]

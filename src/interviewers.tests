@@ -1,13 +1,13 @@
 import keys
 import server/scenarios
-import ./scenes { Line, OwnLine, manager, start_at_one_rate, with_server }
+import ./scenes { Line, OwnLine, manager, quota_of, start_fieldwork, with_server }
 
 with scenarios
 with keys.Keys, KeyChecks = scenes.test_keys()
 
 test "each contractor's code has one line, as it was first spelled, in the order of first batches" {
   with_server(() => {
-    work = start_at_one_rate()
+    work = start_fieldwork()
     (kea, tui) = (work.kea.id, work.tui.id)
     expect work.lines() == []
 
@@ -15,7 +15,7 @@ test "each contractor's code has one line, as it was first spelled, in the order
     _ = work.send(work.kea, [("IV7", 4)])
     _ = work.send(work.tui, [("amy", 1), ("ZED", 5)])
 
-    other = scenes.order_survey([("Otago", 1)]).int_at("id")
+    other = scenes.order_survey([quota_of("Otago", 1)]).int_at("id")
     _ = scenes.add_contract(other, work.kea)
     expect scenes.deliver(work.kea.client, other, scenes.work_of("iv7", 9)).status() == 201
 
@@ -34,7 +34,7 @@ test "each contractor's code has one line, as it was first spelled, in the order
 
 test "a line counts batches, every result so far, and what's payable without a check" {
   with_server(() => {
-    work = start_at_one_rate(target: 200)
+    work = start_fieldwork([quota_of("Otago", 200)])
     [passes, waits, falls] =
       List.filled_by(3, _ => work.send(work.kea, [("iv7", 20)])) else panic("there are three")
     expect work.record_in(passes, [(1, "failed"), (1, "unreachable"), (5, "verified")]) == "passed"
@@ -49,7 +49,7 @@ test "a line counts batches, every result so far, and what's payable without a c
 
 test "the filter on failures splits the lines, and combines with the one on watches" {
   with_server(() => {
-    work = start_at_one_rate(target: 200)
+    work = start_fieldwork([quota_of("Otago", 200)])
     first = work.send(work.kea, [("iv7", 20), ("iv8", 20), ("iv9", 20)])
     expect work.record_in(first, [(3, "verified")]) == "passed"
     expect work.record_in(first + 1, [(1, "failed"), (5, "verified")]) == "passed"
@@ -74,7 +74,7 @@ test "the filter on failures splits the lines, and combines with the one on watc
 
 test "a contractor has a line for each of their interviewers, with nothing about a watch" {
   with_server(() => {
-    work = start_at_one_rate(target: 200)
+    work = start_fieldwork([quota_of("Otago", 200)])
     _ = work.record_in(work.send(work.kea, [("iv7", 20)]), [(3, "verified")])
     _ = work.record_in(work.send(work.kea, [("iv8", 20)]), [(2, "failed")])
 
@@ -88,7 +88,7 @@ test "a contractor has a line for each of their interviewers, with nothing about
 
 test "a contractor's line adds up a code's batches, and can be read after the close" {
   with_server(() => {
-    work = start_at_one_rate(target: 200)
+    work = start_fieldwork([quota_of("Otago", 200)])
     first = work.send(work.kea, [("iv7", 20)])
     expect work.record_in(first, [(1, "failed"), (1, "unreachable"), (5, "verified")]) == "passed"
     _ = work.record_in(work.send(work.kea, [("IV7", 10)]), [(3, "verified")])
@@ -111,7 +111,7 @@ test "a contractor's line adds up a code's batches, and can be read after the cl
 
 test "a contractor's line counts none of a rival's work under the same code" {
   with_server(() => {
-    work = start_at_one_rate(target: 200)
+    work = start_fieldwork([quota_of("Otago", 200)])
     (kea, tui, interviewer) = (work.kea.id, work.tui.id, "iv7")
     _ = work.record_in(work.send(work.tui, [("iv7", 20)]), [(2, "failed")])
     _ = work.record_in(work.send(work.kea, [("iv7", 5)]), [(3, "verified")])
@@ -128,7 +128,7 @@ test "a contractor's line counts none of a rival's work under the same code" {
 
 test "a contractor's line and filter count a batch's results only once it's decided" {
   with_server(() => {
-    work = start_at_one_rate(target: 200)
+    work = start_fieldwork([quota_of("Otago", 200)])
     batch = work.send(work.kea, [("iv7", 20)])
     before = work.own_lines(work.kea)
     expect work.record_in(batch, [(1, "failed"), (1, "unreachable"), (4, "verified")]) == "checking"
@@ -146,7 +146,7 @@ test "a contractor's line and filter count a batch's results only once it's deci
 test "a contractor's pages go through the lines that the filter keeps" {
   set_time_limit(2m)
   with_server(() => {
-    work = start_at_one_rate(target: 200)
+    work = start_fieldwork([quota_of("Otago", 200)])
     _ = work.send(work.tui, [("t", 1)])
     interviews =
       List.filled_by(600, at => scenes.Interview { reference: "r{at}", interviewer: "k{at}" })
@@ -177,7 +177,7 @@ test "a contractor's pages go through the lines that the filter keeps" {
 
 test "only a manager or the survey's contractors read the record, and watches stay a manager's" {
   with_server(() => {
-    work = start_at_one_rate(target: 200)
+    work = start_fieldwork([quota_of("Otago", 200)])
     path = "/surveys/{work.survey}/interviewers"
     expect work.own_lines(work.kea) == []
     expect manager().get("/surveys/99/interviewers").status() == 404

@@ -1,7 +1,7 @@
 // These run many times, with a different crash, lost reply or other fault inside `simulate`.
 import keys
 import server/scenarios
-import ./scenes { deliver, manager, references, start_fieldwork, with_server, work_of }
+import ./scenes { deliver, quota_of, references, start_fieldwork, with_server, work_of }
 
 with scenarios
 with keys.Keys, KeyChecks = scenes.test_keys()
@@ -9,7 +9,7 @@ with keys.Keys, KeyChecks = scenes.test_keys()
 test "whatever fails, a retried delivery is taken once and sampled once" {
   set_time_limit(2m)
   with_server(() => {
-    work = start_fieldwork([("Otago", 3)])
+    work = start_fieldwork([quota_of("Otago", 3)])
     kea = work.kea.client.with_header("idempotency-key", "monday")
     _ = simulate(() => deliver(kea, work.survey, work_of("a", 4)))
 
@@ -22,7 +22,7 @@ test "whatever fails, a retried delivery is taken once and sampled once" {
 test "whatever fails, a retried result rejects its batch and hands on the place once" {
   set_time_limit(2m)
   with_server(() => {
-    work = start_fieldwork([("Otago", 1)])
+    work = start_fieldwork([quota_of("Otago", 1)])
     _ = deliver(work.kea.client, work.survey, work_of("a", 1) + work_of("b", 2))
     work.record_all("b", "verified")
     check = work.open_checks()[0]
@@ -37,7 +37,7 @@ test "whatever fails, a retried result rejects its batch and hands on the place 
 test "whatever fails, a retried unreachable result draws one more interview" {
   set_time_limit(2m)
   with_server(() => {
-    work = start_fieldwork([("Otago", 9)])
+    work = start_fieldwork([quota_of("Otago", 9)])
     _ = deliver(work.kea.client, work.survey, work_of("a", 9))
     check = work.open_checks()[0]
     _ = simulate(() => work.record(check, "unreachable"))
@@ -50,7 +50,7 @@ test "whatever fails, a retried unreachable result draws one more interview" {
 test "whatever fails, a retried result comes off a watch once" {
   set_time_limit(2m)
   with_server(() => {
-    work = start_fieldwork([("Otago", 9)])
+    work = start_fieldwork([quota_of("Otago", 9)])
     _ = deliver(work.kea.client, work.survey, work_of("a", 1))
     _ = work.watch(work.kea, "a")
     check = work.open_checks()[0]
@@ -64,7 +64,7 @@ test "whatever fails, a retried result comes off a watch once" {
 test "whatever fails, a watch and its draws are saved together" {
   set_time_limit(2m)
   with_server(() => {
-    work = start_fieldwork([("Otago", 9)])
+    work = start_fieldwork([quota_of("Otago", 9)])
     _ = deliver(work.kea.client, work.survey, work_of("a", 9))
     _ = simulate(() => work.watch(work.kea, "a"))
 

@@ -5,7 +5,7 @@ import keys
 import random
 import server/scenarios { TestClient }
 import ./sampling { Plan }
-import ./scenes { Fieldwork, Person, manager, with_server }
+import ./scenes { Fieldwork, Person, manager, quota_of, start_fieldwork, with_server }
 
 with scenarios
 with keys.Keys, KeyChecks = scenes.test_keys()
@@ -359,7 +359,7 @@ fn Model.compare_batches(self, work: Fieldwork) {
 // The same contractors have passed work in another survey, with the same quotas and references but
 // other rates and another plan. None of it may count in the model's.
 fn add_other_survey(work: Fieldwork, quotas: [scenes.Quota]) {
-  survey = scenes.order_quotas(quotas).int_at("id")
+  survey = scenes.order_survey(quotas).int_at("id")
   for at, contractor in [work.kea, work.tui] {
     _ = scenes.add_contract(survey, contractor, "1.00")
     interview = scenes.Interview { reference: "r{at}", interviewer: "ana", region: "north" }
@@ -371,14 +371,9 @@ fn add_other_survey(work: Fieldwork, quotas: [scenes.Quota]) {
 
 fn play(reject_at: RejectAt, actions: [Action]) {
   with_server(() => {
-    quotas = Quota.all.map(quota => scenes.Quota {
-      region: quota.region,
-      household_type: quota.household_type,
-      target: quota.target,
-    })
-
+    quotas = Quota.all.map(quota => quota_of(quota.region, quota.target, quota.household_type))
     plan = Plan { sample_percent: 30, min_sample: 2, reject_at, clear_after }
-    work = scenes.start_with_quotas(quotas, plan)
+    work = start_fieldwork(quotas, plan)
     add_other_survey(work, quotas)
     var model = Model { reject_at }, open = List<scenes.OpenCheck>()
     for action in actions {

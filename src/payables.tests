@@ -1,13 +1,13 @@
 import keys
 import server/scenarios
-import ./scenes { Fieldwork, deliver, manager, start_fieldwork, with_server, work_of }
+import ./scenes { deliver, manager, quota_of, start_fieldwork, with_server, work_of }
 
 with scenarios
 with keys.Keys, KeyChecks = scenes.test_keys()
 
 test "an interview is payable once its batch passes and it holds a place" {
   with_server(() => {
-    work = start_fieldwork([("Otago", 4)])
+    work = start_fieldwork([quota_of("Otago", 4)])
     _ = deliver(work.kea.client, work.survey, work_of("a", 2) + work_of("b", 1))
     id = deliver(work.tui.client, work.survey, work_of("c", 3)).int_at("batches.0.id")
     expect work.total_owed() == "0.00"
@@ -33,7 +33,7 @@ test "an interview is payable once its batch passes and it holds a place" {
 
 test "an interview that failed its check isn't paid for, though its batch passed" {
   with_server(() => {
-    work = start_fieldwork([("Otago", 9)])
+    work = start_fieldwork([quota_of("Otago", 9)])
     _ = deliver(work.kea.client, work.survey, work_of("a", 9))
     _ = work.record(work.open_checks()[0], "failed")
     work.record_all("a", "verified")
@@ -43,8 +43,8 @@ test "an interview that failed its check isn't paid for, though its batch passed
 
 test "a contractor sees only what they're owed for this survey, and a checker sees nothing" {
   with_server(() => {
-    work = start_fieldwork([("Otago", 9)])
-    other = scenes.order_survey([("Otago", 9)]).int_at("id")
+    work = start_fieldwork([quota_of("Otago", 9)])
+    other = scenes.order_survey([quota_of("Otago", 9)]).int_at("id")
     _ = scenes.add_contract(other, work.kea, "99.00")
     for survey in [work.survey, other] { _ = deliver(work.kea.client, survey, work_of("a", 1)) }
     _ = deliver(work.tui.client, work.survey, work_of("b", 1))

@@ -1,18 +1,16 @@
 // A quota is a region and a household type, so neither alone earns a place.
 import keys
 import server/scenarios
-import ./scenes { Fieldwork, Quota, deliver, manager, references, with_server, work_of }
+import ./scenes {
+  Fieldwork, deliver, manager, quota_of, references, start_fieldwork, with_server, work_of,
+}
 
 with scenarios
 with keys.Keys, KeyChecks = scenes.test_keys()
 
 // Nelson has no quota for couples.
 fn start_mixed_fieldwork() -> Fieldwork {
-  scenes.start_with_quotas([
-    Quota { region: "Otago", household_type: "single", target: 1 },
-    Quota { region: "Otago", household_type: "couple", target: 2 },
-    Quota { region: "Nelson", household_type: "single", target: 3 },
-  ])
+  start_fieldwork([quota_of("Otago", 1), quota_of("Otago", 2, "couple"), quota_of("Nelson", 3)])
 }
 
 fn open_places(work: Fieldwork) -> List<Int> {

@@ -1,6 +1,6 @@
 import keys
 import server/scenarios
-import ./scenes { Fieldwork, deliver, manager, start_fieldwork, with_server, work_of }
+import ./scenes { Fieldwork, deliver, manager, quota_of, start_fieldwork, with_server, work_of }
 
 with scenarios
 with keys.Keys, KeyChecks = scenes.test_keys()
@@ -29,7 +29,7 @@ fn outlooks(work: Fieldwork, query: Str = "") -> Text {
 
 test "a quota's outlook follows its deliveries, its checks and the time that's left" {
   with_server(() => {
-    work = start_fieldwork([("A", 2), ("B", 4), ("C", 2), ("D", 4)])
+    work = start_fieldwork([quota_of("A", 2), quota_of("B", 4), quota_of("C", 2), quota_of("D", 4)])
     interviews =
       work_of("a", 2, "A") + work_of("b", 2, "B") + work_of("c", 2, "C") + work_of("d", 1, "D")
     _ = deliver(work.kea.client, work.survey, interviews)
@@ -51,7 +51,7 @@ test "a quota's outlook follows its deliveries, its checks and the time that's l
 
 test "a failed interview isn't counted on, and a surplus one that has passed is" {
   with_server(() => {
-    work = start_fieldwork([("Otago", 3), ("Nelson", 1)])
+    work = start_fieldwork([quota_of("Otago", 3), quota_of("Nelson", 1)])
     _ = deliver(work.kea.client, work.survey, work_of("a", 4) + work_of("b", 3))
     _ = work.record(work.open_checks_of("a")[0], "failed")
     work.record_all("b", "verified")
@@ -66,7 +66,7 @@ test "a failed interview isn't counted on, and a surplus one that has passed is"
 
 test "only a manager sees progress" {
   with_server(() => {
-    work = start_fieldwork([("Otago", 3)])
+    work = start_fieldwork([quota_of("Otago", 3)])
     for person in [work.kea, work.checker] {
       expect person.client.get("/surveys/{work.survey}/progress").status() == 403
     }

@@ -2,14 +2,14 @@ import keys
 import server/scenarios
 import server/test_db
 import ./sampling { Plan }
-import ./scenes { Fieldwork, deliver, manager, start_fieldwork, with_server, work_of }
+import ./scenes { Fieldwork, deliver, manager, quota_of, start_fieldwork, with_server, work_of }
 
 with scenarios
 with keys.Keys, KeyChecks = scenes.test_keys()
 
 test "each interviewer's work is sampled, surplus or not" {
   with_server(() => {
-    work = start_fieldwork([("Otago", 1)])
+    work = start_fieldwork([quota_of("Otago", 1)])
     _ = deliver(work.kea.client, work.survey, work_of("a", 41) + work_of("b", 9) + work_of("c", 2))
 
     open = work.open_checks()
@@ -25,8 +25,8 @@ test "each interviewer's work is sampled, surplus or not" {
 
 test "the same delivery to two surveys gets different samples" {
   with_server(() => {
-    work = start_fieldwork([("Otago", 1)])
-    other = scenes.order_survey([("Otago", 1)]).int_at("id")
+    work = start_fieldwork([quota_of("Otago", 1)])
+    other = scenes.order_survey([quota_of("Otago", 1)]).int_at("id")
     _ = scenes.add_contract(other, work.kea)
     for survey in [work.survey, other] { _ = deliver(work.kea.client, survey, work_of("a", 100)) }
 
@@ -37,7 +37,7 @@ test "the same delivery to two surveys gets different samples" {
 
 test "the office sees a sample that's being checked, and no contractor does" {
   with_server(() => {
-    work = start_fieldwork([("Otago", 9)])
+    work = start_fieldwork([quota_of("Otago", 9)])
     id = deliver(work.kea.client, work.survey, work_of("a", 9)).int_at("batches.0.id")
 
     path = "/batches/{id}/sample"
@@ -51,7 +51,7 @@ test "the office sees a sample that's being checked, and no contractor does" {
 
 test "each check says which contractor to ask" {
   with_server(() => {
-    work = start_fieldwork([("Otago", 9)])
+    work = start_fieldwork([quota_of("Otago", 9)])
     _ = deliver(work.kea.client, work.survey, work_of("a", 1))
     id = deliver(work.tui.client, work.survey, work_of("b", 1)).int_at("batches.0.id")
     expect work.open_checks().map(check => check.contractor_id) == [work.kea.id, work.tui.id]
@@ -70,7 +70,7 @@ const fair_plan = Plan { sample_percent: 1, min_sample: 2, reject_at: 9 }
 // Delivers batches of six, whose interviewers take turns. A reference ends with its position in the
 // batch. The first two of each are placed, and the rest are surplus, in two different quotas.
 fn deliver_sixes(batch_count: Size) -> Fieldwork {
-  work = start_fieldwork([("Otago", batch_count * 2), ("Nelson", 1)], fair_plan)
+  work = start_fieldwork([quota_of("Otago", batch_count * 2), quota_of("Nelson", 1)], fair_plan)
   interviews = List.filled_by(batch_count * 6, at => {
     (batch, position) = (at % batch_count, at / batch_count)
     region = if position < 4 { "Otago" } else { "Nelson" }
@@ -155,7 +155,7 @@ test "each interview that's left is as likely to be drawn for an unreachable one
 test "a large batch is sampled from end to end, at first and when it widens" {
   set_time_limit(2m)
   with_server(() => {
-    work = start_fieldwork([("Otago", 1000)], Plan { sample_percent: 30 })
+    work = start_fieldwork([quota_of("Otago", 1000)], Plan { sample_percent: 30 })
     _ = deliver(work.kea.client, work.survey, work_of("a", 5000))
     for drawn in [1500, 3000] {
       if drawn == 3000 { _ = work.record(work.open_checks()[0], "failed") }

@@ -78,22 +78,25 @@ pub fn sign_in(id: Int, name: Str) -> Person {
 
 pub data Quota is Json { region: Text, household_type: Text, target: Int }
 
-// A quota of single-person households for each region.
-fn singles(targets: [(Str, Int)]) -> List<Quota> {
-  targets.map(((region, target)) => Quota { region, household_type: "single", target })
+pub fn quota_of(region: Str, target: Int, household_type: Str = "single") -> Quota {
+  Quota { region, household_type, target }
 }
 
-pub fn order_survey(targets: [(Str, Int)], plan: Plan = Plan {}, name: Str = "Housing") -> Reply {
-  order_quotas(singles(targets), plan, name)
-}
+pub data Dates { opens_at: Moment, closes_at: Moment }
 
-// Orders a survey that closes in ten days.
-pub fn order_quotas(quotas: [Quota], plan: Plan = Plan {}, name: Str = "Housing") -> Reply {
-  body = json.object()
-    .put("name", name)
-    .put("closes_at", Clock.now() + 240h)
-    .put("plan", plan)
-    .put("quotas", quotas)
+// Without `dates`, the survey opens at once and closes in ten days.
+pub fn order_survey(
+  quotas: [Quota],
+  plan: Plan = Plan {},
+  dates: Dates? = none,
+  name: Str = "Housing",
+) -> Reply {
+  var body = json.object().put("name", name).put("plan", plan).put("quotas", quotas)
+  body = match dates {
+    some(given) => body.put("opens_at", given.opens_at).put("closes_at", given.closes_at)
+    none => body.put("closes_at", Clock.now() + 240h)
+  }
+
   manager().post("/surveys", body.finish())
 }
 
@@ -102,27 +105,17 @@ pub fn add_contract(survey: Int, contractor: Person, rate: Str = "40.00") -> Rep
   manager().post("/surveys/{survey}/contracts", body)
 }
 
-// A survey with two contractors, Kea at $40.00 and Tui at $55.50, and a checker.
 pub data Fieldwork { survey: Int, kea: Person, tui: Person, checker: Person }
 
-pub fn start_fieldwork(targets: [(Str, Int)], plan: Plan = Plan {}) -> Fieldwork {
-  start_with_quotas(singles(targets), plan)
-}
-
-// The same with one quota, and with both contractors at $40.00.
-pub fn start_at_one_rate(target: Int = 20, plan: Plan = Plan {}) -> Fieldwork {
-  start_with_quotas(singles([("Otago", target)]), plan, tui_rate: "40.00")
-}
-
-pub fn start_with_quotas(
-  quotas: [Quota],
+// Orders a survey, and adds a checker and two contractors, Kea and Tui. Kea's rate is $40.00. Tui's
+// usually differs, so that a total shows who was paid.
+pub fn start_fieldwork(
+  quotas: [Quota] = [quota_of("Otago", 20)],
   plan: Plan = Plan {},
+  dates: Dates? = none,
   tui_rate: Str = "55.50",
 ) -> Fieldwork {
-  add_people(order_quotas(quotas, plan).int_at("id"), tui_rate)
-}
-
-pub fn add_people(survey: Int, tui_rate: Str) -> Fieldwork {
+  survey = order_survey(quotas, plan, dates).int_at("id")
   (kea, tui) = (add_person("kea", "contractor"), add_person("tui", "contractor"))
   expect add_contract(survey, kea, "40.00").status() == 201
   expect add_contract(survey, tui, tui_rate).status() == 201

@@ -5,7 +5,7 @@ import server/scenarios { Reply }
 import server/test_db
 import ./database
 import ./main
-import ./scenes { add_person, manager, order_survey, with_server }
+import ./scenes { add_person, manager, order_survey, quota_of, start_fieldwork, with_server }
 
 with scenarios
 with keys.Keys, KeyChecks = scenes.test_keys()
@@ -58,8 +58,9 @@ test "a survey with bad dates, a bad plan or bad quotas is refused" {
     }
 
     expect order_survey([]).status() == 400
-    expect order_survey([("Otago", 0)]).status() == 400
-    expect order_survey([("Otago", 1), ("OTAGO ", 2)]).text_at("field") == "quotas[1]"
+    expect order_survey([quota_of("Otago", 0)]).status() == 400
+    expect order_survey([quota_of("Otago", 1), quota_of("OTAGO ", 2)]).text_at("field")
+      == "quotas[1]"
     expect manager().get("/surveys").int_at("items.size") == 0
   })
 }
@@ -123,7 +124,8 @@ test "a survey that was stored with such dates still opens, and takes deliveries
   test_db.run(main.main, database.Migrations.steps, inserts: [stored], () => {
     expect manager().get("/surveys").text_at("items.0.closes_at") == "+010000-01-01T04:59:59.000Z"
     expect manager().get("/surveys/1").text_at("opens_at") == "0000-12-31T11:00:00.000Z"
-    work = scenes.add_people(1, tui_rate: "40.00")
+    work = scenes.Fieldwork { ..start_fieldwork(), survey: 1 }
+    expect scenes.add_contract(1, work.kea).status() == 201
     expect scenes.deliver(work.kea.client, 1, scenes.work_of("a", 1)).status() == 201
     expect manager().get("/surveys/1/progress").status() == 200
   })

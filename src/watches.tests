@@ -3,7 +3,7 @@ import keys
 import tasks
 import server/scenarios
 import ./sampling { Plan }
-import ./scenes { Fieldwork, manager, sample_size, start_at_one_rate, with_server }
+import ./scenes { Fieldwork, manager, quota_of, sample_size, start_fieldwork, with_server }
 
 with scenarios
 with keys.Keys, KeyChecks = scenes.test_keys()
@@ -19,7 +19,7 @@ fn codes(work: Fieldwork, query: Str) -> List<Text> {
 
 test "a manager's watch draws the rest of a batch, and replies with the interviewer's line" {
   with_server(() => {
-    work = start_at_one_rate(target: 200)
+    work = start_fieldwork([quota_of("Otago", 200)])
     batch = work.send(work.kea, [("iv7", 20)])
     _ = work.record_in(batch, [(1, "verified")])
 
@@ -36,13 +36,13 @@ test "a manager's watch draws the rest of a batch, and replies with the intervie
 
 test "a watch draws that interviewer's undecided and later work, and nothing else" {
   with_server(() => {
-    work = start_at_one_rate(target: 200)
+    work = start_fieldwork([quota_of("Otago", 200)])
     [passed, first, second] =
       List.filled_by(3, _ => work.send(work.kea, [("iv7", 20)])) else panic("there are three")
     _ = work.record_in(passed, [(3, "verified")])
     (colleague, rival) = (work.send(work.kea, [("iv8", 20)]), work.send(work.tui, [("iv7", 20)]))
 
-    other = scenes.order_survey([("Otago", 1)]).int_at("id")
+    other = scenes.order_survey([quota_of("Otago", 1)]).int_at("id")
     _ = scenes.add_contract(other, work.kea)
     elsewhere =
       scenes.deliver(work.kea.client, other, scenes.work_of("iv7", 20)).int_at("batches.0.id")
@@ -61,7 +61,7 @@ test "a watch draws that interviewer's undecided and later work, and nothing els
 
 test "a manager can start a watch after fieldwork closes" {
   with_server(() => {
-    work = start_at_one_rate()
+    work = start_fieldwork()
     batch = work.send(work.kea, [("iv7", 20)])
     scenes.skip(241h)
     expect work.watch(work.kea, "iv7").status() == 200 and sample_size(batch) == 20
@@ -70,7 +70,7 @@ test "a manager can start a watch after fieldwork closes" {
 
 test "only a manager starts a watch, on a code that has delivered, and nobody ends one" {
   with_server(() => {
-    work = start_at_one_rate()
+    work = start_fieldwork()
     _ = work.send(work.kea, [("iv7", 20)])
     for person in [work.kea, work.checker] {
       expect work.watch(work.kea, "iv7", person.client).status() == 403
@@ -80,7 +80,7 @@ test "only a manager starts a watch, on a code that has delivered, and nobody en
       expect work.watch(contractor, code).status() == 404
     }
 
-    other = scenes.order_survey([("Otago", 1)]).int_at("id")
+    other = scenes.order_survey([quota_of("Otago", 1)]).int_at("id")
     for survey in [other, 99] {
       expect Fieldwork { ..copy work, survey }.watch(work.kea, "iv7").status() == 404
     }
@@ -98,7 +98,7 @@ fn catch_iv7(work: Fieldwork) {
 
 test "a rejection has that contractor's interviewer watched" {
   with_server(() => {
-    work = start_at_one_rate(target: 200)
+    work = start_fieldwork([quota_of("Otago", 200)])
     catch_iv7(work)
     expect work.lines() == [
       scenes.Line {
@@ -123,7 +123,7 @@ test "a rejection has that contractor's interviewer watched" {
 
 test "a rejection, and not a failure, draws the rest of the interviewer's undecided batches" {
   with_server(() => {
-    work = start_at_one_rate(target: 200)
+    work = start_fieldwork([quota_of("Otago", 200)])
     [a, b, c, d] = ["iv7", "iv7", "iv7", "iv8"].map(code => work.send(work.kea, [(code, 20)]))
       else panic("there are four")
     _ = work.record_in(a, [(3, "verified")])
@@ -143,7 +143,7 @@ test "a rejection, and not a failure, draws the rest of the interviewer's undeci
 
 test "verified interviews end a watch, and a batch that was drawn in full stays so" {
   with_server(() => {
-    work = start_at_one_rate(target: 200)
+    work = start_fieldwork([quota_of("Otago", 200)])
     catch_iv7(work)
     first = work.send(work.kea, [("iv7", 20)])
     expect work.record_in(first, [(18, "verified"), (2, "unreachable")]) == "passed"
@@ -162,7 +162,7 @@ test "verified interviews end a watch, and a batch that was drawn in full stays 
 
 test "a batch that passes with a failure puts the number back, once it's decided" {
   with_server(() => {
-    work = start_at_one_rate(target: 200)
+    work = start_fieldwork([quota_of("Otago", 200)])
     catch_iv7(work)
     _ = work.record_in(work.send(work.kea, [("iv7", 20)]), [(20, "verified")])
     expect still_to_verify(work) == 10
@@ -177,7 +177,7 @@ test "a batch that passes with a failure puts the number back, once it's decided
 
 test "decisions count in the order in which they're made, and a repeated result counts once" {
   with_server(() => {
-    work = start_at_one_rate(plan: Plan { clear_after: 5 })
+    work = start_fieldwork(plan: Plan { clear_after: 5 })
     catch_iv7(work)
     (early, late) = (work.send(work.kea, [("iv7", 2)]), work.send(work.kea, [("iv7", 1)]))
     _ = work.record_in(work.send(work.kea, [("iv7", 3)]), [(3, "verified")])
@@ -199,7 +199,7 @@ test "decisions count in the order in which they're made, and a repeated result 
 
 test "a batch that nobody could reach starts a watch, even after the close" {
   with_server(() => {
-    work = start_at_one_rate(target: 20)
+    work = start_fieldwork(tui_rate: "40.00")
     (first, small) = (work.send(work.kea, [("iv7", 20)]), work.send(work.kea, [("iv7", 2)]))
     _ = work.record_in(work.send(work.tui, [("t", 5)]), [(3, "verified")])
     expect work.lines()[1].payable_unchecked == 0
@@ -216,7 +216,7 @@ test "a batch that nobody could reach starts a watch, even after the close" {
 
 test "a contractor's new code is watched while any of their interviewers is" {
   with_server(() => {
-    work = start_at_one_rate(target: 200, plan: Plan { clear_after: 5 })
+    work = start_fieldwork([quota_of("Otago", 200)], Plan { clear_after: 5 })
     _ = work.send(work.kea, [("iv8", 20)])
     catch_iv7(work)
     iv8 = work.send(work.kea, [("iv8", 20), ("iv9", 20)])
@@ -237,7 +237,7 @@ test "a contractor's new code is watched while any of their interviewers is" {
 
 test "a code isn't new in another case, and a refused delivery doesn't make it old" {
   with_server(() => {
-    work = start_at_one_rate(target: 200)
+    work = start_fieldwork([quota_of("Otago", 200)])
     _ = work.send(work.kea, [("iv8", 1)])
     refused = scenes.work_of("iv9", 1, region: "Nowhere")
     expect scenes.deliver(work.kea.client, work.survey, refused).status() == 400
@@ -250,9 +250,13 @@ test "a code isn't new in another case, and a refused delivery doesn't make it o
 
 test "a watch in one survey doesn't reach a new code in another" {
   with_server(() => {
-    work = start_at_one_rate()
+    work = start_fieldwork()
     catch_iv7(work)
-    other = Fieldwork { ..copy work, survey: scenes.order_survey([("Otago", 1)]).int_at("id") }
+    other = Fieldwork {
+      ..copy work,
+      survey: scenes.order_survey([quota_of("Otago", 1)]).int_at("id"),
+    }
+
     _ = scenes.add_contract(other.survey, work.kea)
     _ = other.send(work.kea, [("iv7", 20), ("iv8", 20)])
     expect other.open_checks().size == 6 and codes(other, "?watched=true") == []
@@ -263,7 +267,7 @@ test "a watch in one survey doesn't reach a new code in another" {
 
 test "a repeated request with the same idempotency key doesn't start the watch again" {
   with_server(() => {
-    work = start_at_one_rate()
+    work = start_fieldwork()
     batch = work.send(work.kea, [("iv7", 2)])
     once = manager().with_header("idempotency-key", "tip-off")
     first = work.watch(work.kea, "iv7", once)
@@ -276,7 +280,7 @@ test "a watch that starts as a batch gets its last check, and as more arrives, m
   is_by_manager = each(true, false)
   first = each(0..3)
   with_server(() => {
-    work = start_at_one_rate(target: 200)
+    work = start_fieldwork([quota_of("Otago", 200)])
     (batch, doomed) = (work.send(work.kea, [("iv7", 20)]), work.send(work.kea, [("iv7", 1)]))
     _ = work.record_in(batch, [(2, "verified")])
     [last, fatal] = work.open_checks() else panic("each batch has one open")
@@ -298,7 +302,7 @@ test "a watch that starts as a batch gets its last check, and as more arrives, m
 
 test "batches that pass at once each come off the number" {
   with_server(() => {
-    work = start_at_one_rate()
+    work = start_fieldwork()
     catch_iv7(work)
     for _ in 0..4 { _ = work.send(work.kea, [("iv7", 1)]) }
     open = work.open_checks()
