@@ -6,7 +6,7 @@ import server/scenarios { Reply }
 import server/test_db
 import server/two_worlds
 import ./scenes {
-  Fieldwork, Person, add_person, deliver, manager, quota_of, start_fieldwork, with_server, work_of,
+  Fieldwork, Person, add_person, manager, quota_of, start_fieldwork, with_server, work_of,
 }
 
 with scenarios
@@ -18,10 +18,10 @@ fn set_up_contractor(name: Str) -> Customer {
   survey = scenes.order_survey([quota_of("Otago", 3), quota_of("{name} region", 1)], name: name)
     .int_at("id")
   _ = scenes.add_contract(survey, contractor)
-  interviews = work_of("{name}-a", 2) + work_of("{name}-b", 2) + work_of("{name}-c", 4)
-  batch = deliver(contractor.client, survey, interviews).int_at("batches.0.id")
 
   work = Fieldwork { survey, kea: contractor, tui: contractor, checker }
+  interviews = work_of("{name}-a", 2) + work_of("{name}-b", 2) + work_of("{name}-c", 4)
+  batch = work.deliver(contractor, interviews)
   work.record_all("{name}-a", "verified")
   work.record_all("{name}-b", "failed")
   _ = work.record_next("{name}-c", "unreachable")
@@ -78,8 +78,8 @@ test "a contractor can't tell what a check found, or that the sample was widened
   set_time_limit(5m)
   two_worlds.run(with_server, worlds => {
     work = start_fieldwork([quota_of("Otago", 9)])
-    _ = deliver(work.kea.client, work.survey, work_of("a", 9))
-    _ = deliver(work.tui.client, work.survey, work_of("b", 1))
+    _ = work.deliver(work.kea, work_of("a", 9))
+    _ = work.deliver(work.tui, work_of("b", 1))
     check = work.open_checks()[0]
     _ = worlds.secretly_either(
       owner: work.checker.client,
@@ -97,8 +97,8 @@ test "a contractor can't tell that households were unreachable, or that all of a
   set_time_limit(5m)
   two_worlds.run(with_server, worlds => {
     work = start_fieldwork([quota_of("Otago", 9)])
-    _ = deliver(work.kea.client, work.survey, work_of("a", 9))
-    _ = deliver(work.tui.client, work.survey, work_of("b", 1))
+    _ = work.deliver(work.kea, work_of("a", 9))
+    _ = work.deliver(work.tui, work_of("b", 1))
     sample = work.open_checks_of("a")
     _ = worlds.secretly(
       owner: work.checker.client,
@@ -115,7 +115,7 @@ test "a contractor can't tell that an interview has been checked" {
   set_time_limit(5m)
   two_worlds.run(with_server, worlds => {
     work = start_fieldwork([quota_of("Otago", 9)])
-    _ = deliver(work.kea.client, work.survey, work_of("a", 9))
+    _ = work.deliver(work.kea, work_of("a", 9))
     check = work.open_checks()[0]
     _ = worlds.secretly(
       owner: work.checker.client,
@@ -129,14 +129,14 @@ test "a contractor can't tell that an interviewer is watched, or that a new code
   set_time_limit(5m)
   two_worlds.run(with_server, worlds => {
     work = start_fieldwork([quota_of("Otago", 9)])
-    _ = deliver(work.kea.client, work.survey, work_of("a", 9))
+    _ = work.deliver(work.kea, work_of("a", 9))
     _ = worlds.secretly(
       owner: manager(),
       outsiders: [work.kea.client, work.tui.client],
       () => work.watch(work.kea, "a"),
     )
 
-    _ = work.send(work.kea, [("A", 5), ("b", 5)])
+    _ = work.deliver(work.kea, work_of("A", 5, first: 10) + work_of("b", 5))
     try_filters(edit worlds, work)
   })
 }
@@ -173,7 +173,7 @@ test "a contractor can't tell which interviews were drawn" {
 }
 
 fn deliver_nine(work: Fieldwork) -> Reply {
-  deliver(work.kea.client.with_header("idempotency-key", "monday"), work.survey, work_of("a", 9))
+  work.try_deliver(work.kea.client.with_header("idempotency-key", "monday"), work_of("a", 9))
 }
 
 fn deliver_and_draw(work: Fieldwork, rolls: [Int], expected: Str) -> Reply {
@@ -188,7 +188,7 @@ test "a contractor can't tell which interviews widened a sample, even once they'
   two_worlds.run(with_server, worlds => {
     work = start_fieldwork([quota_of("Otago", 15)])
     rig([0, 0, 0, 0, 0, 0])
-    _ = deliver(work.kea.client, work.survey, work_of("a", 9) + work_of("b", 9))
+    _ = work.deliver(work.kea, work_of("a", 9) + work_of("b", 9))
     _ = worlds.secretly_either(
       owner: work.checker.client,
       outsiders: [work.kea.client],
@@ -215,7 +215,7 @@ test "a contractor can't tell a rival's rate or references in the same survey" {
   two_worlds.run(with_server, worlds => {
     work = start_fieldwork([quota_of("Otago", 3)])
     rival = add_person("weka", "contractor")
-    _ = deliver(work.kea.client, work.survey, work_of("a", 1))
+    _ = work.deliver(work.kea, work_of("a", 1))
     work.record_all("a", "verified")
     _ = worlds.secretly_either(
       owner: rival.client,
@@ -225,13 +225,13 @@ test "a contractor can't tell a rival's rate or references in the same survey" {
     )
 
     // The rival has these references in one world only.
-    _ = deliver(work.kea.client, work.survey, work_of("x", 3))
+    _ = work.deliver(work.kea, work_of("x", 3))
   })
 }
 
 fn earn(work: Fieldwork, contractor: Person, rate: Str, interviewer: Str) -> Reply {
   _ = scenes.add_contract(work.survey, contractor, rate)
-  reply = deliver(contractor.client, work.survey, work_of(interviewer, 3))
+  reply = work.try_deliver(contractor.client, work_of(interviewer, 3))
   work.record_all(interviewer, "verified")
   reply
 }

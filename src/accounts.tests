@@ -4,7 +4,7 @@ import server/scenarios { TestClient, anonymous }
 import server/test_db
 import ./database
 import ./main
-import ./scenes { add_person, after, hold_batches, manager, start_fieldwork, with_server }
+import ./scenes { add_person, after, hold_batches, manager, start_fieldwork, with_server, work_of }
 
 with scenarios
 with Keys, keys.KeyChecks = scenes.test_keys()
@@ -130,7 +130,7 @@ test "a token is ended at once, however it's being used" {
   (writes, reads) = each((1, 0), (20, 0), (20, 600))
   with_server(() => {
     work = start_fieldwork()
-    _ = work.send(work.tui, [("a", 1)])
+    _ = work.deliver(work.tui, work_of("a", 1))
     check = work.open_checks()[0]
     busy = match role {
       "contractor" => work.kea
@@ -142,7 +142,7 @@ test "a token is ended at once, however it's being used" {
       () => hold_batches(20s),
       () => after(1s, () => tasks.map_index(writes, at => {
         reply = match role {
-          "contractor" => scenes.deliver(busy.client, work.survey, scenes.work_of("k{at}-", 1))
+          "contractor" => work.try_deliver(busy.client, work_of("k{at}-", 1))
           "checker" => work.record(check, "verified")
           else => work.watch(work.tui, "a", busy.client)
         }
@@ -218,7 +218,7 @@ test "once a manager's token has ended, no request of hers changes an account or
     (_, _, replies, when_ended) = tasks.all(
       () => hold_batches(20s),
       () => after(1s, () => tasks.map_index(deliveries, at => {
-        scenes.deliver(work.kea.client, work.survey, scenes.work_of("k{at}-", 1))
+        work.try_deliver(work.kea.client, work_of("k{at}-", 1))
       })),
       () => after(2s, () => tasks.map(requests, ((method, path, body)) => {
         mere.client.with_slow_body(1.5s).call(method, path, body).status()

@@ -1,6 +1,6 @@
 import keys
 import server/scenarios
-import ./scenes { deliver, manager, quota_of, start_fieldwork, with_server, work_of }
+import ./scenes { manager, quota_of, start_fieldwork, with_server, work_of }
 
 with scenarios
 with keys.Keys, KeyChecks = scenes.test_keys()
@@ -8,8 +8,8 @@ with keys.Keys, KeyChecks = scenes.test_keys()
 test "a contractor sees their own batches, and the office sees everyone's" {
   with_server(() => {
     work = start_fieldwork([quota_of("Otago", 2)])
-    id = deliver(work.kea.client, work.survey, work_of("a", 3)).int_at("batches.0.id")
-    _ = deliver(work.tui.client, work.survey, work_of("b", 1))
+    id = work.deliver(work.kea, work_of("a", 3))
+    _ = work.deliver(work.tui, work_of("b", 1))
 
     listing = "/surveys/{work.survey}/batches"
     expect work.kea.client.get(listing).int_at("items.size") == 1
@@ -26,7 +26,7 @@ test "a contractor sees their own batches, and the office sees everyone's" {
 test "a batch's interviews are listed with their standing, a page at a time" {
   with_server(() => {
     work = start_fieldwork([quota_of("Otago", 2)])
-    id = deliver(work.kea.client, work.survey, work_of("a", 3)).int_at("batches.0.id")
+    id = work.deliver(work.kea, work_of("a", 3))
     first = work.kea.client.get("/batches/{id}/interviews?limit=2")
     expect first.int_at("items.size") == 2 and first.text_at("items.1.standing") == "placed"
 
@@ -39,7 +39,7 @@ test "a batch's interviews are listed with their standing, a page at a time" {
 test "contractors see how many places are open, whoever filled the rest" {
   with_server(() => {
     work = start_fieldwork([quota_of("Otago", 2), quota_of("Nelson", 4)])
-    _ = deliver(work.kea.client, work.survey, work_of("a", 3) + work_of("b", 1, "Nelson"))
+    _ = work.deliver(work.kea, work_of("a", 3) + work_of("b", 1, "Nelson"))
 
     path = "/surveys/{work.survey}/quotas"
     seen = work.tui.client.get(path)

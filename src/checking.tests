@@ -2,8 +2,7 @@ import keys
 import tasks
 import server/scenarios { TestClient }
 import ./scenes {
-  Fieldwork, deliver, manager, quota_of, references, sample_size, start_fieldwork, with_server,
-  work_of,
+  Fieldwork, manager, quota_of, references, sample_size, start_fieldwork, with_server, work_of,
 }
 
 with scenarios
@@ -12,7 +11,7 @@ with keys.Keys, KeyChecks = scenes.test_keys()
 test "a batch passes with the last check of a clean sample" {
   with_server(() => {
     work = start_fieldwork([quota_of("Otago", 9)])
-    id = deliver(work.kea.client, work.survey, work_of("a", 9)).int_at("batches.0.id")
+    id = work.deliver(work.kea, work_of("a", 9))
     statuses =
       work.open_checks().map(check => work.record(check, "verified").text_at("batch_status"))
     expect statuses == ["checking", "checking", "passed"]
@@ -24,8 +23,8 @@ test "a batch passes with the last check of a clean sample" {
 test "a failure widens the sample, and if the batch passes, only that interview loses its place" {
   with_server(() => {
     work = start_fieldwork([quota_of("Otago", 9)])
-    _ = deliver(work.kea.client, work.survey, work_of("a", 9))
-    _ = deliver(work.tui.client, work.survey, work_of("b", 2))
+    _ = work.deliver(work.kea, work_of("a", 9))
+    _ = work.deliver(work.tui, work_of("b", 2))
 
     bad = work.open_checks_of("a")[0]
     expect work.record(bad, "failed").text_at("batch_status") == "checking"
@@ -39,8 +38,7 @@ test "a failure widens the sample, and if the batch passes, only that interview 
 test "a second failure rejects that interviewer's batch, and not a colleague's" {
   with_server(() => {
     work = start_fieldwork([quota_of("Otago", 9)])
-    id = deliver(work.kea.client, work.survey, work_of("a", 5) + work_of("b", 2))
-      .int_at("batches.0.id")
+    id = work.deliver(work.kea, work_of("a", 5) + work_of("b", 2))
     sample = work.open_checks_of("a")
     expect work.record(sample[0], "failed").text_at("batch_status") == "checking"
     expect work.record(sample[1], "failed").text_at("batch_status") == "rejected"
@@ -52,7 +50,7 @@ test "a second failure rejects that interviewer's batch, and not a colleague's" 
     expect manager().get("/batches/{id}/sample").int_at("items.size") == 5
     expect work.kea.client.get("/batches/{id}/sample").int_at("items.size") == 2
 
-    again = deliver(work.kea.client, work.survey, work_of("a", 1))
+    again = work.try_deliver(work.kea.client, work_of("a", 1))
     expect again.text_at("code") == "repeated_reference"
   })
 }
@@ -60,9 +58,9 @@ test "a second failure rejects that interviewer's batch, and not a colleague's" 
 test "a rejected interview's place goes to the earliest eligible surplus, or else reopens" {
   with_server(() => {
     work = start_fieldwork([quota_of("Otago", 2), quota_of("Nelson", 1)])
-    _ = deliver(work.kea.client, work.survey, work_of("a", 3) + work_of("n", 2, "Nelson"))
-    _ = deliver(work.tui.client, work.survey, work_of("b", 1) + work_of("c", 1))
-    _ = deliver(work.kea.client, work.survey, work_of("d", 2))
+    _ = work.deliver(work.kea, work_of("a", 3) + work_of("n", 2, "Nelson"))
+    _ = work.deliver(work.tui, work_of("b", 1) + work_of("c", 1))
+    _ = work.deliver(work.kea, work_of("d", 2))
     work.record_all("b", "failed")
     work.record_all("d", "verified")
 
@@ -74,7 +72,7 @@ test "a rejected interview's place goes to the earliest eligible surplus, or els
     quotas = manager().get("/surveys/{work.survey}/quotas")
     expect quotas.int_at("quotas.0.open") == 0 and quotas.int_at("quotas.1.open") == 1
 
-    _ = deliver(work.tui.client, work.survey, work_of("e", 1, "Nelson"))
+    _ = work.deliver(work.tui, work_of("e", 1, "Nelson"))
     expect references("placed") == "c1 d1 e1"
   })
 }
@@ -82,7 +80,7 @@ test "a rejected interview's place goes to the earliest eligible surplus, or els
 test "a result can be repeated but not changed, and only a checker records one" {
   with_server(() => {
     work = start_fieldwork([quota_of("Otago", 9)])
-    _ = deliver(work.kea.client, work.survey, work_of("a", 20))
+    _ = work.deliver(work.kea, work_of("a", 20))
     check = work.open_checks()[0]
 
     // A contractor gets the same answer whether or not an interview is in the sample.
@@ -108,7 +106,7 @@ test "a result can be repeated but not changed, and only a checker records one" 
 test "checking goes on after fieldwork closes" {
   with_server(() => {
     work = start_fieldwork([quota_of("Otago", 1)])
-    _ = deliver(work.kea.client, work.survey, work_of("a", 1) + work_of("b", 1))
+    _ = work.deliver(work.kea, work_of("a", 1) + work_of("b", 1))
     scenes.skip(241h)
     work.record_all("a", "failed")
     expect references("placed") == "b1"
@@ -118,11 +116,11 @@ test "checking goes on after fieldwork closes" {
 test "results that arrive at once decide a batch once, while another delivery comes in" {
   with_server(() => {
     work = start_fieldwork([quota_of("Otago", 3)])
-    _ = deliver(work.kea.client, work.survey, work_of("a", 3) + work_of("b", 1))
+    _ = work.deliver(work.kea, work_of("a", 3) + work_of("b", 1))
     sample = work.open_checks_of("a")
     statuses = tasks.map_index(4, at => {
       if at == 3 {
-        return deliver(work.tui.client, work.survey, work_of("c", 3)).status()
+        return work.try_deliver(work.tui.client, work_of("c", 3)).status()
       }
 
       work.record(sample[at], "failed").status()
@@ -136,7 +134,7 @@ test "results that arrive at once decide a batch once, while another delivery co
 test "when checkers disagree at the same moment, one result stands" {
   with_server(() => {
     work = start_fieldwork([quota_of("Otago", 1)])
-    _ = deliver(work.kea.client, work.survey, work_of("a", 1))
+    _ = work.deliver(work.kea, work_of("a", 1))
     (check, states) = (work.open_checks()[0], ["verified", "failed"])
     statuses = tasks.map_index(2, at => work.record(check, states[at]).status())
     expect (statuses[0], statuses[1], references("placed")) is (200, 409, "a1") | (409, 200, "")
@@ -144,11 +142,6 @@ test "when checkers disagree at the same moment, one result stands" {
 }
 
 // ## Unreachable households
-
-// Delivers one interviewer's work for Kea, and returns the batch's id.
-fn deliver_batch(work: Fieldwork, interviewer: Str, size: Size) -> Int {
-  deliver(work.kea.client, work.survey, work_of(interviewer, size)).int_at("batches.0.id")
-}
 
 // Returns this field of each item in a list.
 fn fields(client: TestClient, path: Str, field: Str) -> List<Text> {
@@ -163,7 +156,7 @@ fn progress_count(work: Fieldwork, name: Str) -> Int {
 test "another interview is drawn for an unreachable one, which isn't paid for" {
   with_server(() => {
     work = start_fieldwork()
-    id = deliver_batch(work, "a", 20)
+    id = work.deliver(work.kea, work_of("a", 20))
     lost = work.open_checks()[0]
     reply = work.record(lost, "unreachable")
     expect reply.status() == 200 and reply.text_at("state") == "unreachable"
@@ -186,8 +179,8 @@ test "another interview is drawn for an unreachable one, which isn't paid for" {
 test "an unreachable interview's place goes to a rival's passed surplus" {
   with_server(() => {
     work = start_fieldwork([quota_of("Otago", 3)], tui_rate: "40.00")
-    _ = deliver_batch(work, "a", 3)
-    _ = deliver(work.tui.client, work.survey, work_of("b", 3))
+    _ = work.deliver(work.kea, work_of("a", 3))
+    _ = work.deliver(work.tui, work_of("b", 3))
     work.record_all("b", "verified")
 
     expect ["verified", "unreachable", "verified"].map(state => work.record_next("a", state))
@@ -200,7 +193,7 @@ test "an unreachable interview's place goes to a rival's passed surplus" {
 test "as many unreachable households as the first sample have the whole batch checked" {
   with_server(() => {
     work = start_fieldwork()
-    id = deliver_batch(work, "a", 20)
+    id = work.deliver(work.kea, work_of("a", 20))
     sizes = work.open_checks().map(check => {
       expect work.record(check, "unreachable").text_at("batch_status") == "checking"
       sample_size(id)
@@ -217,7 +210,7 @@ test "a failure and an unreachable household each add to the sample, in either o
   is_rest_verified = each(true, false)
   with_server(() => {
     work = start_fieldwork()
-    id = deliver_batch(work, "a", 20)
+    id = work.deliver(work.kea, work_of("a", 20))
     for state in states { expect work.record_next("a", state) == "checking" }
     expect sample_size(id) == 7 and work.open_checks().size == 5
 
@@ -233,7 +226,9 @@ test "a failure and an unreachable household each add to the sample, in either o
 test "a small batch passes only if some of it is verified" {
   with_server(() => {
     work = start_fieldwork()
-    for at, interviewer in ["a", "b", "c"] { _ = deliver_batch(work, interviewer, at + 1) }
+    for at, interviewer in ["a", "b", "c"] {
+      _ = work.deliver(work.kea, work_of(interviewer, at + 1))
+    }
 
     expect work.record_next("a", "unreachable") == "rejected"
     expect ["failed", "unreachable"].map(state => work.record_next("b", state))
@@ -247,7 +242,7 @@ test "a small batch passes only if some of it is verified" {
 test "an unreachable result is final, and can't replace another or a withdrawn check" {
   with_server(() => {
     work = start_fieldwork()
-    id = deliver_batch(work, "a", 20)
+    id = work.deliver(work.kea, work_of("a", 20))
     [lost, verified, failed] = work.open_checks() else panic("the first sample has three")
     for _ in 0..2 { expect work.record(lost, "unreachable").status() == 200 }
     expect sample_size(id) == 4
@@ -275,7 +270,7 @@ test "unreachable results that arrive at once, each sent twice, are each replace
   count = each(2, 3)
   with_server(() => {
     work = start_fieldwork()
-    id = deliver_batch(work, "a", 20)
+    id = work.deliver(work.kea, work_of("a", 20))
     sample = work.open_checks()
     statuses = tasks.map_index(count * 2, at => work.record(sample[at / 2], "unreachable").status())
     expect statuses.all(status => status == 200)

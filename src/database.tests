@@ -8,7 +8,7 @@ import server/test_db
 import ./database
 import ./main
 import ./sampling { Plan }
-import ./scenes { Fieldwork, Line, deliver, quota_of, start_fieldwork, with_server, work_of }
+import ./scenes { Fieldwork, Line, quota_of, start_fieldwork, with_server, work_of }
 
 with scenarios
 with keys.Keys, KeyChecks = scenes.test_keys()
@@ -31,7 +31,7 @@ test "the database refuses a write that breaks a rule" {
   with_server(() => {
     // a1 has passed and holds a place, b1 is rejected, c1 holds the other place and c2 is surplus.
     work = start_fieldwork([quota_of("Otago", 2)])
-    _ = deliver(work.kea.client, work.survey, work_of("a", 1) + work_of("b", 1) + work_of("c", 2))
+    _ = work.deliver(work.kea, work_of("a", 1) + work_of("b", 1) + work_of("c", 2))
     work.record_all("a", "verified")
     work.record_all("b", "failed")
 
@@ -213,7 +213,7 @@ test "the database marks a watched interviewer's undecided batches for good, and
   with_server(() => {
     // These batches are so small that all of each is drawn, so only a mark can be wrong.
     work = start_fieldwork([quota_of("Otago", 9)])
-    for contractor in [work.kea, work.tui] { _ = work.send(contractor, [("a", 2)]) }
+    for contractor in [work.kea, work.tui] { _ = work.deliver(contractor, work_of("a", 2)) }
 
     watch: Sql = "update interviewer set still_to_verify = 30 where id = 1"
     expect_refused("watch_marks_undecided_batches", watch)
@@ -238,7 +238,7 @@ test "the database marks a watched interviewer's undecided batches for good, and
 test "the database doesn't let a batch be rejected without a watch" {
   with_server(() => {
     work = start_fieldwork([quota_of("Otago", 9)])
-    _ = work.send(work.kea, [("a", 1)])
+    _ = work.deliver(work.kea, work_of("a", 1))
     expect_refused(
       "rejection_starts_a_watch",
       """
@@ -253,7 +253,7 @@ test "the database doesn't let a batch be rejected without a watch" {
 test "the database doesn't let an unreachable interview keep its place in a passed batch" {
   with_server(() => {
     work = start_fieldwork([quota_of("Otago", 9)])
-    _ = deliver(work.kea.client, work.survey, work_of("a", 2))
+    _ = work.deliver(work.kea, work_of("a", 2))
     _ = work.record(work.open_checks()[0], "verified")
 
     expect_refused(
@@ -272,9 +272,9 @@ test "the database refuses a write that would add to a passed batch, or take bac
   with_server(() => {
     // a1 is payable, and b1 is waiting for its place.
     work = start_fieldwork([quota_of("Otago", 1), quota_of("Nelson", 1)])
-    _ = deliver(work.kea.client, work.survey, work_of("a", 1) + work_of("b", 1))
+    _ = work.deliver(work.kea, work_of("a", 1) + work_of("b", 1))
     work.record_all("a", "verified")
-    _ = deliver(work.kea.client, work.survey, work_of("c", 4))
+    _ = work.deliver(work.kea, work_of("c", 4))
 
     expect_refused(
       "size_counts_the_interviews",
@@ -317,7 +317,7 @@ test "the database refuses a write that would add to a passed batch, or take bac
 test "a rate can't be changed by deleting its contract and adding it again" {
   with_server(() => {
     work = start_fieldwork([quota_of("Otago", 1)])
-    _ = deliver(work.kea.client, work.survey, work_of("a", 1))
+    _ = work.deliver(work.kea, work_of("a", 1))
     work.record_all("a", "verified")
 
     expect_refused(
@@ -336,7 +336,7 @@ test "a rate can't be changed by deleting its contract and adding it again" {
 test "no row of a survey's fieldwork can be deleted, even to be added again" {
   with_server(() => {
     work = start_fieldwork([quota_of("Otago", 1)])
-    _ = deliver(work.kea.client, work.survey, work_of("a", 1))
+    _ = work.deliver(work.kea, work_of("a", 1))
     work.record_all("a", "verified")
 
     tables = test_db.rows("""
@@ -363,7 +363,7 @@ test "no row of a survey's fieldwork can be deleted, even to be added again" {
 test "a batch that has passed can't gain a failed check, whether it's new or another batch's" {
   with_server(() => {
     work = start_fieldwork([quota_of("Otago", 9)])
-    _ = deliver(work.kea.client, work.survey, work_of("a", 4) + work_of("b", 4))
+    _ = work.deliver(work.kea, work_of("a", 4) + work_of("b", 4))
     work.record_all("a", "verified")
 
     reject_unsampled: Sql = """
@@ -433,9 +433,9 @@ test "a batch that was waiting before the upgrade is finished by an unreachable 
 test "a reference from before the upgrade is taken only for the contractor who delivered it" {
   with_old_rows(work => {
     for (contractor, own, rivals) in [(work.kea, "A", "B"), (work.tui, "B", "A")] {
-      repeat = deliver(contractor.client, work.survey, work_of(own, 1))
+      repeat = work.try_deliver(contractor.client, work_of(own, 1))
       expect repeat.text_at("code") == "repeated_reference"
-      expect deliver(contractor.client, work.survey, work_of(rivals, 1)).status() == 201
+      expect work.try_deliver(contractor.client, work_of(rivals, 1)).status() == 201
     }
   })
 }
@@ -499,7 +499,8 @@ test "work from before watches is in the record, starts no watch, and its codes 
 
     expect work.open_checks_of("IV7").size == 3
     expect work.watch(work.kea, "iv7").status() == 200 and work.open_checks_of("IV7").size == 20
-    expect scenes.sample_size(work.send(work.kea, [("iv8", 20)])) == 3 and work.lines().size == 3
+    expect scenes.sample_size(work.deliver(work.kea, work_of("iv8", 20))) == 3
+      and work.lines().size == 3
 
     // The upgrade has left the rules on.
     expect_refused("decision_is_final", "update batch set delivered_at = now() where id = 3")

@@ -14,7 +14,7 @@ test "a delivery becomes one batch for each interviewer" {
   with_server(() => {
     work = start_fieldwork([quota_of("Otago", 9)])
     late = Interview { reference: "x", interviewer: "A" }
-    reply = scenes.deliver(work.kea.client, work.survey, work_of("a", 2) + work_of("b", 1) + [late])
+    reply = work.try_deliver(work.kea.client, work_of("a", 2) + work_of("b", 1) + [late])
     expect reply.status() == 201 and reply.int_at("batches.size") == 2
     expect reply.text_at("batches.0.interviewer") == "a" and reply.int_at("batches.0.size") == 3
     expect reply.text_at("batches.1.interviewer") == "b" and reply.int_at("batches.1.size") == 1
@@ -25,9 +25,9 @@ test "a delivery becomes one batch for each interviewer" {
 test "interviews take their quota's places in the order of delivery, and the rest are surplus" {
   with_server(() => {
     work = start_fieldwork([quota_of("Otago", 3), quota_of("Manawatū", 1)])
-    _ = scenes.deliver(work.kea.client, work.survey, work_of("z", 2))
+    _ = work.deliver(work.kea, work_of("z", 2))
     mixed = work_of("m", 2, "MANAWATU\u{304}") + work_of("c", 1) + work_of("b", 1)
-    _ = scenes.deliver(work.tui.client, work.survey, mixed)
+    _ = work.deliver(work.tui, mixed)
     expect references("placed") == "z1 z2 m1 c1"
     expect references("surplus") == "m2 b1"
   })
@@ -37,9 +37,9 @@ test "a contractor delivers a reference once in a survey, in any case" {
   with_server(() => {
     work = start_fieldwork([quota_of("Otago", 9)])
     for contractor in [work.kea, work.tui] {
-      expect scenes.deliver(contractor.client, work.survey, work_of("a", 1)).status() == 201
+      expect work.try_deliver(contractor.client, work_of("a", 1)).status() == 201
       for repeat in [work_of("A", 1), work_of("B", 1)] {
-        reply = scenes.deliver(contractor.client, work.survey, work_of("b", 1) + repeat)
+        reply = work.try_deliver(contractor.client, work_of("b", 1) + repeat)
         expect reply.status() == 409 and reply.text_at("field") == "interviews[1].reference"
       }
     }
@@ -52,14 +52,14 @@ test "the same reference from two contractors is two interviews" {
   with_server(() => {
     work = start_fieldwork(tui_rate: "40.00")
     (upper, lower) = (Interview { reference: "A-1001" }, Interview { reference: "a-1001" })
-    expect scenes.deliver(work.kea.client, work.survey, [upper]).status() == 201
-    expect scenes.deliver(work.tui.client, work.survey, [lower]).status() == 201
+    expect work.try_deliver(work.kea.client, [upper]).status() == 201
+    expect work.try_deliver(work.tui.client, [lower]).status() == 201
     expect work.open_checks().map(check => check.contractor_id) == [work.kea.id, work.tui.id]
 
     work.record_all("i1", "verified")
     expect work.owed_to(work.kea) == "40.00" and work.owed_to(work.tui) == "40.00"
 
-    again = scenes.deliver(work.kea.client, work.survey, [lower])
+    again = work.try_deliver(work.kea.client, [lower])
     expect again.status() == 409 and again.text_at("code") == "repeated_reference"
   })
 }
@@ -73,10 +73,10 @@ test "a delivery with a bad interview is refused whole" {
       Interview { reference: "12 High Street" },
       Interview { reference: "" },
     ] {
-      expect scenes.deliver(work.kea.client, work.survey, work_of("a", 1) + [bad]).status() == 400
+      expect work.try_deliver(work.kea.client, work_of("a", 1) + [bad]).status() == 400
     }
 
-    expect scenes.deliver(work.kea.client, work.survey, []).status() == 400
+    expect work.try_deliver(work.kea.client, []).status() == 400
     expect references("placed") == ""
   })
 }
@@ -85,21 +85,20 @@ test "only a contractor with a contract delivers" {
   with_server(() => {
     work = start_fieldwork([quota_of("Otago", 9)])
     stranger = scenes.add_person("weka", "contractor")
-    expect scenes.deliver(stranger.client, work.survey, work_of("a", 1)).status() == 404
-    expect scenes.deliver(work.checker.client, work.survey, work_of("a", 1)).status() == 403
-    expect scenes.deliver(manager(), work.survey, work_of("a", 1)).status() == 403
+    expect work.try_deliver(stranger.client, work_of("a", 1)).status() == 404
+    expect work.try_deliver(work.checker.client, work_of("a", 1)).status() == 403
+    expect work.try_deliver(manager(), work_of("a", 1)).status() == 403
   })
 }
 
 test "deliveries are taken only while fieldwork is open" {
   with_server(() => {
     work = start_for_an_hour(Clock.now() + 1h)
-    expect scenes.deliver(work.kea.client, work.survey, work_of("a", 1)).text_at("code")
-      == "not_open"
+    expect work.try_deliver(work.kea.client, work_of("a", 1)).text_at("code") == "not_open"
     wait(1h)
-    expect scenes.deliver(work.kea.client, work.survey, work_of("a", 1)).status() == 201
+    expect work.try_deliver(work.kea.client, work_of("a", 1)).status() == 201
     wait(1h)
-    expect scenes.deliver(work.kea.client, work.survey, work_of("b", 1)).text_at("code") == "closed"
+    expect work.try_deliver(work.kea.client, work_of("b", 1)).text_at("code") == "closed"
   })
 }
 
@@ -115,9 +114,9 @@ test "a delivery that arrives before the close is taken, though it waits for a r
     work = start_closing_in(5s)
     (_, kea, tui, late) = tasks.all(
       () => hold_batches(10s),
-      () => after(1s, () => scenes.deliver(work.kea.client, work.survey, work_of("a", 2))),
-      () => after(2s, () => scenes.deliver(work.tui.client, work.survey, work_of("b", 2))),
-      () => after(6s, () => scenes.deliver(work.tui.client, work.survey, work_of("c", 2))),
+      () => after(1s, () => work.try_deliver(work.kea.client, work_of("a", 2))),
+      () => after(2s, () => work.try_deliver(work.tui.client, work_of("b", 2))),
+      () => after(6s, () => work.try_deliver(work.tui.client, work_of("c", 2))),
     )
 
     expect kea.status() == 201 and tui.status() == 201
@@ -130,11 +129,11 @@ test "a delivery that's still uploading at the close is late, but a repeat of an
   with_server(() => {
     work = start_closing_in(500ms)
     tui = work.tui.client.with_header("idempotency-key", "monday")
-    first = scenes.deliver(tui, work.survey, work_of("a", 2))
-    late = scenes.deliver(work.tui.client.with_slow_body(1s), work.survey, work_of("b", 2))
+    first = work.try_deliver(tui, work_of("a", 2))
+    late = work.try_deliver(work.tui.client.with_slow_body(1s), work_of("b", 2))
     expect late.status() == 409 and late.text_at("code") == "closed"
 
-    again = scenes.deliver(tui, work.survey, work_of("a", 2))
+    again = work.try_deliver(tui, work_of("a", 2))
     expect again.status() == 201 and again.body == first.body
     expect references("placed") == "a1 a2"
   })
@@ -173,9 +172,9 @@ test "a delivery is judged by when its last byte arrived, whatever it then waits
     (_, rivals, reply) = tasks.all(
       () => hold_batches(attempt.load.lasts),
       () => after(100ms, () => tasks.map_index(attempt.load.rivals, at => {
-        scenes.deliver(busy.kea.client.with_timeout(1h), busy.survey, work_of("k{at}-", 1)).status()
+        busy.try_deliver(busy.kea.client.with_timeout(1h), work_of("k{at}-", 1)).status()
       })),
-      () => after(start + 200ms, () => scenes.deliver(tui, work.survey, work_of("t", 1))),
+      () => after(start + 200ms, () => work.try_deliver(tui, work_of("t", 1))),
     )
 
     is_past_edge = start + upload > 5.5s
@@ -202,7 +201,7 @@ test "deliveries that arrive at once share no place, and repeat no contractor's 
     deliveries = [(work.kea, "a"), (work.tui, "A"), (work.tui, "A")]
     statuses = tasks.map_index(3, at => {
       (contractor, interviewer) = deliveries[at]
-      scenes.deliver(contractor.client, work.survey, work_of(interviewer, 2)).status()
+      work.try_deliver(contractor.client, work_of(interviewer, 2)).status()
     })
 
     expect statuses[0] == 201 and statuses.sorted() == [201, 201, 409]

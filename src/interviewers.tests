@@ -1,6 +1,6 @@
 import keys
 import server/scenarios
-import ./scenes { Line, OwnLine, manager, quota_of, start_fieldwork, with_server }
+import ./scenes { Line, OwnLine, manager, quota_of, start_fieldwork, with_server, work_of }
 
 with scenarios
 with keys.Keys, KeyChecks = scenes.test_keys()
@@ -11,13 +11,13 @@ test "each contractor's code has one line, as it was first spelled, in the order
     (kea, tui) = (work.kea.id, work.tui.id)
     expect work.lines() == []
 
-    _ = work.send(work.tui, [("Zed", 2), ("iv7", 1), ("zED", 1)])
-    _ = work.send(work.kea, [("IV7", 4)])
-    _ = work.send(work.tui, [("amy", 1), ("ZED", 5)])
+    _ = work.deliver(work.tui, work_of("Zed", 2) + work_of("iv7", 1) + work_of("zED", 1, first: 3))
+    _ = work.deliver(work.kea, work_of("IV7", 4))
+    _ = work.deliver(work.tui, work_of("amy", 1) + work_of("ZED", 5, first: 4))
 
-    other = scenes.order_survey([quota_of("Otago", 1)]).int_at("id")
-    _ = scenes.add_contract(other, work.kea)
-    expect scenes.deliver(work.kea.client, other, scenes.work_of("iv7", 9)).status() == 201
+    other = work.in_new_survey([quota_of("Otago", 1)])
+    _ = scenes.add_contract(other.survey, work.kea)
+    _ = other.deliver(work.kea, work_of("iv7", 9))
 
     expect work.lines() == [
       Line { contractor_id: tui, interviewer: "Zed", interviews: 8, checking: 2 },
@@ -35,8 +35,9 @@ test "each contractor's code has one line, as it was first spelled, in the order
 test "a line counts batches, every result so far, and what's payable without a check" {
   with_server(() => {
     work = start_fieldwork([quota_of("Otago", 200)])
-    [passes, waits, falls] =
-      List.filled_by(3, _ => work.send(work.kea, [("iv7", 20)])) else panic("there are three")
+    passes = work.deliver(work.kea, work_of("iv7", 20))
+    waits = work.deliver(work.kea, work_of("iv7", 20, first: 21))
+    falls = work.deliver(work.kea, work_of("iv7", 20, first: 41))
     expect work.record_in(passes, [(1, "failed"), (1, "unreachable"), (5, "verified")]) == "passed"
     expect work.record_in(waits, [(1, "verified"), (1, "failed")]) == "checking"
     expect work.record_in(falls, [(1, "verified"), (1, "unreachable"), (2, "failed")]) == "rejected"
@@ -50,7 +51,7 @@ test "a line counts batches, every result so far, and what's payable without a c
 test "the filter on failures splits the lines, and combines with the one on watches" {
   with_server(() => {
     work = start_fieldwork([quota_of("Otago", 200)])
-    first = work.send(work.kea, [("iv7", 20), ("iv8", 20), ("iv9", 20)])
+    first = work.deliver(work.kea, work_of("iv7", 20) + work_of("iv8", 20) + work_of("iv9", 20))
     expect work.record_in(first, [(3, "verified")]) == "passed"
     expect work.record_in(first + 1, [(1, "failed"), (5, "verified")]) == "passed"
     expect work.record_in(first + 2, [(2, "failed")]) == "rejected"
@@ -75,8 +76,8 @@ test "the filter on failures splits the lines, and combines with the one on watc
 test "a contractor has a line for each of their interviewers, with nothing about a watch" {
   with_server(() => {
     work = start_fieldwork([quota_of("Otago", 200)])
-    _ = work.record_in(work.send(work.kea, [("iv7", 20)]), [(3, "verified")])
-    _ = work.record_in(work.send(work.kea, [("iv8", 20)]), [(2, "failed")])
+    _ = work.record_in(work.deliver(work.kea, work_of("iv7", 20)), [(3, "verified")])
+    _ = work.record_in(work.deliver(work.kea, work_of("iv8", 20)), [(2, "failed")])
 
     contractor_id = work.kea.id
     expect work.own_lines(work.kea) == [
@@ -89,9 +90,9 @@ test "a contractor has a line for each of their interviewers, with nothing about
 test "a contractor's line adds up a code's batches, and can be read after the close" {
   with_server(() => {
     work = start_fieldwork([quota_of("Otago", 200)])
-    first = work.send(work.kea, [("iv7", 20)])
+    first = work.deliver(work.kea, work_of("iv7", 20))
     expect work.record_in(first, [(1, "failed"), (1, "unreachable"), (5, "verified")]) == "passed"
-    _ = work.record_in(work.send(work.kea, [("IV7", 10)]), [(3, "verified")])
+    _ = work.record_in(work.deliver(work.kea, work_of("IV7", 10, first: 21)), [(3, "verified")])
     scenes.skip(241h)
 
     line = OwnLine {
@@ -113,8 +114,8 @@ test "a contractor's line counts none of a rival's work under the same code" {
   with_server(() => {
     work = start_fieldwork([quota_of("Otago", 200)])
     (kea, tui, interviewer) = (work.kea.id, work.tui.id, "iv7")
-    _ = work.record_in(work.send(work.tui, [("iv7", 20)]), [(2, "failed")])
-    _ = work.record_in(work.send(work.kea, [("iv7", 5)]), [(3, "verified")])
+    _ = work.record_in(work.deliver(work.tui, work_of("iv7", 20)), [(2, "failed")])
+    _ = work.record_in(work.deliver(work.kea, work_of("iv7", 5)), [(3, "verified")])
 
     expect work.own_lines(work.kea)
       == [OwnLine { contractor_id: kea, interviewer, interviews: 5, passed: 1, verified: 3 }]
@@ -129,7 +130,7 @@ test "a contractor's line counts none of a rival's work under the same code" {
 test "a contractor's line and filter count a batch's results only once it's decided" {
   with_server(() => {
     work = start_fieldwork([quota_of("Otago", 200)])
-    batch = work.send(work.kea, [("iv7", 20)])
+    batch = work.deliver(work.kea, work_of("iv7", 20))
     before = work.own_lines(work.kea)
     expect work.record_in(batch, [(1, "failed"), (1, "unreachable"), (4, "verified")]) == "checking"
     expect work.own_lines(work.kea) == before
@@ -147,10 +148,10 @@ test "a contractor's pages go through the lines that the filter keeps" {
   set_time_limit(2m)
   with_server(() => {
     work = start_fieldwork([quota_of("Otago", 200)])
-    _ = work.send(work.tui, [("t", 1)])
+    _ = work.deliver(work.tui, work_of("t", 1))
     interviews =
       List.filled_by(600, at => scenes.Interview { reference: "r{at}", interviewer: "k{at}" })
-    last_batch = scenes.deliver(work.kea.client, work.survey, interviews).int_at("batches.599.id")
+    last_batch = work.try_deliver(work.kea.client, interviews).int_at("batches.599.id")
 
     path = "/surveys/{work.survey}/interviewers"
     lines = interviews.map(each => OwnLine {
@@ -191,7 +192,7 @@ test "only a manager or the survey's contractors read the record, and watches st
       expect work.checker.client.get(asked).status() == 403
     }
 
-    _ = work.send(work.kea, [("iv7", 20)])
+    _ = work.deliver(work.kea, work_of("iv7", 20))
     expect work.watch(work.kea, "iv7", work.kea.client).status() == 403
     for query in ["?watched=true", "?watched=false", "?failed=false&watched=true"] {
       expect work.kea.client.get("{path}{query}").status() == 403

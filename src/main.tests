@@ -1,7 +1,7 @@
 // These run many times, with a different crash, lost reply or other fault inside `simulate`.
 import keys
 import server/scenarios
-import ./scenes { deliver, quota_of, references, start_fieldwork, with_server, work_of }
+import ./scenes { quota_of, references, start_fieldwork, with_server, work_of }
 
 with scenarios
 with keys.Keys, KeyChecks = scenes.test_keys()
@@ -11,9 +11,9 @@ test "whatever fails, a retried delivery is taken once and sampled once" {
   with_server(() => {
     work = start_fieldwork([quota_of("Otago", 3)])
     kea = work.kea.client.with_header("idempotency-key", "monday")
-    _ = simulate(() => deliver(kea, work.survey, work_of("a", 4)))
+    _ = simulate(() => work.try_deliver(kea, work_of("a", 4)))
 
-    expect deliver(kea, work.survey, work_of("a", 4)).status() == 201
+    expect work.try_deliver(kea, work_of("a", 4)).status() == 201
     expect references("placed") == "a1 a2 a3" and references("surplus") == "a4"
     expect work.open_checks().size == 3
   })
@@ -23,7 +23,7 @@ test "whatever fails, a retried result rejects its batch and hands on the place 
   set_time_limit(2m)
   with_server(() => {
     work = start_fieldwork([quota_of("Otago", 1)])
-    _ = deliver(work.kea.client, work.survey, work_of("a", 1) + work_of("b", 2))
+    _ = work.deliver(work.kea, work_of("a", 1) + work_of("b", 2))
     work.record_all("b", "verified")
     check = work.open_checks()[0]
     _ = simulate(() => work.record(check, "failed"))
@@ -38,7 +38,7 @@ test "whatever fails, a retried unreachable result draws one more interview" {
   set_time_limit(2m)
   with_server(() => {
     work = start_fieldwork([quota_of("Otago", 9)])
-    _ = deliver(work.kea.client, work.survey, work_of("a", 9))
+    _ = work.deliver(work.kea, work_of("a", 9))
     check = work.open_checks()[0]
     _ = simulate(() => work.record(check, "unreachable"))
 
@@ -51,7 +51,7 @@ test "whatever fails, a retried result comes off a watch once" {
   set_time_limit(2m)
   with_server(() => {
     work = start_fieldwork([quota_of("Otago", 9)])
-    _ = deliver(work.kea.client, work.survey, work_of("a", 1))
+    _ = work.deliver(work.kea, work_of("a", 1))
     _ = work.watch(work.kea, "a")
     check = work.open_checks()[0]
     _ = simulate(() => work.record(check, "verified"))
@@ -65,7 +65,7 @@ test "whatever fails, a watch and its draws are saved together" {
   set_time_limit(2m)
   with_server(() => {
     work = start_fieldwork([quota_of("Otago", 9)])
-    _ = deliver(work.kea.client, work.survey, work_of("a", 9))
+    _ = work.deliver(work.kea, work_of("a", 9))
     _ = simulate(() => work.watch(work.kea, "a"))
 
     expect (work.lines()[0].still_to_verify, work.open_checks().size) is (0, 3) | (30, 9)

@@ -116,7 +116,7 @@ fn Model.deliver(edit self, work: Fieldwork, firm: Firm, works: [Work]) {
     })
   }
 
-  reply = scenes.deliver(firm.client(work), work.survey, sent)
+  reply = work.try_deliver(firm.client(work), sent)
   expect reply.int_at("batches.size") == batch_of.size
   is_under_suspicion = @watched.any((who, _) => who.0 == firm)
   for at, interviewer in batch_of.keys() {
@@ -359,11 +359,11 @@ fn Model.compare_batches(self, work: Fieldwork) {
 // The same contractors have passed work in another survey, with the same quotas and references but
 // other rates and another plan. None of it may count in the model's.
 fn add_other_survey(work: Fieldwork, quotas: [scenes.Quota]) {
-  survey = scenes.order_survey(quotas).int_at("id")
+  other = work.in_new_survey(quotas)
   for at, contractor in [work.kea, work.tui] {
-    _ = scenes.add_contract(survey, contractor, "1.00")
+    _ = scenes.add_contract(other.survey, contractor, "1.00")
     interview = scenes.Interview { reference: "r{at}", interviewer: "ana", region: "north" }
-    expect scenes.deliver(contractor.client, survey, [interview]).status() == 201
+    _ = other.deliver(contractor, [interview])
   }
 
   work.record_all("ana", "verified")

@@ -1,6 +1,6 @@
 import keys
 import server/scenarios
-import ./scenes { deliver, manager, quota_of, start_fieldwork, with_server, work_of }
+import ./scenes { manager, quota_of, start_fieldwork, with_server, work_of }
 
 with scenarios
 with keys.Keys, KeyChecks = scenes.test_keys()
@@ -8,8 +8,8 @@ with keys.Keys, KeyChecks = scenes.test_keys()
 test "an interview is payable once its batch passes and it holds a place" {
   with_server(() => {
     work = start_fieldwork([quota_of("Otago", 4)])
-    _ = deliver(work.kea.client, work.survey, work_of("a", 2) + work_of("b", 1))
-    id = deliver(work.tui.client, work.survey, work_of("c", 3)).int_at("batches.0.id")
+    _ = work.deliver(work.kea, work_of("a", 2) + work_of("b", 1))
+    id = work.deliver(work.tui, work_of("c", 3))
     expect work.total_owed() == "0.00"
 
     work.record_all("c", "verified")
@@ -34,7 +34,7 @@ test "an interview is payable once its batch passes and it holds a place" {
 test "an interview that failed its check isn't paid for, though its batch passed" {
   with_server(() => {
     work = start_fieldwork([quota_of("Otago", 9)])
-    _ = deliver(work.kea.client, work.survey, work_of("a", 9))
+    _ = work.deliver(work.kea, work_of("a", 9))
     _ = work.record(work.open_checks()[0], "failed")
     work.record_all("a", "verified")
     expect work.total_owed() == "320.00"
@@ -44,16 +44,16 @@ test "an interview that failed its check isn't paid for, though its batch passed
 test "a contractor sees only what they're owed for this survey, and a checker sees nothing" {
   with_server(() => {
     work = start_fieldwork([quota_of("Otago", 9)])
-    other = scenes.order_survey([quota_of("Otago", 9)]).int_at("id")
-    _ = scenes.add_contract(other, work.kea, "99.00")
-    for survey in [work.survey, other] { _ = deliver(work.kea.client, survey, work_of("a", 1)) }
-    _ = deliver(work.tui.client, work.survey, work_of("b", 1))
+    other = work.in_new_survey([quota_of("Otago", 9)])
+    _ = scenes.add_contract(other.survey, work.kea, "99.00")
+    for fieldwork in [work, other] { _ = fieldwork.deliver(work.kea, work_of("a", 1)) }
+    _ = work.deliver(work.tui, work_of("b", 1))
     for interviewer in ["a", "b"] { work.record_all(interviewer, "verified") }
 
     path = "/surveys/{work.survey}/payables"
     own = work.kea.client.get(path)
     expect own.json_at("total") == "40.00" and own.int_at("contractors.size") == 1
     expect work.checker.client.get(path).status() == 403
-    expect work.tui.client.get("/surveys/{other}/payables").status() == 404
+    expect work.tui.client.get("/surveys/{other.survey}/payables").status() == 404
   })
 }

@@ -1,9 +1,7 @@
 // A quota is a region and a household type, so neither alone earns a place.
 import keys
 import server/scenarios
-import ./scenes {
-  Fieldwork, deliver, manager, quota_of, references, start_fieldwork, with_server, work_of,
-}
+import ./scenes { Fieldwork, manager, quota_of, references, start_fieldwork, with_server, work_of }
 
 with scenarios
 with keys.Keys, KeyChecks = scenes.test_keys()
@@ -21,18 +19,17 @@ fn open_places(work: Fieldwork) -> List<Int> {
 test "an interview never takes an open place of another household type" {
   with_server(() => {
     work = start_mixed_fieldwork()
-    _ = deliver(work.kea.client, work.survey, work_of("s", 2))
+    _ = work.deliver(work.kea, work_of("s", 2))
     expect references("surplus") == "s2" and open_places(work) == [0, 2, 3]
 
-    id = deliver(work.kea.client, work.survey, work_of("c", 1, "Otago", " COUPLE"))
-      .int_at("batches.0.id")
+    id = work.deliver(work.kea, work_of("c", 1, "Otago", " COUPLE"))
     expect references("placed") == "s1 c1" and open_places(work) == [0, 1, 3]
     expect work.kea.client.get("/batches/{id}/interviews").text_at("items.0.household_type")
       == "couple"
     expect manager().get("/batches/{id}/sample").text_at("items.0.household_type") == "couple"
 
     for (region, household_type) in [("Nelson", "couple"), ("single", "Otago")] {
-      reply = deliver(work.kea.client, work.survey, work_of("x", 1, region, household_type))
+      reply = work.try_deliver(work.kea.client, work_of("x", 1, region, household_type))
       expect reply.text_at("code") == "no_such_quota"
     }
   })
@@ -41,8 +38,8 @@ test "an interview never takes an open place of another household type" {
 test "a rejected interview's place passes over an earlier surplus one of another household type" {
   with_server(() => {
     work = start_mixed_fieldwork()
-    _ = deliver(work.kea.client, work.survey, work_of("c", 2, "Otago", "couple") + work_of("s", 2))
-    _ = deliver(work.tui.client, work.survey, work_of("d", 1, "Otago", "couple"))
+    _ = work.deliver(work.kea, work_of("c", 2, "Otago", "couple") + work_of("s", 2))
+    _ = work.deliver(work.tui, work_of("d", 1, "Otago", "couple"))
     work.record_all("s", "verified")
     work.record_all("c", "failed")
 

@@ -1,6 +1,6 @@
 import keys
 import server/scenarios
-import ./scenes { Fieldwork, deliver, manager, quota_of, start_fieldwork, with_server, work_of }
+import ./scenes { Fieldwork, manager, quota_of, start_fieldwork, with_server, work_of }
 
 with scenarios
 with keys.Keys, KeyChecks = scenes.test_keys()
@@ -32,7 +32,7 @@ test "a quota's outlook follows its deliveries, its checks and the time that's l
     work = start_fieldwork([quota_of("A", 2), quota_of("B", 4), quota_of("C", 2), quota_of("D", 4)])
     interviews =
       work_of("a", 2, "A") + work_of("b", 2, "B") + work_of("c", 2, "C") + work_of("d", 1, "D")
-    _ = deliver(work.kea.client, work.survey, interviews)
+    _ = work.deliver(work.kea, interviews)
     for interviewer in ["a", "b"] { work.record_all(interviewer, "verified") }
 
     scenes.skip(100h)  // Fieldwork lasts 240 hours.
@@ -52,7 +52,7 @@ test "a quota's outlook follows its deliveries, its checks and the time that's l
 test "a failed interview isn't counted on, and a surplus one that has passed is" {
   with_server(() => {
     work = start_fieldwork([quota_of("Otago", 3), quota_of("Nelson", 1)])
-    _ = deliver(work.kea.client, work.survey, work_of("a", 4) + work_of("b", 3))
+    _ = work.deliver(work.kea, work_of("a", 4) + work_of("b", 3))
     _ = work.record(work.open_checks_of("a")[0], "failed")
     work.record_all("b", "verified")
 

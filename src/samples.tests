@@ -2,7 +2,7 @@ import keys
 import server/scenarios
 import server/test_db
 import ./sampling { Plan }
-import ./scenes { Fieldwork, deliver, manager, quota_of, start_fieldwork, with_server, work_of }
+import ./scenes { Fieldwork, manager, quota_of, start_fieldwork, with_server, work_of }
 
 with scenarios
 with keys.Keys, KeyChecks = scenes.test_keys()
@@ -10,7 +10,7 @@ with keys.Keys, KeyChecks = scenes.test_keys()
 test "each interviewer's work is sampled, surplus or not" {
   with_server(() => {
     work = start_fieldwork([quota_of("Otago", 1)])
-    _ = deliver(work.kea.client, work.survey, work_of("a", 41) + work_of("b", 9) + work_of("c", 2))
+    _ = work.deliver(work.kea, work_of("a", 41) + work_of("b", 9) + work_of("c", 2))
 
     open = work.open_checks()
     expect open.all(check => check.reference.starts_with(check.interviewer))
@@ -26,9 +26,9 @@ test "each interviewer's work is sampled, surplus or not" {
 test "the same delivery to two surveys gets different samples" {
   with_server(() => {
     work = start_fieldwork([quota_of("Otago", 1)])
-    other = scenes.order_survey([quota_of("Otago", 1)]).int_at("id")
-    _ = scenes.add_contract(other, work.kea)
-    for survey in [work.survey, other] { _ = deliver(work.kea.client, survey, work_of("a", 100)) }
+    other = work.in_new_survey([quota_of("Otago", 1)])
+    _ = scenes.add_contract(other.survey, work.kea)
+    for fieldwork in [work, other] { _ = fieldwork.deliver(work.kea, work_of("a", 100)) }
 
     drawn = work.open_checks().map(check => check.reference)
     expect drawn.size == 20 and drawn[..10] != drawn[10..]
@@ -38,7 +38,7 @@ test "the same delivery to two surveys gets different samples" {
 test "the office sees a sample that's being checked, and no contractor does" {
   with_server(() => {
     work = start_fieldwork([quota_of("Otago", 9)])
-    id = deliver(work.kea.client, work.survey, work_of("a", 9)).int_at("batches.0.id")
+    id = work.deliver(work.kea, work_of("a", 9))
 
     path = "/batches/{id}/sample"
     expect manager().get(path).int_at("items.size") == 3
@@ -52,8 +52,8 @@ test "the office sees a sample that's being checked, and no contractor does" {
 test "each check says which contractor to ask" {
   with_server(() => {
     work = start_fieldwork([quota_of("Otago", 9)])
-    _ = deliver(work.kea.client, work.survey, work_of("a", 1))
-    id = deliver(work.tui.client, work.survey, work_of("b", 1)).int_at("batches.0.id")
+    _ = work.deliver(work.kea, work_of("a", 1))
+    id = work.deliver(work.tui, work_of("b", 1))
     expect work.open_checks().map(check => check.contractor_id) == [work.kea.id, work.tui.id]
 
     work.record_all("b", "verified")
@@ -77,7 +77,7 @@ fn deliver_sixes(batch_count: Size) -> Fieldwork {
     scenes.Interview { reference: "{batch}-{position}", interviewer: "{batch}", region }
   })
 
-  expect deliver(work.kea.client, work.survey, interviews).status() == 201
+  _ = work.deliver(work.kea, interviews)
   work
 }
 
@@ -156,7 +156,7 @@ test "a large batch is sampled from end to end, at first and when it widens" {
   set_time_limit(2m)
   with_server(() => {
     work = start_fieldwork([quota_of("Otago", 1000)], Plan { sample_percent: 30 })
-    _ = deliver(work.kea.client, work.survey, work_of("a", 5000))
+    _ = work.deliver(work.kea, work_of("a", 5000))
     for drawn in [1500, 3000] {
       if drawn == 3000 { _ = work.record(work.open_checks()[0], "failed") }
       hundreds = test_db.rows("select count(*) from spot_check group by (interview_id - 1) / 100")

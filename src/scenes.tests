@@ -122,6 +122,11 @@ pub fn start_fieldwork(
   Fieldwork { survey, kea, tui, checker: add_person("cho", "checker") }
 }
 
+// The same people in another survey, for which nobody has a contract yet.
+pub fn Fieldwork.in_new_survey(self, quotas: [Quota]) -> Fieldwork {
+  Fieldwork { ..copy self, survey: order_survey(quotas).int_at("id") }
+}
+
 pub data Interview is Json {
   reference: Text,
   interviewer: Text = "i1",
@@ -130,22 +135,32 @@ pub data Interview is Json {
 }
 
 // Returns interviews whose references are the interviewer's code and a number, as in a1 and a2.
+// For someone who has delivered before, `first` says where their numbers go on from.
 pub fn work_of(
   interviewer: Str,
   count: Size,
   region: Str = "Otago",
   household_type: Str = "single",
+  first: Size = 1,
 ) -> List<Interview> {
   List.filled_by(count, at => Interview {
-    reference: "{interviewer}{at + 1}",
+    reference: "{interviewer}{first + at}",
     interviewer,
     region,
     household_type,
   })
 }
 
-pub fn deliver(client: TestClient, survey: Int, interviews: [Interview]) -> Reply {
-  client.post("/surveys/{survey}/batches", json.object().put("interviews", interviews).finish())
+// Delivers work that has to be taken, and returns the id of its first batch.
+pub fn Fieldwork.deliver(self, contractor: Person, interviews: [Interview]) -> Int {
+  reply = @try_deliver(contractor.client, interviews)
+  expect reply.status() == 201
+  reply.int_at("batches.0.id")
+}
+
+// For a test of the reply itself, or of a client with its own headers or timing.
+pub fn Fieldwork.try_deliver(self, client: TestClient, interviews: [Interview]) -> Reply {
+  client.post("/surveys/{@survey}/batches", json.object().put("interviews", interviews).finish())
 }
 
 // Returns the references of the interviews with this standing, in the order of delivery. They're
@@ -200,20 +215,6 @@ pub fn Fieldwork.owed_to(self, contractor: Person) -> Text { @total_for(contract
 
 fn Fieldwork.total_for(self, client: TestClient) -> Text {
   client.get("/surveys/{@survey}/payables").json_at("total")
-}
-
-// Delivers work whose references are new, however much the interviewer has delivered before.
-// Returns the id of the first batch. Each part is an interviewer and how many interviews.
-pub fn Fieldwork.send(self, contractor: Person, parts: [(Str, Size)]) -> Int {
-  so_far = test_db.rows("select id from interview").size
-  var interviews = List<Interview>()
-  for (interviewer, count) in parts {
-    for _ in 0..count {
-      interviews.push(Interview { reference: "r{so_far + interviews.size + 1}", interviewer })
-    }
-  }
-
-  deliver(contractor.client, @survey, interviews).int_at("batches.0.id")
 }
 
 // Records these findings for a batch's open checks, in order, and returns its status after the

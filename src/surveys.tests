@@ -5,7 +5,9 @@ import server/scenarios { Reply }
 import server/test_db
 import ./database
 import ./main
-import ./scenes { add_person, manager, order_survey, quota_of, start_fieldwork, with_server }
+import ./scenes {
+  add_person, manager, order_survey, quota_of, start_fieldwork, with_server, work_of,
+}
 
 with scenarios
 with keys.Keys, KeyChecks = scenes.test_keys()
@@ -126,7 +128,7 @@ test "a survey that was stored with such dates still opens, and takes deliveries
     expect manager().get("/surveys/1").text_at("opens_at") == "0000-12-31T11:00:00.000Z"
     work = scenes.Fieldwork { ..start_fieldwork(), survey: 1 }
     expect scenes.add_contract(1, work.kea).status() == 201
-    expect scenes.deliver(work.kea.client, 1, scenes.work_of("a", 1)).status() == 201
+    _ = work.deliver(work.kea, work_of("a", 1))
     expect manager().get("/surveys/1/progress").status() == 200
   })
 }

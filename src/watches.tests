@@ -3,7 +3,7 @@ import keys
 import tasks
 import server/scenarios
 import ./sampling { Plan }
-import ./scenes { Fieldwork, manager, quota_of, sample_size, start_fieldwork, with_server }
+import ./scenes { Fieldwork, manager, quota_of, sample_size, start_fieldwork, with_server, work_of }
 
 with scenarios
 with keys.Keys, KeyChecks = scenes.test_keys()
@@ -20,7 +20,7 @@ fn codes(work: Fieldwork, query: Str) -> List<Text> {
 test "a manager's watch draws the rest of a batch, and replies with the interviewer's line" {
   with_server(() => {
     work = start_fieldwork([quota_of("Otago", 200)])
-    batch = work.send(work.kea, [("iv7", 20)])
+    batch = work.deliver(work.kea, work_of("iv7", 20))
     _ = work.record_in(batch, [(1, "verified")])
 
     reply = work.watch(work.kea, "IV7")
@@ -37,15 +37,16 @@ test "a manager's watch draws the rest of a batch, and replies with the intervie
 test "a watch draws that interviewer's undecided and later work, and nothing else" {
   with_server(() => {
     work = start_fieldwork([quota_of("Otago", 200)])
-    [passed, first, second] =
-      List.filled_by(3, _ => work.send(work.kea, [("iv7", 20)])) else panic("there are three")
+    passed = work.deliver(work.kea, work_of("iv7", 20))
+    first = work.deliver(work.kea, work_of("iv7", 20, first: 21))
+    second = work.deliver(work.kea, work_of("iv7", 20, first: 41))
     _ = work.record_in(passed, [(3, "verified")])
-    (colleague, rival) = (work.send(work.kea, [("iv8", 20)]), work.send(work.tui, [("iv7", 20)]))
+    colleague = work.deliver(work.kea, work_of("iv8", 20))
+    rival = work.deliver(work.tui, work_of("iv7", 20))
 
-    other = scenes.order_survey([quota_of("Otago", 1)]).int_at("id")
-    _ = scenes.add_contract(other, work.kea)
-    elsewhere =
-      scenes.deliver(work.kea.client, other, scenes.work_of("iv7", 20)).int_at("batches.0.id")
+    other = work.in_new_survey([quota_of("Otago", 1)])
+    _ = scenes.add_contract(other.survey, work.kea)
+    elsewhere = other.deliver(work.kea, work_of("iv7", 20))
 
     _ = work.watch(work.kea, "iv7")
     expect [passed, first, second, colleague, rival, elsewhere].map(id => sample_size(id))
@@ -54,7 +55,7 @@ test "a watch draws that interviewer's undecided and later work, and nothing els
     expect codes(work, "?watched=true") == ["iv7"]
       and codes(work, "?watched=false") == ["iv8", "iv7"]
 
-    later = work.send(work.kea, [("IV7", 20), ("iv8", 20)])
+    later = work.deliver(work.kea, work_of("IV7", 20, first: 61) + work_of("iv8", 20, first: 21))
     expect sample_size(later) == 20 and sample_size(later + 1) == 3
   })
 }
@@ -62,7 +63,7 @@ test "a watch draws that interviewer's undecided and later work, and nothing els
 test "a manager can start a watch after fieldwork closes" {
   with_server(() => {
     work = start_fieldwork()
-    batch = work.send(work.kea, [("iv7", 20)])
+    batch = work.deliver(work.kea, work_of("iv7", 20))
     scenes.skip(241h)
     expect work.watch(work.kea, "iv7").status() == 200 and sample_size(batch) == 20
   })
@@ -71,7 +72,7 @@ test "a manager can start a watch after fieldwork closes" {
 test "only a manager starts a watch, on a code that has delivered, and nobody ends one" {
   with_server(() => {
     work = start_fieldwork()
-    _ = work.send(work.kea, [("iv7", 20)])
+    _ = work.deliver(work.kea, work_of("iv7", 20))
     for person in [work.kea, work.checker] {
       expect work.watch(work.kea, "iv7", person.client).status() == 403
     }
@@ -93,7 +94,7 @@ test "only a manager starts a watch, on a code that has delivered, and nobody en
 // ## Decisions
 
 fn catch_iv7(work: Fieldwork) {
-  expect work.record_in(work.send(work.kea, [("iv7", 20)]), [(2, "failed")]) == "rejected"
+  expect work.record_in(work.deliver(work.kea, work_of("iv7", 20)), [(2, "failed")]) == "rejected"
 }
 
 test "a rejection has that contractor's interviewer watched" {
@@ -112,9 +113,9 @@ test "a rejection has that contractor's interviewer watched" {
       },
     ]
 
-    next = work.send(work.kea, [("IV7", 20)])
+    next = work.deliver(work.kea, work_of("IV7", 20, first: 21))
     expect sample_size(next) == 20 and work.kea.client.get("/batches/{next}/sample").status() == 403
-    expect sample_size(work.send(work.tui, [("iv7", 20)])) == 3
+    expect sample_size(work.deliver(work.tui, work_of("iv7", 20))) == 3
     expect work.lines().map(line => (line.contractor_id, line.interviews, line.is_watched))
       == [(work.kea.id, 40, true), (work.tui.id, 20, false)]
     expect codes(work, "") == ["iv7", "iv7"]
@@ -124,8 +125,10 @@ test "a rejection has that contractor's interviewer watched" {
 test "a rejection, and not a failure, draws the rest of the interviewer's undecided batches" {
   with_server(() => {
     work = start_fieldwork([quota_of("Otago", 200)])
-    [a, b, c, d] = ["iv7", "iv7", "iv7", "iv8"].map(code => work.send(work.kea, [(code, 20)]))
-      else panic("there are four")
+    a = work.deliver(work.kea, work_of("iv7", 20))
+    b = work.deliver(work.kea, work_of("iv7", 20, first: 21))
+    c = work.deliver(work.kea, work_of("iv7", 20, first: 41))
+    d = work.deliver(work.kea, work_of("iv8", 20))
     _ = work.record_in(a, [(3, "verified")])
     _ = work.record_in(b, [(1, "verified")])
     _ = work.record_in(c, [(1, "failed")])
@@ -145,14 +148,16 @@ test "verified interviews end a watch, and a batch that was drawn in full stays 
   with_server(() => {
     work = start_fieldwork([quota_of("Otago", 200)])
     catch_iv7(work)
-    first = work.send(work.kea, [("iv7", 20)])
+    first = work.deliver(work.kea, work_of("iv7", 20, first: 21))
     expect work.record_in(first, [(18, "verified"), (2, "unreachable")]) == "passed"
     expect work.owed_to(work.kea) == "720.00" and still_to_verify(work) == 12
 
-    (twelve, twenty) = (work.send(work.kea, [("iv7", 12)]), work.send(work.kea, [("iv7", 20)]))
+    twelve = work.deliver(work.kea, work_of("iv7", 12, first: 41))
+    twenty = work.deliver(work.kea, work_of("iv7", 20, first: 53))
     expect work.record_in(twelve, [(12, "verified")]) == "passed"
     expect not work.lines()[0].is_watched and still_to_verify(work) == 0
-    expect work.open_checks().size == 20 and sample_size(work.send(work.kea, [("iv7", 20)])) == 3
+    expect work.open_checks().size == 20
+      and sample_size(work.deliver(work.kea, work_of("iv7", 20, first: 73))) == 3
 
     // It still needs every result, and its failure doesn't start the watch again.
     expect work.record_in(twenty, [(18, "verified"), (1, "failed")]) == "checking"
@@ -164,10 +169,10 @@ test "a batch that passes with a failure puts the number back, once it's decided
   with_server(() => {
     work = start_fieldwork([quota_of("Otago", 200)])
     catch_iv7(work)
-    _ = work.record_in(work.send(work.kea, [("iv7", 20)]), [(20, "verified")])
+    _ = work.record_in(work.deliver(work.kea, work_of("iv7", 20, first: 21)), [(20, "verified")])
     expect still_to_verify(work) == 10
 
-    next = work.send(work.kea, [("iv7", 20)])
+    next = work.deliver(work.kea, work_of("iv7", 20, first: 41))
     _ = work.record_in(next, [(1, "failed"), (18, "verified")])
     expect still_to_verify(work) == 10
     expect work.record_in(next, [(1, "verified")]) == "passed" and still_to_verify(work) == 30
@@ -179,8 +184,9 @@ test "decisions count in the order in which they're made, and a repeated result 
   with_server(() => {
     work = start_fieldwork(plan: Plan { clear_after: 5 })
     catch_iv7(work)
-    (early, late) = (work.send(work.kea, [("iv7", 2)]), work.send(work.kea, [("iv7", 1)]))
-    _ = work.record_in(work.send(work.kea, [("iv7", 3)]), [(3, "verified")])
+    early = work.deliver(work.kea, work_of("iv7", 2, first: 21))
+    late = work.deliver(work.kea, work_of("iv7", 1, first: 23))
+    _ = work.record_in(work.deliver(work.kea, work_of("iv7", 3, first: 24)), [(3, "verified")])
     expect still_to_verify(work) == 2
 
     [verified, last, failed] = work.open_checks() else panic("those two are all that's open")
@@ -200,8 +206,9 @@ test "decisions count in the order in which they're made, and a repeated result 
 test "a batch that nobody could reach starts a watch, even after the close" {
   with_server(() => {
     work = start_fieldwork(tui_rate: "40.00")
-    (first, small) = (work.send(work.kea, [("iv7", 20)]), work.send(work.kea, [("iv7", 2)]))
-    _ = work.record_in(work.send(work.tui, [("t", 5)]), [(3, "verified")])
+    first = work.deliver(work.kea, work_of("iv7", 20))
+    small = work.deliver(work.kea, work_of("iv7", 2, first: 21))
+    _ = work.record_in(work.deliver(work.tui, work_of("t", 5)), [(3, "verified")])
     expect work.lines()[1].payable_unchecked == 0
     scenes.skip(241h)
 
@@ -217,33 +224,34 @@ test "a batch that nobody could reach starts a watch, even after the close" {
 test "a contractor's new code is watched while any of their interviewers is" {
   with_server(() => {
     work = start_fieldwork([quota_of("Otago", 200)], Plan { clear_after: 5 })
-    _ = work.send(work.kea, [("iv8", 20)])
+    _ = work.deliver(work.kea, work_of("iv8", 20))
     catch_iv7(work)
-    iv8 = work.send(work.kea, [("iv8", 20), ("iv9", 20)])
+    iv8 = work.deliver(work.kea, work_of("iv8", 20, first: 21) + work_of("iv9", 20))
     iv9 = iv8 + 1
     expect sample_size(iv8) == 3 and sample_size(iv9) == 20
-    expect sample_size(work.send(work.tui, [("iv9", 20)])) == 3
+    expect sample_size(work.deliver(work.tui, work_of("iv9", 20))) == 3
     expect work.lines("?watched=true").map(line => (line.contractor_id, line.still_to_verify))
       == [(work.kea.id, 5), (work.kea.id, 5)]
     expect codes(work, "?watched=true") == ["iv7", "iv9"]
 
-    _ = work.record_in(work.send(work.kea, [("iv7", 5)]), [(5, "verified")])
+    _ = work.record_in(work.deliver(work.kea, work_of("iv7", 5, first: 21)), [(5, "verified")])
     expect codes(work, "?watched=true") == ["iv9"]
 
     _ = work.record_in(iv9, [(20, "verified")])
-    expect sample_size(work.send(work.kea, [("iv10", 20)])) == 3
+    expect sample_size(work.deliver(work.kea, work_of("iv10", 20))) == 3
   })
 }
 
 test "a code isn't new in another case, and a refused delivery doesn't make it old" {
   with_server(() => {
     work = start_fieldwork([quota_of("Otago", 200)])
-    _ = work.send(work.kea, [("iv8", 1)])
-    refused = scenes.work_of("iv9", 1, region: "Nowhere")
-    expect scenes.deliver(work.kea.client, work.survey, refused).status() == 400
+    _ = work.deliver(work.kea, work_of("iv8", 1))
+    refused = work_of("iv9", 1, region: "Nowhere")
+    expect work.try_deliver(work.kea.client, refused).status() == 400
     catch_iv7(work)
 
-    first = work.send(work.kea, [("IV8", 20), ("iv9", 20), ("iv10", 20)])
+    interviews = work_of("IV8", 20, first: 2) + work_of("iv9", 20) + work_of("iv10", 20)
+    first = work.deliver(work.kea, interviews)
     expect [first, first + 1, first + 2].map(id => sample_size(id)) == [3, 20, 20]
   })
 }
@@ -252,13 +260,10 @@ test "a watch in one survey doesn't reach a new code in another" {
   with_server(() => {
     work = start_fieldwork()
     catch_iv7(work)
-    other = Fieldwork {
-      ..copy work,
-      survey: scenes.order_survey([quota_of("Otago", 1)]).int_at("id"),
-    }
+    other = work.in_new_survey([quota_of("Otago", 1)])
 
     _ = scenes.add_contract(other.survey, work.kea)
-    _ = other.send(work.kea, [("iv7", 20), ("iv8", 20)])
+    _ = other.deliver(work.kea, work_of("iv7", 20) + work_of("iv8", 20))
     expect other.open_checks().size == 6 and codes(other, "?watched=true") == []
   })
 }
@@ -268,7 +273,7 @@ test "a watch in one survey doesn't reach a new code in another" {
 test "a repeated request with the same idempotency key doesn't start the watch again" {
   with_server(() => {
     work = start_fieldwork()
-    batch = work.send(work.kea, [("iv7", 2)])
+    batch = work.deliver(work.kea, work_of("iv7", 2))
     once = manager().with_header("idempotency-key", "tip-off")
     first = work.watch(work.kea, "iv7", once)
     _ = work.record_in(batch, [(2, "verified")])
@@ -281,7 +286,8 @@ test "a watch that starts as a batch gets its last check, and as more arrives, m
   first = each(0..3)
   with_server(() => {
     work = start_fieldwork([quota_of("Otago", 200)])
-    (batch, doomed) = (work.send(work.kea, [("iv7", 20)]), work.send(work.kea, [("iv7", 1)]))
+    batch = work.deliver(work.kea, work_of("iv7", 20))
+    doomed = work.deliver(work.kea, work_of("iv7", 1, first: 21))
     _ = work.record_in(batch, [(2, "verified")])
     [last, fatal] = work.open_checks() else panic("each batch has one open")
     expect fatal.batch_id == doomed
@@ -290,7 +296,7 @@ test "a watch that starts as a batch gets its last check, and as more arrives, m
       0 if is_by_manager => work.watch(work.kea, "iv7").status()
       0 => work.record(fatal, "failed").status()
       1 => work.record(last, "verified").status()
-      else => scenes.deliver(work.kea.client, work.survey, scenes.work_of("IV7", 10)).status()
+      else => work.try_deliver(work.kea.client, work_of("IV7", 10, first: 22)).status()
     })
 
     // The batch either passed before the watch, or is drawn in full and still waits.
@@ -304,7 +310,7 @@ test "batches that pass at once each come off the number" {
   with_server(() => {
     work = start_fieldwork()
     catch_iv7(work)
-    for _ in 0..4 { _ = work.send(work.kea, [("iv7", 1)]) }
+    for first in 21..25 { _ = work.deliver(work.kea, work_of("iv7", 1, first: first)) }
     open = work.open_checks()
     expect tasks.map_index(4, at => work.record(open[at], "verified").status()) == [200; 4]
     expect still_to_verify(work) == 26
