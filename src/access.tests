@@ -6,7 +6,7 @@ import server/scenarios { Reply }
 import server/test_db
 import server/two_worlds
 import ./scenes {
-  Fieldwork, Person, add_person, manager, quota_of, start_fieldwork, with_server, work_of,
+  Fieldwork, Person, add_person, batch_of, manager, quota_of, start_fieldwork, with_server, work_of,
 }
 
 with scenarios
@@ -22,9 +22,9 @@ fn set_up_contractor(name: Str) -> Customer {
   work = Fieldwork { survey, kea: contractor, tui: contractor, checker }
   interviews = work_of("{name}-a", 2) + work_of("{name}-b", 2) + work_of("{name}-c", 4)
   batch = work.deliver(contractor, interviews)
-  work.record_all("{name}-a", "verified")
-  work.record_all("{name}-b", "failed")
-  _ = work.record_next("{name}-c", "unreachable")
+  work.record_rest(batch, "verified")
+  work.record_rest(batch_of("{name}-b"), "failed")
+  _ = work.record_in(batch_of("{name}-c"), [(1, "unreachable")])
   expect work.watch(contractor, "{name}-a").status() == 200
   for path in [
     "/surveys/{survey}/batches",
@@ -97,9 +97,9 @@ test "a contractor can't tell that households were unreachable, or that all of a
   set_time_limit(5m)
   two_worlds.run(with_server, worlds => {
     work = start_fieldwork([quota_of("Otago", 9)])
-    _ = work.deliver(work.kea, work_of("a", 9))
+    a = work.deliver(work.kea, work_of("a", 9))
     _ = work.deliver(work.tui, work_of("b", 1))
-    sample = work.open_checks_of("a")
+    sample = work.open_checks_in(a)
     _ = worlds.secretly(
       owner: work.checker.client,
       outsiders: [work.kea.client, work.tui.client],
@@ -215,8 +215,8 @@ test "a contractor can't tell a rival's rate or references in the same survey" {
   two_worlds.run(with_server, worlds => {
     work = start_fieldwork([quota_of("Otago", 3)])
     rival = add_person("weka", "contractor")
-    _ = work.deliver(work.kea, work_of("a", 1))
-    work.record_all("a", "verified")
+    a = work.deliver(work.kea, work_of("a", 1))
+    work.record_rest(a, "verified")
     _ = worlds.secretly_either(
       owner: rival.client,
       outsiders: [work.kea.client],
@@ -232,6 +232,6 @@ test "a contractor can't tell a rival's rate or references in the same survey" {
 fn earn(work: Fieldwork, contractor: Person, rate: Str, interviewer: Str) -> Reply {
   _ = scenes.add_contract(work.survey, contractor, rate)
   reply = work.try_deliver(contractor.client, work_of(interviewer, 3))
-  work.record_all(interviewer, "verified")
+  work.record_rest(reply.int_at("batches.0.id"), "verified")
   reply
 }

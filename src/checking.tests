@@ -2,7 +2,8 @@ import keys
 import tasks
 import server/scenarios { TestClient }
 import ./scenes {
-  Fieldwork, manager, quota_of, references, sample_size, start_fieldwork, with_server, work_of,
+  Fieldwork, batch_of, manager, quota_of, references, sample_size, start_fieldwork, with_server,
+  work_of,
 }
 
 with scenarios
@@ -23,14 +24,14 @@ test "a batch passes with the last check of a clean sample" {
 test "a failure widens the sample, and if the batch passes, only that interview loses its place" {
   with_server(() => {
     work = start_fieldwork([quota_of("Otago", 9)])
-    _ = work.deliver(work.kea, work_of("a", 9))
+    a = work.deliver(work.kea, work_of("a", 9))
     _ = work.deliver(work.tui, work_of("b", 2))
 
-    bad = work.open_checks_of("a")[0]
+    bad = work.open_checks_in(a)[0]
     expect work.record(bad, "failed").text_at("batch_status") == "checking"
-    expect work.open_checks_of("a").size == 5 and references("rejected") == ""
+    expect work.open_checks_in(a).size == 5 and references("rejected") == ""
 
-    work.record_all("a", "verified")
+    work.record_rest(a, "verified")
     expect references("rejected") == bad.reference and references("surplus") == "b2"
   })
 }
@@ -39,13 +40,14 @@ test "a second failure rejects that interviewer's batch, and not a colleague's" 
   with_server(() => {
     work = start_fieldwork([quota_of("Otago", 9)])
     id = work.deliver(work.kea, work_of("a", 5) + work_of("b", 2))
-    sample = work.open_checks_of("a")
+    sample = work.open_checks_in(batch_of("a"))
     expect work.record(sample[0], "failed").text_at("batch_status") == "checking"
     expect work.record(sample[1], "failed").text_at("batch_status") == "rejected"
     expect references("rejected") == "a1 a2 a3 a4 a5" and references("placed") == "b1 b2"
 
     // The rest of the sample is withdrawn. It was never checked, so the contractor isn't shown it.
-    expect work.open_checks_of("a").is_empty() and work.open_checks_of("b").size == 2
+    expect work.open_checks_in(batch_of("a")).is_empty()
+      and work.open_checks_in(batch_of("b")).size == 2
     expect work.record(sample[2], "verified").text_at("code") == "withdrawn"
     expect manager().get("/batches/{id}/sample").int_at("items.size") == 5
     expect work.kea.client.get("/batches/{id}/sample").int_at("items.size") == 2
@@ -60,15 +62,15 @@ test "a rejected interview's place goes to the earliest eligible surplus, or els
     work = start_fieldwork([quota_of("Otago", 2), quota_of("Nelson", 1)])
     _ = work.deliver(work.kea, work_of("a", 3) + work_of("n", 2, "Nelson"))
     _ = work.deliver(work.tui, work_of("b", 1) + work_of("c", 1))
-    _ = work.deliver(work.kea, work_of("d", 2))
-    work.record_all("b", "failed")
-    work.record_all("d", "verified")
+    d = work.deliver(work.kea, work_of("d", 2))
+    work.record_rest(batch_of("b"), "failed")
+    work.record_rest(d, "verified")
 
     // a3 falls with its batch, n2 is for another quota, and b1 has been rejected.
-    work.record_all("a", "failed")
+    work.record_rest(batch_of("a"), "failed")
     expect references("placed") == "n1 c1 d1" and references("surplus") == "n2 d2"
 
-    work.record_all("n", "failed")
+    work.record_rest(batch_of("n"), "failed")
     quotas = manager().get("/surveys/{work.survey}/quotas")
     expect quotas.int_at("quotas.0.open") == 0 and quotas.int_at("quotas.1.open") == 1
 
@@ -108,7 +110,7 @@ test "checking goes on after fieldwork closes" {
     work = start_fieldwork([quota_of("Otago", 1)])
     _ = work.deliver(work.kea, work_of("a", 1) + work_of("b", 1))
     scenes.skip(241h)
-    work.record_all("a", "failed")
+    work.record_rest(batch_of("a"), "failed")
     expect references("placed") == "b1"
   })
 }
@@ -117,7 +119,7 @@ test "results that arrive at once decide a batch once, while another delivery co
   with_server(() => {
     work = start_fieldwork([quota_of("Otago", 3)])
     _ = work.deliver(work.kea, work_of("a", 3) + work_of("b", 1))
-    sample = work.open_checks_of("a")
+    sample = work.open_checks_in(batch_of("a"))
     statuses = tasks.map_index(4, at => {
       if at == 3 {
         return work.try_deliver(work.tui.client, work_of("c", 3)).status()
@@ -167,7 +169,7 @@ test "another interview is drawn for an unreachable one, which isn't paid for" {
     expect fields(kea, "/batches/{id}/interviews", "standing").count(each => each == "placed") == 20
     expect kea.get("/batches/{id}/sample").status() == 403
 
-    expect List.filled_by(3, _ => work.record_next("a", "verified"))
+    expect List.filled_by(3, _ => work.record_in(id, [(1, "verified")]))
       == ["checking", "checking", "passed"]
     expect work.owed_to(work.kea) == "760.00" and references("rejected") == lost.reference
     expect progress_count(work, "passed") == 19 and progress_count(work, "open") == 1
@@ -179,11 +181,11 @@ test "another interview is drawn for an unreachable one, which isn't paid for" {
 test "an unreachable interview's place goes to a rival's passed surplus" {
   with_server(() => {
     work = start_fieldwork([quota_of("Otago", 3)], tui_rate: "40.00")
-    _ = work.deliver(work.kea, work_of("a", 3))
-    _ = work.deliver(work.tui, work_of("b", 3))
-    work.record_all("b", "verified")
+    a = work.deliver(work.kea, work_of("a", 3))
+    b = work.deliver(work.tui, work_of("b", 3))
+    work.record_rest(b, "verified")
 
-    expect ["verified", "unreachable", "verified"].map(state => work.record_next("a", state))
+    expect ["verified", "unreachable", "verified"].map(state => work.record_in(a, [(1, state)]))
       == ["checking", "checking", "passed"]
     expect references("placed") == "a1 a3 b1"
     expect work.owed_to(work.kea) == "80.00" and work.owed_to(work.tui) == "40.00"
@@ -200,7 +202,7 @@ test "as many unreachable households as the first sample have the whole batch ch
     })
 
     expect sizes == [4, 5, 20] and work.open_checks().size == 17
-    work.record_all("a", "verified")
+    work.record_rest(id, "verified")
     expect work.owed_to(work.kea) == "680.00"
   })
 }
@@ -211,14 +213,15 @@ test "a failure and an unreachable household each add to the sample, in either o
   with_server(() => {
     work = start_fieldwork()
     id = work.deliver(work.kea, work_of("a", 20))
-    for state in states { expect work.record_next("a", state) == "checking" }
+    for state in states { expect work.record_in(id, [(1, state)]) == "checking" }
     expect sample_size(id) == 7 and work.open_checks().size == 5
 
     if is_rest_verified {
-      work.record_all("a", "verified")
+      work.record_rest(id, "verified")
       expect work.owed_to(work.kea) == "720.00"
     } else {
-      expect work.record_next("a", "failed") == "rejected" and progress_count(work, "open") == 20
+      expect work.record_in(id, [(1, "failed")]) == "rejected"
+        and progress_count(work, "open") == 20
     }
   })
 }
@@ -226,14 +229,14 @@ test "a failure and an unreachable household each add to the sample, in either o
 test "a small batch passes only if some of it is verified" {
   with_server(() => {
     work = start_fieldwork()
-    for at, interviewer in ["a", "b", "c"] {
-      _ = work.deliver(work.kea, work_of(interviewer, at + 1))
-    }
+    a = work.deliver(work.kea, work_of("a", 1))
+    b = work.deliver(work.kea, work_of("b", 2))
+    c = work.deliver(work.kea, work_of("c", 3))
 
-    expect work.record_next("a", "unreachable") == "rejected"
-    expect ["failed", "unreachable"].map(state => work.record_next("b", state))
+    expect work.record_in(a, [(1, "unreachable")]) == "rejected"
+    expect ["failed", "unreachable"].map(state => work.record_in(b, [(1, state)]))
       == ["checking", "rejected"]
-    expect ["unreachable", "unreachable", "verified"].map(state => work.record_next("c", state))
+    expect ["unreachable", "unreachable", "verified"].map(state => work.record_in(c, [(1, state)]))
       == ["checking", "checking", "passed"]
     expect work.owed_to(work.kea) == "40.00" and progress_count(work, "open") == 19
   })
@@ -260,7 +263,7 @@ test "an unreachable result is final, and can't replace another or a withdrawn c
       expect reply.status() == 409 and reply.text_at("code") == "already_checked"
     }
 
-    expect work.record_next("a", "failed") == "rejected"
+    expect work.record_in(id, [(1, "failed")]) == "rejected"
     reply = work.record(withdrawn, "unreachable")
     expect reply.status() == 409 and reply.text_at("code") == "withdrawn"
   })

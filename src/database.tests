@@ -8,7 +8,7 @@ import server/test_db
 import ./database
 import ./main
 import ./sampling { Plan }
-import ./scenes { Fieldwork, Line, quota_of, start_fieldwork, with_server, work_of }
+import ./scenes { Fieldwork, Line, batch_of, quota_of, start_fieldwork, with_server, work_of }
 
 with scenarios
 with keys.Keys, KeyChecks = scenes.test_keys()
@@ -32,8 +32,8 @@ test "the database refuses a write that breaks a rule" {
     // a1 has passed and holds a place, b1 is rejected, c1 holds the other place and c2 is surplus.
     work = start_fieldwork([quota_of("Otago", 2)])
     _ = work.deliver(work.kea, work_of("a", 1) + work_of("b", 1) + work_of("c", 2))
-    work.record_all("a", "verified")
-    work.record_all("b", "failed")
+    work.record_rest(batch_of("a"), "verified")
+    work.record_rest(batch_of("b"), "failed")
 
     expect_refused(
       "places_are_filled",
@@ -273,7 +273,7 @@ test "the database refuses a write that would add to a passed batch, or take bac
     // a1 is payable, and b1 is waiting for its place.
     work = start_fieldwork([quota_of("Otago", 1), quota_of("Nelson", 1)])
     _ = work.deliver(work.kea, work_of("a", 1) + work_of("b", 1))
-    work.record_all("a", "verified")
+    work.record_rest(batch_of("a"), "verified")
     _ = work.deliver(work.kea, work_of("c", 4))
 
     expect_refused(
@@ -317,8 +317,8 @@ test "the database refuses a write that would add to a passed batch, or take bac
 test "a rate can't be changed by deleting its contract and adding it again" {
   with_server(() => {
     work = start_fieldwork([quota_of("Otago", 1)])
-    _ = work.deliver(work.kea, work_of("a", 1))
-    work.record_all("a", "verified")
+    a = work.deliver(work.kea, work_of("a", 1))
+    work.record_rest(a, "verified")
 
     expect_refused(
       "contract_is_kept",
@@ -336,8 +336,8 @@ test "a rate can't be changed by deleting its contract and adding it again" {
 test "no row of a survey's fieldwork can be deleted, even to be added again" {
   with_server(() => {
     work = start_fieldwork([quota_of("Otago", 1)])
-    _ = work.deliver(work.kea, work_of("a", 1))
-    work.record_all("a", "verified")
+    a = work.deliver(work.kea, work_of("a", 1))
+    work.record_rest(a, "verified")
 
     tables = test_db.rows("""
       select table_name::text from information_schema.columns
@@ -364,7 +364,7 @@ test "a batch that has passed can't gain a failed check, whether it's new or ano
   with_server(() => {
     work = start_fieldwork([quota_of("Otago", 9)])
     _ = work.deliver(work.kea, work_of("a", 4) + work_of("b", 4))
-    work.record_all("a", "verified")
+    work.record_rest(batch_of("a"), "verified")
 
     reject_unsampled: Sql = """
       with unsampled as (select id, batch_id from interview except select interview_id, batch_id from spot_check),
@@ -425,7 +425,7 @@ fn upgrade(step_count: Size, inserts: [Sql], scene: fn(Fieldwork)) {
 
 test "a batch that was waiting before the upgrade is finished by an unreachable result" {
   with_old_rows(work => {
-    expect work.record_next("a", "unreachable") == "passed"
+    expect work.record_in(batch_of("a"), [(1, "unreachable")]) == "passed"
     expect work.owed_to(work.kea) == "80.00"
   })
 }
@@ -497,8 +497,9 @@ test "work from before watches is in the record, starts no watch, and its codes 
       },
     ]
 
-    expect work.open_checks_of("IV7").size == 3
-    expect work.watch(work.kea, "iv7").status() == 200 and work.open_checks_of("IV7").size == 20
+    waiting = batch_of("IV7")
+    expect work.open_checks_in(waiting).size == 3
+    expect work.watch(work.kea, "iv7").status() == 200 and work.open_checks_in(waiting).size == 20
     expect scenes.sample_size(work.deliver(work.kea, work_of("iv8", 20))) == 3
       and work.lines().size == 3
 

@@ -56,7 +56,7 @@ test "the same reference from two contractors is two interviews" {
     expect work.try_deliver(work.tui.client, [lower]).status() == 201
     expect work.open_checks().map(check => check.contractor_id) == [work.kea.id, work.tui.id]
 
-    work.record_all("i1", "verified")
+    for check in work.open_checks() { work.record_rest(check.batch_id, "verified") }
     expect work.owed_to(work.kea) == "40.00" and work.owed_to(work.tui) == "40.00"
 
     again = work.try_deliver(work.kea.client, [lower])

@@ -1,6 +1,8 @@
 import keys
 import server/scenarios
-import ./scenes { Line, OwnLine, manager, quota_of, start_fieldwork, with_server, work_of }
+import ./scenes {
+  Line, OwnLine, batch_of, manager, quota_of, start_fieldwork, with_server, work_of,
+}
 
 with scenarios
 with keys.Keys, KeyChecks = scenes.test_keys()
@@ -53,8 +55,8 @@ test "the filter on failures splits the lines, and combines with the one on watc
     work = start_fieldwork([quota_of("Otago", 200)])
     first = work.deliver(work.kea, work_of("iv7", 20) + work_of("iv8", 20) + work_of("iv9", 20))
     expect work.record_in(first, [(3, "verified")]) == "passed"
-    expect work.record_in(first + 1, [(1, "failed"), (5, "verified")]) == "passed"
-    expect work.record_in(first + 2, [(2, "failed")]) == "rejected"
+    expect work.record_in(batch_of("iv8"), [(1, "failed"), (5, "verified")]) == "passed"
+    expect work.record_in(batch_of("iv9"), [(2, "failed")]) == "rejected"
 
     [iv7, iv8, iv9] = work.lines() else panic("there are three")
     expect work.lines("?failed=true") == [iv8, iv9] and work.lines("?failed=false") == [iv7]

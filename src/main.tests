@@ -1,7 +1,7 @@
 // These run many times, with a different crash, lost reply or other fault inside `simulate`.
 import keys
 import server/scenarios
-import ./scenes { quota_of, references, start_fieldwork, with_server, work_of }
+import ./scenes { batch_of, quota_of, references, start_fieldwork, with_server, work_of }
 
 with scenarios
 with keys.Keys, KeyChecks = scenes.test_keys()
@@ -24,7 +24,7 @@ test "whatever fails, a retried result rejects its batch and hands on the place 
   with_server(() => {
     work = start_fieldwork([quota_of("Otago", 1)])
     _ = work.deliver(work.kea, work_of("a", 1) + work_of("b", 2))
-    work.record_all("b", "verified")
+    work.record_rest(batch_of("b"), "verified")
     check = work.open_checks()[0]
     _ = simulate(() => work.record(check, "failed"))
 

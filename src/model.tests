@@ -363,10 +363,8 @@ fn add_other_survey(work: Fieldwork, quotas: [scenes.Quota]) {
   for at, contractor in [work.kea, work.tui] {
     _ = scenes.add_contract(other.survey, contractor, "1.00")
     interview = scenes.Interview { reference: "r{at}", interviewer: "ana", region: "north" }
-    _ = other.deliver(contractor, [interview])
+    other.record_rest(other.deliver(contractor, [interview]), "verified")
   }
-
-  work.record_all("ana", "verified")
 }
 
 fn play(reject_at: RejectAt, actions: [Action]) {

@@ -1,6 +1,6 @@
 import keys
 import server/scenarios
-import ./scenes { manager, quota_of, start_fieldwork, with_server, work_of }
+import ./scenes { batch_of, manager, quota_of, start_fieldwork, with_server, work_of }
 
 with scenarios
 with keys.Keys, KeyChecks = scenes.test_keys()
@@ -12,16 +12,16 @@ test "an interview is payable once its batch passes and it holds a place" {
     id = work.deliver(work.tui, work_of("c", 3))
     expect work.total_owed() == "0.00"
 
-    work.record_all("c", "verified")
+    work.record_rest(id, "verified")
     expect work.total_owed() == "55.50"  // c2 and c3 are surplus.
     listed = work.tui.client.get("/batches/{id}/interviews")
     expect listed.json_at("items.0.is_payable") == "true"
     expect listed.json_at("items.1.is_payable") == "false"
 
-    work.record_all("b", "failed")
+    work.record_rest(batch_of("b"), "failed")
     expect work.total_owed() == "111.00"  // c2 has moved up.
 
-    work.record_all("a", "verified")
+    work.record_rest(batch_of("a"), "verified")
     payables = manager().get("/surveys/{work.survey}/payables")
     expect payables.json_at("total") == "191.00" and payables.text_at("currency") == "NZD"
     expect payables.json_at("contractors.0")
@@ -34,9 +34,9 @@ test "an interview is payable once its batch passes and it holds a place" {
 test "an interview that failed its check isn't paid for, though its batch passed" {
   with_server(() => {
     work = start_fieldwork([quota_of("Otago", 9)])
-    _ = work.deliver(work.kea, work_of("a", 9))
+    a = work.deliver(work.kea, work_of("a", 9))
     _ = work.record(work.open_checks()[0], "failed")
-    work.record_all("a", "verified")
+    work.record_rest(a, "verified")
     expect work.total_owed() == "320.00"
   })
 }
@@ -46,9 +46,9 @@ test "a contractor sees only what they're owed for this survey, and a checker se
     work = start_fieldwork([quota_of("Otago", 9)])
     other = work.in_new_survey([quota_of("Otago", 9)])
     _ = scenes.add_contract(other.survey, work.kea, "99.00")
-    for fieldwork in [work, other] { _ = fieldwork.deliver(work.kea, work_of("a", 1)) }
-    _ = work.deliver(work.tui, work_of("b", 1))
-    for interviewer in ["a", "b"] { work.record_all(interviewer, "verified") }
+    for (fieldwork, contractor) in [(work, work.kea), (other, work.kea), (work, work.tui)] {
+      fieldwork.record_rest(fieldwork.deliver(contractor, work_of("a", 1)), "verified")
+    }
 
     path = "/surveys/{work.survey}/payables"
     own = work.kea.client.get(path)

@@ -1,7 +1,9 @@
 // A quota is a region and a household type, so neither alone earns a place.
 import keys
 import server/scenarios
-import ./scenes { Fieldwork, manager, quota_of, references, start_fieldwork, with_server, work_of }
+import ./scenes {
+  Fieldwork, batch_of, manager, quota_of, references, start_fieldwork, with_server, work_of,
+}
 
 with scenarios
 with keys.Keys, KeyChecks = scenes.test_keys()
@@ -40,8 +42,8 @@ test "a rejected interview's place passes over an earlier surplus one of another
     work = start_mixed_fieldwork()
     _ = work.deliver(work.kea, work_of("c", 2, "Otago", "couple") + work_of("s", 2))
     _ = work.deliver(work.tui, work_of("d", 1, "Otago", "couple"))
-    work.record_all("s", "verified")
-    work.record_all("c", "failed")
+    work.record_rest(batch_of("s"), "verified")
+    work.record_rest(batch_of("c"), "failed")
 
     // d1 takes one of the two places. The other reopens, though s2 has passed and is waiting.
     expect references("placed") == "s1 d1" and references("surplus") == "s2"

@@ -1,6 +1,6 @@
 import keys
 import server/scenarios
-import ./scenes { Fieldwork, manager, quota_of, start_fieldwork, with_server, work_of }
+import ./scenes { Fieldwork, batch_of, manager, quota_of, start_fieldwork, with_server, work_of }
 
 with scenarios
 with keys.Keys, KeyChecks = scenes.test_keys()
@@ -33,7 +33,7 @@ test "a quota's outlook follows its deliveries, its checks and the time that's l
     interviews =
       work_of("a", 2, "A") + work_of("b", 2, "B") + work_of("c", 2, "C") + work_of("d", 1, "D")
     _ = work.deliver(work.kea, interviews)
-    for interviewer in ["a", "b"] { work.record_all(interviewer, "verified") }
+    for interviewer in ["a", "b"] { work.record_rest(batch_of(interviewer), "verified") }
 
     scenes.skip(100h)  // Fieldwork lasts 240 hours.
     expect outlooks(work) == "A=secure B=on_track C=needs_checks D=behind"
@@ -44,7 +44,7 @@ test "a quota's outlook follows its deliveries, its checks and the time that's l
 
     scenes.skip(100h)
     expect outlooks(work) == "A=secure B=missed C=needs_checks D=missed"
-    work.record_all("c", "verified")
+    work.record_rest(batch_of("c"), "verified")
     expect outlooks(work, "?at_risk=false") == "A=secure C=secure"
   })
 }
@@ -53,8 +53,8 @@ test "a failed interview isn't counted on, and a surplus one that has passed is"
   with_server(() => {
     work = start_fieldwork([quota_of("Otago", 3), quota_of("Nelson", 1)])
     _ = work.deliver(work.kea, work_of("a", 4) + work_of("b", 3))
-    _ = work.record(work.open_checks_of("a")[0], "failed")
-    work.record_all("b", "verified")
+    _ = work.record(work.open_checks_in(batch_of("a"))[0], "failed")
+    work.record_rest(batch_of("b"), "verified")
 
     reply = manager().get("/surveys/{work.survey}/progress")
     counts = ["open", "surplus", "passed", "checking"]

@@ -56,7 +56,7 @@ test "each check says which contractor to ask" {
     id = work.deliver(work.tui, work_of("b", 1))
     expect work.open_checks().map(check => check.contractor_id) == [work.kea.id, work.tui.id]
 
-    work.record_all("b", "verified")
+    work.record_rest(id, "verified")
     for client in [work.checker.client, work.tui.client] {
       expect client.get("/batches/{id}/sample").int_at("items.0.contractor_id") == work.tui.id
     }

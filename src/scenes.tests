@@ -1,5 +1,12 @@
 // Helpers for the tests that run the real server beside an empty database, on a simulated network
-// and clock. The clock starts on 2027-03-01, just after 09:00 UTC.
+// and clock. The clock starts on 2027-03-01, just after 09:00 UTC. A scene usually goes:
+//
+//     with_server(() => {
+//       work = start_fieldwork([quota_of("Otago", 9)])
+//       batch = work.deliver(work.kea, work_of("a", 9))
+//       expect work.record_in(batch, [(3, "verified")]) == "passed"
+//       expect work.total_owed() == "360.00"
+//     })
 import json { Json }
 import keys { FakeKeys }
 import sql
@@ -10,6 +17,8 @@ import server/test_db
 import ./database
 import ./main
 import ./sampling { Plan }
+
+// ## The server and its clock
 
 const admin_token: Str = "the admin's token for tests"
 
@@ -57,6 +66,8 @@ pub fn after<R: Owned>(time: Duration, step: fn() -> R) -> R {
   step()
 }
 
+// ## People
+
 pub fn with_token(name: Str, token: Str) -> TestClient {
   as_user(name).with_header("authorization", "Bearer {token}")
 }
@@ -75,6 +86,8 @@ pub fn sign_in(id: Int, name: Str) -> Person {
   token = manager().post("/accounts/{id}/token", "").text_at("token")
   Person { id, client: with_token(name, token) }
 }
+
+// ## Starting fieldwork
 
 pub data Quota is Json { region: Text, household_type: Text, target: Int }
 
@@ -127,6 +140,8 @@ pub fn Fieldwork.in_new_survey(self, quotas: [Quota]) -> Fieldwork {
   Fieldwork { ..copy self, survey: order_survey(quotas).int_at("id") }
 }
 
+// ## Delivering
+
 pub data Interview is Json {
   reference: Text,
   interviewer: Text = "i1",
@@ -163,14 +178,13 @@ pub fn Fieldwork.try_deliver(self, client: TestClient, interviews: [Interview]) 
   client.post("/surveys/{@survey}/batches", json.object().put("interviews", interviews).finish())
 }
 
-// Returns the references of the interviews with this standing, in the order of delivery. They're
-// from every survey, unless one is given.
-pub fn references(standing: Str, survey: Int? = none) -> Text {
-  test_db.rows("select reference, standing, survey_id from interview order by id")
-    .filter(cells => cells[1] == standing and (survey is none or cells[2]?.to_int() == survey))
-    .map(cells => cells[0] else panic("a reference isn't null"))
-    .join(" ")
+// Returns the id of the latest batch whose interviewer is spelled like this.
+pub fn batch_of(interviewer: Str) -> Int {
+  rows = test_db.rows("select id from batch where interviewer = {interviewer} order by id desc")
+  rows[0][0]?.to_int() else panic("an id is a number")
 }
+
+// ## Checking and watching
 
 pub data OpenCheck is Json {
   interview_id: Int,
@@ -186,25 +200,61 @@ pub fn Fieldwork.open_checks(self) -> List<OpenCheck> {
   }
 }
 
-pub fn Fieldwork.open_checks_of(self, interviewer: Str) -> List<OpenCheck> {
-  @open_checks().filter(check => check.interviewer == interviewer)
+pub fn Fieldwork.open_checks_in(self, batch: Int) -> List<OpenCheck> {
+  @open_checks().filter(check => check.batch_id == batch)
 }
 
 pub fn Fieldwork.record(self, check: OpenCheck, state: Str) -> Reply {
   @checker.client.put("/checks/{check.interview_id}", json.object().put("state", state).finish())
 }
 
-// Records the same finding for each of an interviewer's checks, until their batch is decided.
-pub fn Fieldwork.record_all(self, interviewer: Str, state: Str) {
-  while @open_checks_of(interviewer).first() is some(check) {
+// Records so many of each finding for a batch's open checks, in order, and returns the batch's
+// status after the last.
+pub fn Fieldwork.record_in(self, batch: Int, findings: [(Size, Str)]) -> Text {
+  var status: Text? = none
+  for (count, state) in findings {
+    for _ in 0..count {
+      reply = @record(@open_checks_in(batch)[0], state)
+      expect reply.status() == 200
+      status = reply.text_at("batch_status")
+    }
+  }
+
+  stored = manager().get("/batches/{batch}").text_at("status")
+  expect status == stored
+  stored
+}
+
+// Records the same finding for each of a batch's checks, until it's decided.
+pub fn Fieldwork.record_rest(self, batch: Int, state: Str) {
+  while @open_checks_in(batch).first() is some(check) {
     expect @record(check, state).status() == 200
   }
 }
 
-// Records one finding for the first of an interviewer's open checks, and returns the batch's
-// status.
-pub fn Fieldwork.record_next(self, interviewer: Str, state: Str) -> Text {
-  @record(@open_checks_of(interviewer)[0], state).text_at("batch_status")
+pub fn Fieldwork.watch(
+  self,
+  contractor: Person,
+  interviewer: Str,
+  client: TestClient = manager(),
+) -> Reply {
+  body = json.object().put("contractor_id", contractor.id).put("interviewer", interviewer)
+  client.post("/surveys/{@survey}/watches", body.finish())
+}
+
+// ## Reading what has happened
+
+// Returns the references of the interviews with this standing, in the order of delivery. They're
+// from every survey, unless one is given.
+pub fn references(standing: Str, survey: Int? = none) -> Text {
+  test_db.rows("select reference, standing, survey_id from interview order by id")
+    .filter(cells => cells[1] == standing and (survey is none or cells[2]?.to_int() == survey))
+    .map(cells => cells[0] else panic("a reference isn't null"))
+    .join(" ")
+}
+
+pub fn sample_size(batch: Int) -> Int {
+  manager().get("/batches/{batch}/sample").int_at("items.size")
 }
 
 // The survey's payable total, as a manager is told it.
@@ -215,20 +265,6 @@ pub fn Fieldwork.owed_to(self, contractor: Person) -> Text { @total_for(contract
 
 fn Fieldwork.total_for(self, client: TestClient) -> Text {
   client.get("/surveys/{@survey}/payables").json_at("total")
-}
-
-// Records these findings for a batch's open checks, in order, and returns its status after the
-// last.
-pub fn Fieldwork.record_in(self, batch: Int, findings: [(Size, Str)]) -> Text {
-  for (count, state) in findings {
-    for _ in 0..count {
-      check = @open_checks().first_where(check => check.batch_id == batch)
-        else panic("the batch has no open check")
-      expect @record(check, state).status() == 200
-    }
-  }
-
-  manager().get("/batches/{batch}").text_at("status")
 }
 
 pub data Line is Json {
@@ -272,18 +308,4 @@ fn Fieldwork.lines_for<T: Json + Owned>(self, client: TestClient, query: Str) ->
   lines = json.decode<List<T>>(items) catch e { panic("the lines can't be read: {e}") }
   expect json.encode(lines) == items
   lines
-}
-
-pub fn Fieldwork.watch(
-  self,
-  contractor: Person,
-  interviewer: Str,
-  client: TestClient = manager(),
-) -> Reply {
-  body = json.object().put("contractor_id", contractor.id).put("interviewer", interviewer)
-  client.post("/surveys/{@survey}/watches", body.finish())
-}
-
-pub fn sample_size(batch: Int) -> Int {
-  manager().get("/batches/{batch}/sample").int_at("items.size")
 }

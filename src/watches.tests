@@ -3,7 +3,9 @@ import keys
 import tasks
 import server/scenarios
 import ./sampling { Plan }
-import ./scenes { Fieldwork, manager, quota_of, sample_size, start_fieldwork, with_server, work_of }
+import ./scenes {
+  Fieldwork, batch_of, manager, quota_of, sample_size, start_fieldwork, with_server, work_of,
+}
 
 with scenarios
 with keys.Keys, KeyChecks = scenes.test_keys()
@@ -56,7 +58,7 @@ test "a watch draws that interviewer's undecided and later work, and nothing els
       and codes(work, "?watched=false") == ["iv8", "iv7"]
 
     later = work.deliver(work.kea, work_of("IV7", 20, first: 61) + work_of("iv8", 20, first: 21))
-    expect sample_size(later) == 20 and sample_size(later + 1) == 3
+    expect sample_size(later) == 20 and sample_size(batch_of("iv8")) == 3
   })
 }
 
@@ -136,7 +138,8 @@ test "a rejection, and not a failure, draws the rest of the interviewer's undeci
 
     expect work.record_in(c, [(1, "failed")]) == "rejected"
     expect [a, b, c, d].map(id => sample_size(id)) == [3, 20, 6, 3]
-    expect work.open_checks_of("iv7").size == 19 and work.owed_to(work.kea) == "800.00"
+    expect work.open_checks().count(check => check.interviewer == "iv7") == 19
+      and work.owed_to(work.kea) == "800.00"
 
     line = work.lines()[0]
     expect (line.checking, line.passed, line.rejected) == (1, 1, 1)
@@ -227,7 +230,7 @@ test "a contractor's new code is watched while any of their interviewers is" {
     _ = work.deliver(work.kea, work_of("iv8", 20))
     catch_iv7(work)
     iv8 = work.deliver(work.kea, work_of("iv8", 20, first: 21) + work_of("iv9", 20))
-    iv9 = iv8 + 1
+    iv9 = batch_of("iv9")
     expect sample_size(iv8) == 3 and sample_size(iv9) == 20
     expect sample_size(work.deliver(work.tui, work_of("iv9", 20))) == 3
     expect work.lines("?watched=true").map(line => (line.contractor_id, line.still_to_verify))
@@ -251,8 +254,8 @@ test "a code isn't new in another case, and a refused delivery doesn't make it o
     catch_iv7(work)
 
     interviews = work_of("IV8", 20, first: 2) + work_of("iv9", 20) + work_of("iv10", 20)
-    first = work.deliver(work.kea, interviews)
-    expect [first, first + 1, first + 2].map(id => sample_size(id)) == [3, 20, 20]
+    _ = work.deliver(work.kea, interviews)
+    expect ["IV8", "iv9", "iv10"].map(code => sample_size(batch_of(code))) == [3, 20, 20]
   })
 }
 
@@ -302,7 +305,7 @@ test "a watch that starts as a batch gets its last check, and as more arrives, m
     // The batch either passed before the watch, or is drawn in full and still waits.
     expect statuses.sorted() == [200, 200, 201] and still_to_verify(work) == 30
     expect (sample_size(batch), work.owed_to(work.kea)) is (3, "800.00") | (20, "0.00")
-    expect work.open_checks_of("IV7").size == 10
+    expect work.open_checks().count(check => check.interviewer == "IV7") == 10
   })
 }
 
