@@ -1,6 +1,6 @@
 import keys
-import server/scenarios
-import ./scenes { manager, quota_of, start_fieldwork, with_server, work_of }
+import server/scenarios { TestClient }
+import ./scenes { Fieldwork, manager, quota_of, start_fieldwork, with_server, work_of }
 
 with scenarios
 with keys.Keys, KeyChecks = scenes.test_keys()
@@ -21,6 +21,30 @@ test "a contractor sees their own batches, and the office sees everyone's" {
       expect work.tui.client.get(path).status() == 404
     }
   })
+}
+
+test "the filter on status keeps just those batches, of the ones that the caller may see" {
+  with_server(() => {
+    work = start_fieldwork()
+    [a, b, c] = ["a", "b", "c"].map(code => work.deliver(work.kea, work_of(code, 1)))
+      else panic("there are three")
+    d = work.deliver(work.tui, work_of("d", 1))
+    work.record_rest(a, "verified")
+    for batch in [b, d] { work.record_rest(batch, "failed") }
+
+    for (status, batch) in [("passed", a), ("rejected", b), ("checking", c)] {
+      expect ids_with_status(work, work.kea.client, status) == [batch]
+    }
+
+    for office in [manager(), work.checker.client] {
+      expect ids_with_status(work, office, "rejected") == [b, d]
+    }
+  })
+}
+
+fn ids_with_status(work: Fieldwork, client: TestClient, status: Str) -> List<Int> {
+  reply = client.get("/surveys/{work.survey}/batches?status={status}")
+  List.filled_by(reply.int_at("items.size"), at => reply.int_at("items.{at}.id"))
 }
 
 test "a batch's interviews are listed with their standing, a page at a time" {

@@ -1,6 +1,8 @@
 import keys
 import server/scenarios
-import ./scenes { add_person, manager, order_survey, quota_of, with_server }
+import ./scenes {
+  add_person, manager, order_survey, quota_of, start_fieldwork, with_server, work_of,
+}
 
 with scenarios
 with keys.Keys, KeyChecks = scenes.test_keys()
@@ -17,6 +19,24 @@ test "a contractor gets one contract for a survey, at a rate in whole cents" {
     expect scenes.add_contract(survey, add_person("cho", "checker")).status() == 400
     expect scenes.add_contract(survey, kea, "42.5").body == `{"contractor_id":2,"rate":42.50}`
     expect scenes.add_contract(survey, kea, "50").text_at("code") == "has_contract"
+  })
+}
+
+test "a contract is with a contractor who exists, and pays any rate from $0.01 to $10,000" {
+  with_server(() => {
+    work = start_fieldwork().in_new_survey([quota_of("Otago", 20)])
+    nobody = scenes.add_contract(work.survey, scenes.Person { ..copy work.kea, id: 999_999 })
+    expect nobody.status() == 400 and nobody.text_at("field") == "contractor_id"
+    expect scenes.add_contract(work.survey, work.kea, "0.01").status() == 201
+    expect scenes.add_contract(work.survey, work.tui, "10000").status() == 201
+
+    work.record_rest(work.deliver(work.kea, work_of("a", 3)), "verified")
+    payables = manager().get("/surveys/{work.survey}/payables")
+    expect work.total_owed() == "0.03"
+    expect payables.json_at("contractors.0")
+      == `{"contractor_id":2,"rate":0.01,"interviews":3,"amount":0.03}`
+    expect payables.json_at("contractors.1")
+      == `{"contractor_id":3,"rate":10000.00,"interviews":0,"amount":0.00}`
   })
 }
 

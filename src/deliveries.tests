@@ -1,10 +1,10 @@
 import keys
 import tasks
 import time
-import server/scenarios { wait }
+import server/scenarios { Reply, wait }
 import ./scenes {
-  Dates, Fieldwork, Interview, after, hold_batches, manager, quota_of, references, start_fieldwork,
-  with_server, work_of,
+  Dates, Fieldwork, Interview, after, batch_of, hold_batches, manager, quota_of, references,
+  start_fieldwork, with_server, work_of,
 }
 
 with scenarios
@@ -19,6 +19,28 @@ test "a delivery becomes one batch for each interviewer" {
     expect reply.text_at("batches.0.interviewer") == "a" and reply.int_at("batches.0.size") == 3
     expect reply.text_at("batches.1.interviewer") == "b" and reply.int_at("batches.1.size") == 1
     expect reply.text_at("batches.0.status") == "checking"
+  })
+}
+
+test "a batch keeps its first spelling, and places follow the delivery's order and not the batches'" {
+  with_server(() => {
+    work = start_fieldwork([quota_of("Otago", 3)])
+    _ = work.deliver(work.kea, [Interview { reference: "r0", interviewer: "Amy" }])
+    codes = ["zed", "AMY", "Zed", "amy", "bob"]
+    mixed = List.filled_by(5, at => Interview { reference: "r{at + 1}", interviewer: codes[at] })
+    reply = work.try_deliver(work.kea.client, mixed)
+
+    batches = List.filled_by(reply.int_at("batches.size"), at => {
+      (reply.text_at("batches.{at}.interviewer"), reply.int_at("batches.{at}.size"))
+    })
+
+    expect batches == [("zed", 2), ("AMY", 2), ("bob", 1)]
+    expect references("placed") == "r0 r1 r2" and references("surplus") == "r3 r4 r5"
+    expect work.own_lines(work.kea).map(line => (line.interviewer, line.interviews))
+      == [("Amy", 3), ("zed", 2), ("bob", 1)]
+
+    work.record_rest(batch_of("AMY"), "failed")
+    expect references("rejected") == "r2 r4"
   })
 }
 
@@ -78,6 +100,63 @@ test "a delivery with a bad interview is refused whole" {
 
     expect work.try_deliver(work.kea.client, []).status() == 400
     expect references("placed") == ""
+  })
+}
+
+fn expect_refusal(reply: Reply, status: Int, field: Str) {
+  expect reply.status() == status and reply.text_at("field") == field
+}
+
+test "a malformed code is refused first, then the dates, then a missing quota, then a repeat" {
+  with_server(() => {
+    work = start_fieldwork()
+    _ = work.deliver(work.kea, work_of("a", 1))
+    faulty = [Interview { reference: "A1" }, Interview { reference: "a2", region: "Nelson" }]
+    early = work.try_deliver(work.kea.client, faulty)
+    expect_refusal(early, 400, "interviews[1]")
+    expect early.text_at("code") == "no_such_quota"
+
+    scenes.skip(241h)
+    late = work.try_deliver(work.kea.client, faulty)
+    expect late.status() == 409 and late.text_at("code") == "closed"
+    malformed = work.try_deliver(work.kea.client, [Interview { reference: "a 3" }])
+    expect_refusal(malformed, 400, "interviews[0].reference")
+  })
+}
+
+test "a code has up to 64 ASCII letters, digits, hyphens, underscores or dots" {
+  with_server(() => {
+    work = start_fieldwork()
+    for (reference, interviewer) in [("r".repeat(64), "i".repeat(64)), ("A-1_b.2", "iv_7.a-b")] {
+      _ = work.deliver(work.kea, [Interview { reference, interviewer }])
+    }
+
+    for (bad, field) in [
+      (Interview { reference: "r".repeat(65) }, "reference"),
+      (Interview { reference: "x", interviewer: "i".repeat(65) }, "interviewer"),
+      (Interview { reference: "x", interviewer: "iv_7.ā" }, "interviewer"),
+    ] {
+      expect_refusal(work.try_deliver(work.kea.client, [bad]), 400, "interviews[0].{field}")
+    }
+  })
+}
+
+test "an idempotency key belongs to an account, whatever its token" {
+  with_server(() => {
+    work = start_fieldwork()
+    old_token = work.kea.client.with_header("idempotency-key", "monday")
+    first = work.try_deliver(old_token, work_of("a", 1))
+    new_token = scenes.sign_in(work.kea.id, "kea").client.with_header("idempotency-key", "monday")
+    expect work.try_deliver(old_token, work_of("a", 1)).status() == 401
+    again = work.try_deliver(new_token, work_of("a", 1))
+    expect again.status() == 201 and again.body == first.body
+
+    reused = work.try_deliver(new_token, work_of("a", 1, first: 2))
+    expect reused.status() == 409 and reused.text_at("code") == "key_reused"
+    expect manager().get("/surveys/{work.survey}/batches").int_at("items.size") == 1
+
+    tui = work.tui.client.with_header("idempotency-key", "monday")
+    expect work.try_deliver(tui, work_of("a", 1, first: 2)).status() == 201
   })
 }
 

@@ -6,7 +6,7 @@ import server/test_db
 import ./database
 import ./main
 import ./scenes {
-  add_person, manager, order_survey, quota_of, start_fieldwork, with_server, work_of,
+  Fieldwork, add_person, manager, order_survey, quota_of, start_fieldwork, with_server, work_of,
 }
 
 with scenarios
@@ -126,7 +126,7 @@ test "a survey that was stored with such dates still opens, and takes deliveries
   test_db.run(main.main, database.Migrations.steps, inserts: [stored], () => {
     expect manager().get("/surveys").text_at("items.0.closes_at") == "+010000-01-01T04:59:59.000Z"
     expect manager().get("/surveys/1").text_at("opens_at") == "0000-12-31T11:00:00.000Z"
-    work = scenes.Fieldwork { ..start_fieldwork(), survey: 1 }
+    work = Fieldwork { ..start_fieldwork(), survey: 1 }
     expect scenes.add_contract(1, work.kea).status() == 201
     _ = work.deliver(work.kea, work_of("a", 1))
     expect manager().get("/surveys/1/progress").status() == 200
