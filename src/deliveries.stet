@@ -10,8 +10,8 @@ import server/row
 import server/verbs { Caller }
 import ./access { Contractor, Identity, Turn }
 import ./batches { Batch }
+import ./enrolling
 import ./inputs { Code, Name }
-import ./interviewers
 import ./places { Standing }
 import ./samples
 import ./sampling
@@ -103,7 +103,7 @@ fn deliver(
   groups = interviews.group_by(interview => interview.interviewer.lower_ascii()).values()
   codes: List<Text> = groups.map(group => copy group[0].interviewer)
   sizes = groups.map(group => group.size)
-  enrolled = interviewers.enroll(edit tx, turn, contractor, codes)
+  enrolled = enrolling.enroll(edit tx, turn, contractor, codes)
   added = add_batches(edit tx, turn, contractor, enrolled.ids, codes, sizes, arrived_at)
 
   // Ids are given in this order, and the lowest is the earliest when a place is handed out.

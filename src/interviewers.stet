@@ -1,4 +1,4 @@
-// An interviewer is one contractor's code in one survey, without regard to case.
+// Lists a survey's interviewers, with a line for each that adds up their batches and checks.
 import error
 import json { Json }
 import sql { Row }
@@ -13,32 +13,6 @@ import ./surveys
 pub fn add_routes(edit router: http.Router<Identity>) {
   router.query("GET /surveys/:id/interviewers", list_interviewers)
 }
-
-// ## Enrolling
-
-data Known is Row { id: Int, key: Text }
-
-// `ids` has the interviewer for each of a delivery's codes, and `new_ids` those that it added.
-pub data Enrolled { ids: List<Int>, new_ids: List<Int> }
-
-pub fn enroll(edit tx: Tx, turn: Turn, contractor: Contractor, codes: [Text]) -> Enrolled {
-  new_ids = tx.execute_all<Int>("""
-    insert into {turn.interviewers()} (survey_id, contractor_id, code)
-    select {turn.survey_id}, {contractor.user.id}, code from unnest({codes}::text[]) code
-    on conflict do nothing returning id
-    """)
-
-  keys = codes.map(code => code.lower_ascii())
-  known = tx.all<Known>("""
-    select id, lower(code collate "C") as key from {turn.interviewers()}
-    where lower(code collate "C") = any({keys}) and contractor_id = {contractor.user.id}
-    """)
-
-  by_key = Map.of(known, each => (each.key, each.id))
-  Enrolled { ids: keys.map(key => by_key.get(key) else panic("each code has been added")), new_ids }
-}
-
-// ## The record
 
 pub data Line is Json, Row {
   contractor_id: Int,

@@ -6,8 +6,9 @@ import server/http
 import server/row
 import server/verbs { Verbs }
 import ./access { Contractor, Identity, Manager, Turn }
+import ./enrolling
 import ./inputs { Code }
-import ./interviewers { Enrolled, Line }
+import ./interviewers { Line }
 import ./samples
 import ./sampling { Count, Plan }
 import ./surveys
@@ -28,12 +29,7 @@ data NewWatch is Json { contractor_id: Int, interviewer: Code }
 fn start_watch(manager: Manager, edit tx: Tx, id: Int, new: NewWatch) -> Line {
   user = access.manager_as_user(manager)
   turn = access.take_turn(edit tx, user, id)
-  interviewer_id = error.found(tx.one<Int>("""
-    select id from {turn.interviewers()}
-    where lower(code collate "C") = {new.interviewer.lower_ascii()}
-      and contractor_id = {new.contractor_id}
-    """))
-
+  interviewer_id = error.found(enrolling.find(edit tx, turn, new.contractor_id, new.interviewer))
   plan = surveys.find(edit tx, user, id).plan
   follow(edit tx, turn, plan, interviewer_id, :watch_started)
   interviewers.lines(edit tx, user, [interviewer_id])[0]
@@ -65,7 +61,7 @@ pub fn cover_delivery(
   turn: Turn,
   plan: Plan,
   contractor: Contractor,
-  enrolled: Enrolled,
+  enrolled: enrolling.Enrolled,
 ) {
   rows = turn.interviewers()
   watched = rows.where("contractor_id = {contractor.user.id} and still_to_verify > 0")
