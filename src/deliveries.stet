@@ -10,12 +10,12 @@ import server/row
 import server/verbs { Caller }
 import ./access { Contractor, Identity, Turn }
 import ./batches { Batch }
-import ./enrolling
+import ./enrolling { Part }
 import ./inputs { Code, Name }
 import ./places { Standing }
 import ./samples
 import ./sampling
-import ./surveys
+import ./surveys { Survey }
 import ./watches
 
 data Inputs { id: Int, delivery: Delivery }
@@ -61,15 +61,6 @@ type NewInterviews = List<NewInterview> where 1 <= it.size <= sampling.max_batch
 data Delivery is Json { interviews: NewInterviews }
 data Delivered is Json { batches: List<Batch> }
 
-data InterviewRow is Row {
-  survey_id: Int,
-  batch_id: Int,
-  contractor_id: Int,
-  quota_id: Int,
-  reference: Text,
-  standing: Standing = :surplus,
-}
-
 fn deliver(
   contractor: Contractor,
   edit tx: Tx,
@@ -88,45 +79,39 @@ fn deliver(
 
   turn = access.take_turn(edit tx, contractor.user, id)
   survey = surveys.find(edit tx, contractor.user, id)
+  interviews = delivery.interviews
+  refuse_untimely(survey, arrived_at)
+  quota_ids = find_quotas(edit tx, turn, interviews)
+  refuse_repeats(edit tx, turn, contractor, interviews)
+  refuse_excess(edit tx, turn, contractor, interviews.size)
+
+  parts = enrolling.enroll(edit tx, turn, contractor, interviews.map(each => each.interviewer))
+  added = add_batches(edit tx, turn, contractor, parts, arrived_at)
+  _ = tx.insert_all(turn.interviews(), interview_rows(interviews, quota_ids, parts, added))
+  places.fill(edit tx, turn, quota_ids)
+
+  samples.draw_first(edit tx, turn, survey.plan, added)
+  watches.cover_delivery(edit tx, turn, survey.plan, contractor, parts)
+  Created(Delivered { batches: added })
+}
+
+// ## Refusing
+
+fn refuse_untimely(survey: Survey, arrived_at: Moment) {
   if arrived_at < survey.opens_at {
     fail error.conflict("fieldwork hasn't opened", code: "not_open")
   }
 
   if arrived_at >= survey.closes_at { fail error.conflict("fieldwork has closed", code: "closed") }
-
-  interviews = delivery.interviews
-  quotas = tx.all<Quota>("select id, region, household_type from {turn.quotas()}")
-  quota_ids = match_quotas(quotas, interviews)
-  refuse_repeats(edit tx, turn, contractor, interviews)
-  refuse_excess(edit tx, turn, contractor, interviews.size)
-
-  groups = interviews.group_by(interview => interview.interviewer.lower_ascii()).values()
-  codes: List<Text> = groups.map(group => copy group[0].interviewer)
-  sizes = groups.map(group => group.size)
-  enrolled = enrolling.enroll(edit tx, turn, contractor, codes)
-  added = add_batches(edit tx, turn, contractor, enrolled.ids, codes, sizes, arrived_at)
-
-  // Ids are given in this order, and the lowest is the earliest when a place is handed out.
-  batch_ids = Map.of(added, batch => (batch.interviewer.lower_ascii(), batch.id.value))
-  rows = List.filled_by(interviews.size, at => InterviewRow {
-    survey_id: id,
-    batch_id: batch_ids.get(interviews[at].interviewer.lower_ascii())
-      else panic("each interviewer has a batch"),
-    contractor_id: contractor.user.id,
-    quota_id: quota_ids[at],
-    reference: interviews[at].reference,
-  })
-
-  _ = tx.insert_all(turn.interviews(), rows)
-  places.fill(edit tx, turn, quota_ids)
-  samples.draw_first(edit tx, turn, survey.plan, added)
-  watches.cover_delivery(edit tx, turn, survey.plan, contractor, enrolled)
-  Created(Delivered { batches: added })
 }
 
 data Quota is Row { id: Int, region: Text, household_type: Text }
 
-// Returns the id of each interview's quota.
+// Returns the id of each interview's quota, and refuses the delivery if one has none.
+fn find_quotas(edit tx: Tx, turn: Turn, interviews: [NewInterview]) -> List<Int> {
+  match_quotas(tx.all<Quota>("select id, region, household_type from {turn.quotas()}"), interviews)
+}
+
 fn match_quotas(quotas: [Quota], interviews: [NewInterview]) -> List<Int> {
   // An interview only counts toward a quota for its own region and its own household type.
   claim if succeeds {
@@ -195,21 +180,65 @@ fn refuse_excess(edit tx: Tx, turn: Turn, contractor: Contractor, adding: Int) {
   }
 }
 
+// ## Saving
+
 fn add_batches(
   edit tx: Tx,
   turn: Turn,
   contractor: Contractor,
-  interviewer_ids: [Int],
-  codes: [Text],
-  sizes: [Int],
+  parts: [Part],
   arrived_at: Moment,
 ) -> List<Batch> {
   tx.execute_all<Batch>("""
     insert into {turn.batches()}
       (survey_id, contractor_id, interviewer_id, interviewer, size, delivered_at)
-    select {turn.survey_id}, {contractor.user.id}, work.id, work.code, work.size, {arrived_at}
-    from unnest({interviewer_ids}::bigint[], {codes}::text[], {sizes}::bigint[])
-      work (id, code, size)
+    select {turn.survey_id}, {contractor.user.id}, part.id, part.code, part.size, {arrived_at}
+    from unnest(
+      {parts.map(part => part.interviewer_id)}::bigint[],
+      {parts.map(part => part.code)}::text[],
+      {parts.map(part => part.positions.size)}::bigint[]
+    ) part (id, code, size)
     returning *
     """)
+}
+
+data InterviewRow is Row {
+  survey_id: Int,
+  batch_id: Int,
+  contractor_id: Int,
+  quota_id: Int,
+  reference: Text,
+  standing: Standing = :surplus,
+}
+
+// The rows are in the delivery's order, and not batch by batch. They get their ids in that order,
+// and the lowest is the earliest when a place is handed out.
+fn interview_rows(
+  interviews: [NewInterview],
+  quota_ids: [Int],
+  parts: [Part],
+  added: [Batch],
+) -> List<InterviewRow> {
+  by_code = Map.of(added, batch => (batch.interviewer, batch))
+  var rows = List<(Int, InterviewRow)>()
+  for part in parts {
+    batch = by_code.get(part.code) else panic("each part has a batch")
+    for at in part.positions {
+      rows.push(
+        (
+          at,
+          InterviewRow {
+            survey_id: batch.survey_id,
+            batch_id: batch.id.value,
+            contractor_id: batch.contractor_id,
+            quota_id: quota_ids[at],
+            reference: interviews[at].reference,
+          },
+        )
+      )
+    }
+  }
+
+  rows.sort_by_int(((at, _)) => at)
+  rows.map(((_, interview)) => interview)
 }

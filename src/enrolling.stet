@@ -4,19 +4,32 @@ import sql { Row }
 import server/db { Tx }
 import ./access { Contractor, Turn }
 
-// `ids` has the interviewer for each of a delivery's codes, and `new_ids` those that it added.
-pub data Enrolled { ids: List<Int>, new_ids: List<Int> }
+// One interviewer's part of a delivery, which becomes a batch.
+pub data Part {
+  interviewer_id: Int,
+  is_new: Bool,          // This delivery enrolled them.
+  code: Text,            // It's spelled as in the part's first interview.
+  positions: List<Int>,  // These are where its interviews are in the delivery.
+}
 
-pub fn enroll(edit tx: Tx, turn: Turn, contractor: Contractor, codes: [Text]) -> Enrolled {
-  new_ids = tx.execute_all<Int>("""
+// Splits a delivery by interviewer, and adds those who are new. `codes` has each interview's
+// interviewer, and the parts are in the order of their first interviews.
+pub fn enroll(edit tx: Tx, turn: Turn, contractor: Contractor, codes: [Text]) -> List<Part> {
+  var groups = Map<Text, List<Int>>()
+  for at, code in codes { groups.get_or_insert(key_of(code), []).push(at) }
+
+  spellings: List<Text> = groups.map((_, positions) => copy codes[positions[0]])
+  new_ids = Set.of(tx.execute_all<Int>("""
     insert into {turn.interviewers()} (survey_id, contractor_id, code)
-    select {turn.survey_id}, {contractor.user.id}, code from unnest({codes}::text[]) code
+    select {turn.survey_id}, {contractor.user.id}, code from unnest({spellings}::text[]) code
     on conflict do nothing returning id
-    """)
+    """))
 
-  keys = codes.map(code => key_of(code))
-  by_key = ids_by_key(edit tx, turn, contractor.user.id, keys)
-  Enrolled { ids: keys.map(key => by_key.get(key) else panic("each code has been added")), new_ids }
+  ids = ids_by_key(edit tx, turn, contractor.user.id, groups.keys())
+  groups.map((key, positions) => {
+    id = ids.get(key) else panic("each code has been added")
+    Part { interviewer_id: id, is_new: new_ids.has(id), code: codes[positions[0]], positions }
+  })
 }
 
 // Returns none if the contractor has delivered nothing under that code in the survey.

@@ -6,7 +6,7 @@ import server/http
 import server/row
 import server/verbs { Verbs }
 import ./access { Contractor, Identity, Manager, Turn }
-import ./enrolling
+import ./enrolling { Part }
 import ./inputs { Code }
 import ./interviewers { Line }
 import ./samples
@@ -56,19 +56,16 @@ fn follow(edit tx: Tx, turn: Turn, plan: Plan, interviewer_id: Int, event: Event
 
 // Draws all that watched interviewers have just delivered. While any of the contractor's
 // interviewers is watched, so is each new one, or a new code would be a way out.
-pub fn cover_delivery(
-  edit tx: Tx,
-  turn: Turn,
-  plan: Plan,
-  contractor: Contractor,
-  enrolled: enrolling.Enrolled,
-) {
+pub fn cover_delivery(edit tx: Tx, turn: Turn, plan: Plan, contractor: Contractor, parts: [Part]) {
   rows = turn.interviewers()
   watched = rows.where("contractor_id = {contractor.user.id} and still_to_verify > 0")
   if tx.one<Int>("select id from {watched} limit 1") is none { return }
 
   at_start = watching.still_to_verify(plan.clear_after, 0, :watch_started)
-  tx.execute("update {rows} set still_to_verify = {at_start} where id = any({enrolled.new_ids})")
-  ids = tx.all<Int>("select id from {watched} where id = any({enrolled.ids})")
-  samples.draw_in_full(edit tx, turn, ids)
+  new_ids = parts.filter(part => part.is_new).map(part => part.interviewer_id)
+  tx.execute("update {rows} set still_to_verify = {at_start} where id = any({new_ids})")
+
+  all_ids = parts.map(part => part.interviewer_id)
+  watched_ids = tx.all<Int>("select id from {watched} where id = any({all_ids})")
+  samples.draw_in_full(edit tx, turn, watched_ids)
 }
