@@ -1,12 +1,13 @@
 // Lists a survey's interviewers, with a line for each that adds up their batches and checks.
 import error
+import format { Flat }
 import json { Json }
 import sql { Row }
 import server/db { Page, Tx }
 import server/http
 import server/row_ids
 import server/verbs { Verbs }
-import ./access { Contractor, Identity, ManagerOrContractor, Turn, User }
+import ./access { Identity, ManagerOrContractor, User }
 import ./inputs { Paging }
 import ./surveys
 
@@ -14,7 +15,8 @@ pub fn add_routes(edit router: http.Router<Identity>) {
   router.query("GET /surveys/:id/interviewers", list_interviewers)
 }
 
-pub data Line is Json, Row {
+// The part of a line that the interviewer's contractor is shown too.
+pub data Work is Json, Row {
   contractor_id: Int,
   interviewer: Text,
   interviews: Int,
@@ -24,19 +26,24 @@ pub data Line is Json, Row {
   verified: Int,
   failed: Int,
   unreachable: Int,
-  payable_unchecked: Int,
-  is_watched: Bool,
-  still_to_verify: Int,
 }
 
 // An interviewer is never deleted, so a repeated request can be shown their code again.
-pub Line is row_ids.Searchable { skip interviewer }
+pub Work is row_ids.Searchable { skip interviewer }
 
-// Returns these interviewers' lines, in the order of their first batches. They count the checks
-// that the user may see, so a contractor's leave out those of undecided batches.
+// Only a manager is shown the watch, and how much is paid for without a check.
+pub data Line is Json, Row {
+  work: Flat<Work>,
+  payable_unchecked: Int? = none,
+  is_watched: Bool? = none,
+  still_to_verify: Int? = none,
+}
+
+// Returns these interviewers' lines as the user may see them, in the order of their first batches.
+// So a contractor's leave out a manager's fields, and the checks of undecided batches.
 pub fn lines(edit tx: Tx, user: User, ids: [Int]) -> List<Line> {
   // This counts interviewer by interviewer and batch by batch, for the same reason as payables.
-  tx.all<Line>("""
+  whole = tx.all<Line>("""
     select v.contractor_id, v.code as interviewer, work.*,
       v.still_to_verify > 0 as is_watched, v.still_to_verify
     from {access.interviewers(user)} v, lateral (
@@ -62,44 +69,8 @@ pub fn lines(edit tx: Tx, user: User, ids: [Int]) -> List<Line> {
     ) work
     where v.id = any({ids}) order by v.id
     """)
-}
 
-data LineView is Json {
-  contractor_id: Int,
-  interviewer: Text,
-  interviews: Int,
-  checking: Int,
-  passed: Int,
-  rejected: Int,
-  verified: Int,
-  failed: Int,
-  unreachable: Int,
-  payable_unchecked: Int? = none,
-  is_watched: Bool? = none,
-  still_to_verify: Int? = none,
-}
-
-// Only a manager is shown the watch, and how much is paid for without a check.
-fn Line.view(self, user: User) -> LineView {
-  work = LineView {
-    contractor_id: @contractor_id,
-    interviewer: @interviewer,
-    interviews: @interviews,
-    checking: @checking,
-    passed: @passed,
-    rejected: @rejected,
-    verified: @verified,
-    failed: @failed,
-    unreachable: @unreachable,
-  }
-
-  if user.role != :manager { return work }
-  LineView {
-    ..work,
-    payable_unchecked: @payable_unchecked,
-    is_watched: @is_watched,
-    still_to_verify: @still_to_verify,
-  }
+  if user.role == :manager { whole } else { whole.map(line => Line { work: line.work }) }
 }
 
 data Filter is http.Query { watched: Bool? = none, failed: Bool? = none }
@@ -111,7 +82,7 @@ fn list_interviewers(
   id: Int,
   filter: Filter,
   paging: Paging,
-) -> Page<LineView> {
+) -> Page<Line> {
   // The lines and the filter reach interviewers and checks only as the caller may see them.
   claim before access.interviewers(viewer) { viewer == caller.user }
   claim before access.checks(viewer) { viewer == caller.user }
@@ -145,6 +116,5 @@ fn list_interviewers(
   }
 
   page = tx.page<Listed>(rows, "id", paging.page())
-  found = lines(edit tx, user, page.items.map(each => each.id))
-  Page { items: found.map(line => line.view(user)), next: page.next }
+  Page { items: lines(edit tx, user, page.items.map(each => each.id)), next: page.next }
 }
