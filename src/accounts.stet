@@ -2,16 +2,15 @@
 // firm.
 import error
 import json { Json }
-import settings
 import sql { Row }
 import server/auth
 import server/db { Db, Page, Tx }
 import server/http { Created }
-import server/repeats
 import server/row
 import server/row_ids { Id }
 import server/verbs { Verbs }
 import ./access { Accounts, Identity, Manager, Role }
+import ./changes
 import ./inputs { Name, Paging }
 
 data InPath { id: Int }
@@ -22,38 +21,20 @@ const replace_route =
 const revoke_route =
   http.plan<http.Writes, Identity, Manager>("DELETE /accounts/:id/token", [], http.taken_by<InPath>)
 
-pub fn add_routes(edit router: http.Router<Identity>) {
+// A token's own requests may be holding all of the usual connections, so the routes that end it may
+// use the spare one.
+pub fn add_routes(edit router: http.Router<Identity>, with_spare: db.Database) {
+  from with_spare
+
   router.change("POST /accounts", add_account)
   router.read("GET /accounts", list_accounts)
-  router.writes(replace_route, call => change_token(call, :replace))
-  router.writes(revoke_route, call => change_token(call, :revoke))
-}
 
-// The database, with room for one more connection than any other route may open.
-pub data SpareConnection { database: db.Database }
-
-type Action = replace | revoke
-
-// This takes the steps of `router.change`. But the token that's being ended may be holding all of
-// the usual connections, so it doesn't wait for one of those.
-fn change_token(call: http.Call<Manager>, action: Action) -> http.Response {
   // A token is never stored, so a retry can't be sent the same one. It gets a new one.
-  use: repeats.Use = if action == :replace { :ignored } else { :optional }
-  spare = settings.Given<SpareConnection>.get()
-  with Db = spare.database {
-    verbs.change_once<http.Router<Identity>, Manager, InPath, http.Response, error.Error>(
-      call,
-      repeats.key_sent(call, use),
-      use,
-      (manager, tx) => {
-        id = call.inputs<InPath>().id
-        match action {
-          :replace => replace_token(manager, edit tx, id)
-          :revoke => revoke_token(manager, edit tx, id)
-        }
-      },
-    )
-  }
+  router.writes(replace_route, call => with Db = with_spare {
+    changes.run(call, replace_token, key: :ignored)
+  })
+
+  router.writes(revoke_route, call => with Db = with_spare { changes.run(call, revoke_token) })
 }
 
 data NewAccount is Json { name: Name, role: Role }
@@ -78,10 +59,7 @@ fn replace_token(manager: Manager, edit tx: Tx, id: Int) -> http.Response {
   http.json_with_token(201, "token", token)
 }
 
-fn revoke_token(manager: Manager, edit tx: Tx, id: Int) -> http.Response {
-  set_token(manager, edit tx, id, none)
-  http.empty(204)
-}
+fn revoke_token(manager: Manager, edit tx: Tx, id: Int) { set_token(manager, edit tx, id, none) }
 
 fn set_token(manager: Manager, edit tx: Tx, id: Int, hash: [u8; 32]?) {
   authority = access.confirm_authority(edit tx, manager)

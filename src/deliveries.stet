@@ -5,11 +5,11 @@ import json { Json }
 import sql { Row }
 import server/db { Tx }
 import server/http { Created, SignedIn }
-import server/repeats
 import server/row
 import server/verbs { Caller }
 import ./access { Contractor, Identity, Turn }
 import ./batches { Batch }
+import ./changes
 import ./enrolling { Part }
 import ./inputs { Code, Name }
 import ./places { Standing }
@@ -37,19 +37,13 @@ pub fn add_routes(edit router: http.Router<Identity>) {
   })
 }
 
-// This takes the steps of `router.change`, but notes the time first. By now all of the body has
-// arrived, and it has yet to wait for a connection, its idempotency key or its survey's turn.
+// The time is noted once all of the body has arrived, and before the delivery waits for a
+// connection, its idempotency key or its survey's turn.
 fn receive(call: http.Call<SignedIn<Identity>>) -> http.Response {
   arrived_at = Clock.now()
-  verbs.change_once<http.Router<Identity>, Contractor, Inputs, Created<Delivered>, error.Error>(
-    call,
-    repeats.key_sent(call),
-    :optional,
-    (contractor, tx) => {
-      Inputs { id, delivery } = call.inputs<Inputs>()
-      deliver(contractor, edit tx, id, delivery, arrived_at)
-    },
-  )
+  changes.run(call, (contractor: Contractor, edit tx: Tx, id: Int, delivery: Delivery) => {
+    deliver(contractor, edit tx, id, delivery, arrived_at)
+  })
 }
 
 // This bounds what one contractor can make the service store.

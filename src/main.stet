@@ -12,6 +12,7 @@ import ./access { Identity, Role }
 import ./accounts
 import ./batches
 import ./checking
+import ./connections
 import ./contracts
 import ./database
 import ./deliveries
@@ -48,8 +49,10 @@ claim never uses samples.draw_in_full except [
   watches.start_watch,
 ]
 
-fn add_routes(edit router: http.Router<Identity>) {
-  accounts.add_routes(edit router)
+fn add_routes(edit router: http.Router<Identity>, with_spare: db.Database) {
+  from with_spare
+
+  accounts.add_routes(edit router, with_spare)
   surveys.add_routes(edit router)
   contracts.add_routes(edit router)
   deliveries.add_routes(edit router)
@@ -78,28 +81,20 @@ pub fn main() {
   // Check the settings first, since a migration can't be undone.
   http_config.validate(host)
 
-  // Writes to one survey all touch the same quotas, so serializable transactions would keep
-  // conflicting. They wait for a lock instead (`access.take_turn`).
-  var opened = db.open_from_settings(db.all_read_committed())
-  opened.migrate<database.Migrations>()
-
-  // This shares its connections with `opened`, whose limit is SQL_POOL or 16. So the last one is
-  // always free for it.
-  var spare = db.open_from_settings(db.all_read_committed())
-  spare.set_max_connections((settings.int("SQL_POOL", 1) else 16) + 1)
-  given = settings.give(accounts.SpareConnection { database: spare })
+  var pools = connections.open()
+  pools.usual.migrate<database.Migrations>()
 
   // Up to four cores serve requests. They share what's created above, and the database's
   // connections. Each has its own copy of anything that's created inside this call.
   cores.each(config.core_count(port), _ => {
-    with Db = opened, settings.Given = given {
+    with Db = pools.usual {
       http.serve(
         host,
         port,
         http_config,
         request => access.sign_in(request, admin_token),
         http.json_errors,
-        add_routes,
+        router => add_routes(edit router, pools.with_spare),
       )
     }
   })
