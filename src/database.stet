@@ -1,7 +1,10 @@
-// The tables, and the rules about their rows that the database enforces at every commit.
+// The migrations, in the order in which they run. This is history, and includes what later steps
+// have undone. The rules that are in force are in rules.stet, and one that's written out here
+// has been dropped.
 import server/db
 import server/db_rules
 import server/idempotency_sql
+import ./rules
 
 pub type Migrations {}
 
@@ -56,7 +59,7 @@ pub Migrations is db.Schema {
         create index contract_by_contractor on contract (contractor_id, survey_id)
         """,
     ),
-    db_rules.on_update("contract_is_final", "contract", "false"),
+    rules.contract_is_final,
     db.step(
       "create_batch",
       """
@@ -86,28 +89,8 @@ pub Migrations is db.Schema {
         create index interview_by_quota on interview (quota_id, standing, id)
         """,
     ),
-
-    // A quota is never overfilled, and has no open place while an interview waits for one.
-    db_rules.always(
-      "places_are_filled",
-      "quota",
-      """
-        (select count(*) from interview where quota_id = quota.id and standing = 'placed')
-          = least(
-            target,
-            (select count(*) from interview where quota_id = quota.id and standing <> 'rejected'))
-        """,
-    ),
-    db_rules.always(
-      "places_go_to_the_earliest",
-      "quota",
-      """
-        coalesce(
-          (select max(id) from interview where quota_id = quota.id and standing = 'placed')
-            < (select min(id) from interview where quota_id = quota.id and standing = 'surplus'),
-          true)
-        """,
-    ),
+    rules.places_are_filled,
+    rules.places_go_to_the_earliest,
     db.step(
       "create_spot_check",
       """
@@ -127,21 +110,12 @@ pub Migrations is db.Schema {
         create index open_checks on spot_check (interview_id) where state = 'open'
         """,
     ),
-    db_rules.on_update("result_is_final", "spot_check", "old.state = 'open'"),
-    db_rules.on_delete("check_is_kept", "spot_check", "false"),
-    db_rules.on_update("decision_is_final", "batch", "old.status = 'checking'"),
-    db_rules.always(
-      "passes_only_when_checked",
-      "batch",
-      """
-        status <> 'passed' or (
-          exists (select 1 from spot_check where batch_id = batch.id and state = 'verified')
-          and not exists (
-            select 1 from spot_check where batch_id = batch.id and state in ('open', 'withdrawn')))
-        """,
-    ),
+    rules.result_is_final,
+    rules.check_is_kept,
+    rules.decision_is_final,
+    rules.passes_only_when_checked,
 
-    // An interview is rejected with its batch, or else for its own failure once the batch passes.
+    // Dropped below, for `rules.rejections_follow_decisions_v2`.
     db_rules.always(
       "rejections_follow_decisions",
       "interview",
@@ -154,8 +128,7 @@ pub Migrations is db.Schema {
         """,
     ),
 
-    // This restates sampling.stet on the stored rows, so it catches a wrong count going into that,
-    // or a wrong write coming out. It names each table once, since it's run for each mention.
+    // Dropped below, for its second version.
     db_rules.always(
       "batch_follows_its_plan",
       "batch",
@@ -176,28 +149,11 @@ pub Migrations is db.Schema {
         group by s.id)
         """,
     ),
-
-    // Otherwise an interview could join a batch that has passed, and be paid with no chance of a
-    // check.
-    db_rules.always(
-      "size_counts_the_interviews",
-      "batch",
-      "size = (select count(*) from interview where batch_id = batch.id)",
-    ),
-
-    // What's payable stays payable, and an interview stays in the batch and quota that it came in.
-    db_rules.on_update("survey_is_final", "survey", "false"),
-    db_rules.on_update("quota_is_final", "quota", "false"),
-    db_rules.on_delete("interview_is_kept", "interview", "false"),
-    db_rules.on_update(
-      "interview_is_final",
-      "interview",
-      """
-        (new.id, new.batch_id, new.quota_id, new.reference)
-          = (old.id, old.batch_id, old.quota_id, old.reference)
-          and (new.standing <> 'surplus' or old.standing = 'surplus')
-        """,
-    ),
+    rules.size_counts_the_interviews,
+    rules.survey_is_final,
+    rules.quota_is_final,
+    rules.interview_is_kept,
+    rules.interview_is_final,
 
     // Postgres takes a survey that's newer than its statistics to have one interview. Given an
     // index that begins with survey_id, it would read the whole survey to find each quota's
@@ -235,40 +191,19 @@ pub Migrations is db.Schema {
           check (id <> 1 or token_hash is null)
         """,
     ),
-
-    // A rule about updates misses a row that's deleted and added again, and so does a foreign key.
-    db_rules.on_delete("survey_is_kept", "survey", "false"),
-    db_rules.on_delete("quota_is_kept", "quota", "false"),
-    db_rules.on_delete("contract_is_kept", "contract", "false"),
-    db_rules.on_delete("batch_is_kept", "batch", "false"),
-
-    // A decided batch gains no check, since a failed one would take back a payable interview.
-    db_rules.on_insert(
-      "check_precedes_decision",
-      "spot_check",
-      "exists (select 1 from batch where batch.id = new.batch_id and status = 'checking')",
-    ),
-    db_rules.on_update(
-      "check_stays_with_its_interview",
-      "spot_check",
-      "new.interview_id = old.interview_id",
-    ),
+    rules.survey_is_kept,
+    rules.quota_is_kept,
+    rules.contract_is_kept,
+    rules.batch_is_kept,
+    rules.check_precedes_decision,
+    rules.check_stays_with_its_interview,
 
     // A household may be unreachable. Each new rule is added before the one that it replaces is
     // dropped, and the two agree until the last of these steps allows that result.
-    db_rules.always(
-      "rejections_follow_decisions_v2",
-      "interview",
-      """
-        (standing = 'rejected') = (
-          exists (select 1 from batch where batch.id = interview.batch_id and status = 'rejected')
-          or exists (select 1 from batch where batch.id = interview.batch_id and status = 'passed')
-            and exists (
-              select 1 from spot_check
-              where interview_id = interview.id and state in ('failed', 'unreachable')))
-        """,
-    ),
+    rules.rejections_follow_decisions_v2,
     db_rules.drop("rejections_follow_decisions"),
+
+    // Dropped below, for `rules.batch_follows_its_plan_v3`.
     db_rules.always(
       "batch_follows_its_plan_v2",
       "batch",
@@ -376,20 +311,9 @@ pub Migrations is db.Schema {
         analyze batch
         """,
     ).block_rollback(),
-    db_rules.on_update(
-      "batch_stays_with_its_interviewer",
-      "batch",
-      "new.interviewer_id = old.interviewer_id",
-    ),
-    db_rules.on_update(
-      "interviewer_keeps_their_code",
-      "interviewer",
-      """
-        (new.id, new.survey_id, new.contractor_id, new.code)
-          = (old.id, old.survey_id, old.contractor_id, old.code)
-        """,
-    ),
-    db_rules.on_delete("interviewer_is_kept", "interviewer", "false"),
+    rules.batch_stays_with_its_interviewer,
+    rules.interviewer_keeps_their_code,
+    rules.interviewer_is_kept,
 
     // An interviewer is watched while they have interviews still to verify. A batch is marked if
     // they were watched at any time while it was being checked, and all of it is then drawn.
@@ -403,65 +327,12 @@ pub Migrations is db.Schema {
         alter table batch add column was_watched boolean not null default false
         """,
     ).block_rollback(),
-    db_rules.always(
-      "batch_follows_its_plan_v3",
-      "batch",
-      """
-        (select case
-          when count(*) filter (where c.state = 'failed') >= s.reject_at
-              or count(*) filter (where c.state in ('failed', 'unreachable')) = batch.size
-            then batch.status = 'rejected' and not bool_or(c.state = 'open')
-          else
-            batch.status = case when bool_or(c.state = 'open') then 'checking' else 'passed' end
-            and not bool_or(c.state = 'withdrawn')
-            and count(*) = case
-              when batch.was_watched then batch.size
-              when count(*) filter (where c.state = 'unreachable')
-                  >= greatest(s.min_sample, ceil(batch.size * s.sample_percent / 100.0))
-                then batch.size
-              else least(
-                batch.size,
-                greatest(s.min_sample, ceil(batch.size * s.sample_percent / 100.0))
-                  * (1 + count(*) filter (where c.state = 'failed'))
-                  + count(*) filter (where c.state = 'unreachable'))
-              end
-          end
-        from survey s, spot_check c
-        where s.id = batch.survey_id and c.survey_id = batch.survey_id and c.batch_id = batch.id
-        group by s.id)
-        """,
-    ),
+    rules.batch_follows_its_plan_v3,
     db_rules.drop("batch_follows_its_plan_v2"),
-    db_rules.always(
-      "watch_marks_undecided_batches",
-      "interviewer",
-      """
-        still_to_verify = 0 or not exists (
-          select 1 from batch
-          where interviewer_id = interviewer.id and status = 'checking' and not was_watched)
-        """,
-    ),
-
-    // A mark is never lost, and only comes from a watch on the batch's own interviewer.
-    db_rules.on_insert("batch_begins_unmarked", "batch", "not new.was_watched"),
-    db_rules.on_update(
-      "mark_follows_its_own_watch",
-      "batch",
-      """
-        new.was_watched = old.was_watched or new.was_watched and exists (
-          select 1 from interviewer where id = new.interviewer_id and still_to_verify > 0)
-        """,
-    ),
-    db_rules.on_update(
-      "rejection_starts_a_watch",
-      "batch",
-      """
-        new.status <> 'rejected' or exists (
-          select 1 from interviewer v, survey s
-          where v.id = new.interviewer_id and s.id = new.survey_id
-            and v.still_to_verify = s.clear_after)
-        """,
-    ),
+    rules.watch_marks_undecided_batches,
+    rules.batch_begins_unmarked,
+    rules.mark_follows_its_own_watch,
+    rules.rejection_starts_a_watch,
 
     // Postgres counts a column with a plain unique index as a key, and won't change a key while any
     // transaction is adding a row that refers to its row, as each result does to its checker. A

@@ -27,6 +27,22 @@ fn expect_refused(rule: Str, statement: Sql) {
   expect refusal.contains(rule)
 }
 
+// Returns the one value of each row.
+fn column(query: Sql) -> List<Text> {
+  test_db.rows(query).map(cells => cells[0] else panic("it isn't null"))
+}
+
+const rules_source: Str = embed "rules.stet"
+
+test "rules.stet has exactly the rules that are in force" {
+  declared = rules_source.lines().filter_map(line => line.strip_prefix("pub const "))
+  with_server(() => {
+    // The library gives each rule a function.
+    in_force = column("select substr(proname, 9) from pg_proc where proname ~ '^st_rule_'")
+    expect in_force.sorted() == declared.map(line => copy line.cut(' ').0).sorted()
+  })
+}
+
 test "the database refuses a write that breaks a rule" {
   with_server(() => {
     // a1 has passed and holds a place, b1 is rejected, c1 holds the other place and c2 is surplus.
@@ -339,12 +355,11 @@ test "no row of a survey's fieldwork can be deleted, even to be added again" {
     a = work.deliver(work.kea, work_of("a", 1))
     work.record_rest(a, "verified")
 
-    tables = test_db.rows("""
+    tables = column("""
       select table_name::text from information_schema.columns
       where table_schema = 'public' and (column_name = 'survey_id' or table_name = 'survey')
       group by table_name order by table_name
       """)
-      .map(cells => cells[0] else panic("a table has a name"))
     expect tables.size >= 7
 
     replaceable = tables.filter(name => {
