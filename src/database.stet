@@ -1,6 +1,6 @@
 // The migrations, in the order in which they run. This is history, and includes what later steps
-// have undone. The rules that are in force are in rules.stet, and one that's written out here
-// has been dropped.
+// have undone. What's in force today is in tables.sql and rules.stet, and a rule that's written out
+// here has been dropped.
 import server/db
 import server/db_rules
 import server/idempotency_sql

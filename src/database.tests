@@ -32,6 +32,41 @@ fn column(query: Sql) -> List<Text> {
   test_db.rows(query).map(cells => cells[0] else panic("it isn't null"))
 }
 
+const tables_source: Sql = embed "tables.sql"
+
+// Returns a line for each column, constraint and index of the service's tables in this schema.
+fn describe(schema: Str) -> List<Text> {
+  lines = column("""
+    select t.relname || ': ' || part.line from pg_class t, lateral (
+      select concat_ws(' ', attname, format_type(atttypid, atttypmod), attnotnull, attoptions,
+          pg_get_expr(adbin, adrelid))
+        from pg_attribute left join pg_attrdef on (adrelid, adnum) = (attrelid, attnum)
+        where attrelid = t.oid and attnum > 0 and not attisdropped
+      union all
+      select pg_get_constraintdef(oid) from pg_constraint where conrelid = t.oid and contype <> 't'
+      union all
+      select pg_get_indexdef(indexrelid) from pg_index where indrelid = t.oid
+    ) part (line)
+    where t.relnamespace::regnamespace::text = {schema} and t.relkind = 'r'
+      and t.relname !~ '^st_' and t.relname <> 'acted_once'
+    """)
+
+  lines.map(line => line.replace("{schema}.", "")).sorted()
+}
+
+test "tables.sql has exactly the tables that the migrations leave" {
+  listed: Sql = """
+    create schema listed;
+    set local search_path = listed;
+    {tables_source}
+    set local search_path = public
+    """
+
+  test_db.run(main.main, database.Migrations.steps + [db.step("listed", listed)], () => {
+    expect not describe("public").is_empty() and describe("listed") == describe("public")
+  })
+}
+
 const rules_source: Str = embed "rules.stet"
 
 test "rules.stet has exactly the rules that are in force" {

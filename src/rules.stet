@@ -1,4 +1,4 @@
-// Every rule that the database enforces today, besides its tables' constraints. It checks
+// Every rule that the database enforces today, besides the constraints in tables.sql. It checks
 // them at every commit, whichever route or program wrote.
 //
 // Each is a step of database.stet's migrations, so it can't be edited or renamed. To change one,
