@@ -2,8 +2,6 @@ import keys
 import tasks
 import server/scenarios { TestClient, anonymous }
 import server/test_db
-import ./database
-import ./main
 import ./scenes { add_person, after, hold_batches, manager, start_fieldwork, with_server, work_of }
 
 with scenarios
@@ -255,18 +253,5 @@ test "when two managers end each other's tokens at once, just one of them keeps 
 
     afterward = pair.map(each => each.client.get("/accounts").status())
     expect statuses + afterward is [204, 401, 200, 401] | [401, 204, 401, 200]
-  })
-}
-
-test "an upgrade ends a token that was stored for the first manager, and no other" {
-  tokens: Sql = """
-    update account set token_hash = sha256('first');
-    insert into account (name, role, token_hash) values ('ana', 'manager', sha256('second'))
-    """
-
-  // These end with create_account, and the server runs the rest.
-  test_db.run(main.main, database.Migrations.steps[..3], inserts: [tokens], () => {
-    expect scenes.with_token("admin", "first").get("/accounts").status() == 401
-    expect scenes.with_token("ana", "second").get("/accounts").status() == 200
   })
 }

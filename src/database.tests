@@ -440,8 +440,27 @@ test "a batch that has passed can't gain a failed check, whether it's new or ano
   })
 }
 
-// How many steps there were before unreachable households and each contractor's own references.
-const steps_before_unreachable = 31
+test "no two accounts have the same token" {
+  with_server(() => {
+    _ = start_fieldwork()
+    expect_refused("account_by_token", "update account set token_hash = sha256('one') where id > 1")
+  })
+}
+
+// ## Upgrades
+// Each starts the server on a database that has had only the earlier steps, and it runs the rest.
+
+test "an upgrade ends a token that was stored for the first manager, and no other" {
+  tokens: Sql = """
+    update account set token_hash = sha256('first');
+    insert into account (name, role, token_hash) values ('ana', 'manager', sha256('second'))
+    """
+
+  test_db.run(main.main, database.before_surveys, inserts: [tokens], () => {
+    expect scenes.with_token("admin", "first").get("/accounts").status() == 401
+    expect scenes.with_token("ana", "second").get("/accounts").status() == 200
+  })
+}
 
 // Kea has a batch of three with one check open, and Tui has a batch of one.
 const old_rows: Sql = """
@@ -463,11 +482,11 @@ const old_rows: Sql = """
     (3, 1, 1, 'open', null, null), (4, 2, 1, 'open', null, null)
   """
 
-fn with_old_rows(scene: fn(Fieldwork)) { upgrade(steps_before_unreachable, [old_rows], scene) }
+fn with_old_rows(scene: fn(Fieldwork)) { upgrade(database.before_unreachable, [old_rows], scene) }
 
-// Starts the server on a database that has had only some of the steps, and holds these rows.
-fn upgrade(step_count: Size, inserts: [Sql], scene: fn(Fieldwork)) {
-  test_db.run(main.main, database.Migrations.steps[..step_count], inserts: inserts, () => {
+// The rows that are inserted have to include survey 1, Kea, Tui and a checker.
+fn upgrade(earlier_steps: [db.Step], inserts: [Sql], scene: fn(Fieldwork)) {
+  test_db.run(main.main, earlier_steps, inserts: inserts, () => {
     (kea, tui) = (scenes.sign_in(2, "kea"), scenes.sign_in(3, "tui"))
     scene(Fieldwork { survey: 1, kea, tui, checker: scenes.sign_in(4, "cho") })
   })
@@ -489,9 +508,6 @@ test "a reference from before the upgrade is taken only for the contractor who d
     }
   })
 }
-
-// How many steps there were before watches.
-const steps_before_watches = 37
 
 // Kea has three batches of 20, by iv7, iv8 and IV7, and Tui has one by iv7. Each has three checks.
 const batches_before_watches: Sql = """
@@ -525,7 +541,7 @@ const decisions_before_watches: Sql = """
   """
 
 test "work from before watches is in the record, starts no watch, and its codes aren't new" {
-  upgrade(steps_before_watches, [batches_before_watches, decisions_before_watches], work => {
+  upgrade(database.before_watches, [batches_before_watches, decisions_before_watches], work => {
     expect scenes.manager().get("/surveys/1").int_at("plan.clear_after") == 30
     expect work.lines() == [
       Line {
@@ -555,12 +571,5 @@ test "work from before watches is in the record, starts no watch, and its codes 
 
     // The upgrade has left the rules on.
     expect_refused("decision_is_final", "update batch set delivered_at = now() where id = 3")
-  })
-}
-
-test "no two accounts have the same token" {
-  with_server(() => {
-    _ = start_fieldwork()
-    expect_refused("account_by_token", "update account set token_hash = sha256('one') where id > 1")
   })
 }
