@@ -25,4 +25,4 @@ with running(), ThreadPoolExecutor(1) as pool:
     [batch] = deliver_batches(tui, survey, quotas, range(20), 20)
     assert time.time() > close, "the watch was too quick to test anything"
     assert watched.result()["interviews"] == 100_000
-    assert len(Client().list_all(f"/batches/{batch['id']}/sample")) == 3
+    assert len(Client().sample_of(batch)) == 3

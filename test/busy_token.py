@@ -5,7 +5,8 @@ import time
 from concurrent.futures import ThreadPoolExecutor
 
 from service import (
-    Client, add_contractor, add_person, deliver_batches, order_survey, record, regions, running, sql,
+    Client, add_contractor, add_person, deliver_batches, order_survey, regions, running, sql,
+    try_record,
 )
 
 
@@ -13,7 +14,7 @@ def draw_checks(checker):
     quotas = regions(1, target=100_000)
     survey = order_survey(quotas, sample_percent=100)
     [batch] = deliver_batches(add_contractor(survey, 40), survey, quotas, range(5000), 5000)
-    return checker.list_all(f"/batches/{batch['id']}/sample")
+    return checker.sample_of(batch)
 
 
 # Returns when each result was sent, and its check, up to the first that's refused.
@@ -21,7 +22,7 @@ def record_until_refused(checker, checks):
     recorded = []
     for check in checks:
         sent_at = time.monotonic()
-        status, answer = record(checker, check, "verified")
+        status, answer = try_record(checker, check, "verified")
         if status == 401:
             break
         assert status == 200, answer

@@ -4,21 +4,16 @@
 import time
 
 from service import (
-    TABLES, Client, add_contractor, add_person, deliver_batches, order_survey, record, regions,
-    running, sql, update_statistics,
+    Client, add_contractor, deliver_batches, fail_first_checks, freeze_statistics, order_survey,
+    regions, running, update_statistics,
 )
 
 with running():
-    for table in TABLES:
-        sql(f"alter table {table} set (autovacuum_enabled = false)")
-
-    _, checker = add_person("checker")
+    freeze_statistics()
     quotas = regions(20, target=5000)
     earlier = order_survey(quotas)
     batches = deliver_batches(add_contractor(earlier, 40), earlier, quotas, range(1200), 20)
-    for batch in batches[:10]:
-        first = checker.list_all(f"/batches/{batch['id']}/sample")[0]
-        assert record(checker, first, "failed")[0] == 200
+    fail_first_checks(batches[:10])
     update_statistics()
 
     survey = order_survey(quotas)

@@ -1,7 +1,8 @@
 #!/usr/bin/env python3
 # Sends the largest survey and deliveries that the limits allow, and decides the largest batch.
 from service import (
-    Client, add_contractor, add_person, interview, order_survey, record, running, watch,
+    Client, add_contractor, add_person, interview, order_survey, record_sample, running,
+    try_deliver, watch,
 )
 
 with running():
@@ -18,7 +19,7 @@ with running():
         interviews = [
             interview(f"{prefix}{n:063}", interviewer_of(n), quotas[n % 1000]) for n in range(count)
         ]
-        return sender.send("POST", f"{survey}/batches", {"interviews": interviews})
+        return try_deliver(sender, survey, interviews)
 
     # The first batch takes every place. The second, and then 5000 batches of one, are surplus.
     [first] = deliver("a", lambda n: "a" * 64)[1]["batches"]
@@ -27,13 +28,10 @@ with running():
     assert deliver("d", lambda n: "d", count=5001)[0] == 400
     assert len(checker.list_all("/checks")) == 50 + 50 + 5000
 
-    for check in checker.list_all(f"/batches/{second['id']}/sample"):
-        assert record(checker, check, "verified")[0] == 200
+    record_sample(checker, second, "verified")
     assert manager.call("GET", f"{survey}/payables")["total"] == 0
 
-    sample = checker.list_all(f"/batches/{first['id']}/sample")
-    assert record(checker, sample[0], "failed")[1]["batch_status"] == "checking"
-    assert record(checker, sample[1], "failed")[1]["batch_status"] == "rejected"
+    assert record_sample(checker, first, "failed", count=2) == ["checking", "rejected"]
 
     moved_up = contractor.list_all(f"/batches/{second['id']}/interviews")
     assert [each["reference"] for each in moved_up] == [f"b{n:063}" for n in range(5000)]
@@ -48,10 +46,9 @@ with running():
     rival = add_contractor(survey, 10_000)
     [third] = deliver("b", lambda n: "b" * 64, sender=rival)[1]["batches"]
     assert deliver("B", lambda n: "b" * 64, sender=rival)[1]["code"] == "repeated_reference"
-    for check in checker.list_all(f"/batches/{third['id']}/sample"):
-        assert record(checker, check, "unreachable")[1]["batch_status"] == "checking"
+    assert record_sample(checker, third, "unreachable") == ["checking"] * 50
 
-    sample = checker.list_all(f"/batches/{third['id']}/sample")
+    sample = checker.sample_of(third)
     assert sorted(check["state"] for check in sample) == ["open"] * 4950 + ["unreachable"] * 50
     progress = manager.call("GET", f"{survey}/progress")["quotas"]
     assert sum(quota["checking"] for quota in progress) == 5000 + 4950
@@ -59,7 +56,7 @@ with running():
     # The first interviewer has been watched since their batch was rejected. So all of their next
     # batch is drawn, and each of 5000 new codes is watched too.
     [fourth] = deliver("e", lambda n: "A" * 64)[1]["batches"]
-    assert len(checker.list_all(f"/batches/{fourth['id']}/sample")) == 5000
+    assert len(checker.sample_of(fourth)) == 5000
     assert len(deliver("f", lambda n: f"f{n:063}")[1]["batches"]) == 5000
     lines = manager.list_all(f"{survey}/interviewers")
     assert [line["still_to_verify"] for line in lines] == [5000] + [0] * 5002 + [5000] * 5000
@@ -69,10 +66,11 @@ with running():
     own = contractor.list_all(f"{survey}/interviewers")
     assert [line["interviews"] for line in own] == [10_000, 5000] + [1] * 10_000
     assert contractor.list_all(f"{survey}/interviewers?failed=true") == own[:1]
+    assert contractor.list_all(f"{survey}/interviewers?failed=false") == own[1:]
     assert [line["unreachable"] for line in rival.list_all(f"{survey}/interviewers")] == [0]
 
     # The rival has nobody watched, until a manager says so.
     [fifth] = deliver("g", lambda n: "g" * 64, sender=rival)[1]["batches"]
-    assert len(checker.list_all(f"/batches/{fifth['id']}/sample")) == 50
+    assert len(checker.sample_of(fifth)) == 50
     assert watch(manager, fifth)["still_to_verify"] == 5000
-    assert len(checker.list_all(f"/batches/{fifth['id']}/sample")) == 5000
+    assert len(checker.sample_of(fifth)) == 5000

@@ -6,8 +6,8 @@ import itertools
 import time
 
 from service import (
-    TABLES, Client, add_contractor, add_person, deliver_batches, order_survey, record, regions,
-    running, sql, update_statistics, watch,
+    Client, add_contractor, add_person, deliver_batches, fail_first_checks, freeze_statistics,
+    order_survey, record_sample, regions, running, sql, update_statistics, watch,
 )
 
 # An earlier survey's quotas, interviews and batch size, and how many of its batches had a failure.
@@ -36,13 +36,6 @@ def start_survey():
     return survey
 
 
-def fail_first_checks(batches):
-    _, checker = add_person("checker")
-    for batch in batches:
-        first = checker.list_all(f"/batches/{batch['id']}/sample")[0]
-        assert record(checker, first, "failed")[0] == 200
-
-
 def filter_by_failures(survey):
     for client, wanted in itertools.product([Client(), survey.contractor], ["true", "false"]):
         client.call("GET", f"{survey.path}/interviewers?failed={wanted}")
@@ -56,18 +49,13 @@ def play(survey):
         survey.deliver(1, batch_size=1)
         filter_by_failures(survey)
 
-    large, usual, _ = [f"/batches/{survey.deliver(2000, size)[0]['id']}" for size in [2000, 20, 1]]
-    unanswered = f"/batches/{survey.deliver(20, batch_size=20)[0]['id']}"
+    large, usual, _ = [survey.deliver(2000, size)[0] for size in [2000, 20, 1]]
+    [unanswered] = survey.deliver(20, batch_size=20)
     [suspect] = survey.deliver(500, batch_size=500, prefix="suspect")
-    for check in checker.list_all(f"{usual}/sample"):
-        assert record(checker, check, "verified")[0] == 200
-    for check in checker.list_all(f"{unanswered}/sample"):
-        assert record(checker, check, "unreachable")[0] == 200
-    for check in checker.list_all(f"{unanswered}/sample"):
-        if check["state"] == "open":
-            assert record(checker, check, "verified")[0] == 200
-    for check in checker.list_all(f"{large}/sample")[:2]:
-        assert record(checker, check, "failed")[0] == 200
+    record_sample(checker, usual, "verified")
+    record_sample(checker, unanswered, "unreachable")
+    record_sample(checker, unanswered, "verified")
+    record_sample(checker, large, "failed", count=2)
 
     # That rejection started a watch, so these new codes are watched. A manager watches an old one.
     survey.deliver(500, batch_size=2, prefix="new")
@@ -80,7 +68,7 @@ def play(survey):
         for report in ["payables", "quotas", "batches"]:
             client.call("GET", f"{survey.path}/{report}")
         for listing in ["interviews", "sample"]:
-            client.call("GET", f"{large}/{listing}")
+            client.call("GET", f"/batches/{large['id']}/{listing}")
     Client().call("GET", f"{survey.path}/progress")
     checker.call("GET", "/checks")
 
@@ -107,9 +95,7 @@ def rows_read():
 def measure(history, is_in_statistics):
     sql("set client_min_messages = warning; drop schema public cascade; create schema public")
     with running():
-        for table in TABLES:
-            sql(f"alter table {table} set (autovacuum_enabled = false)")
-
+        freeze_statistics()
         if history:
             quota_count, size, batch_size, failures = history
             earlier = Survey(regions(quota_count, target=size // quota_count // 2))

@@ -5,6 +5,7 @@ from concurrent.futures import ThreadPoolExecutor
 
 from service import (
     Client, add_contractor, deliver_batches, interview, order_survey, regions, running, sleep_until,
+    try_deliver,
 )
 
 with running(), ThreadPoolExecutor(9) as pool:
@@ -22,8 +23,7 @@ with running(), ThreadPoolExecutor(9) as pool:
     on_time.append(pool.submit(deliver_batches, tui, survey, quotas, range(20), 20))
 
     sleep_until(close + 0.01)
-    late = {"interviews": [interview("late", "i0", quotas[0])]}
-    status, answer = tui.send("POST", f"{survey}/batches", late)
+    status, answer = try_deliver(tui, survey, [interview("late", "i0", quotas[0])])
     assert (status, answer["code"]) == (409, "closed")
 
     assert [len(each.result()) for each in on_time] == [250] * 8 + [1]

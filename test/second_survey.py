@@ -1,8 +1,8 @@
 #!/usr/bin/env python3
 # Runs a survey with many quotas, in a database that holds a large earlier survey with few.
 from service import (
-    Client, add_contractor, add_person, deliver_batches, order_survey, record, regions, running,
-    update_statistics,
+    Client, add_contractor, add_person, deliver_batches, order_survey, record_sample, regions,
+    running, update_statistics,
 )
 
 with running():
@@ -22,8 +22,6 @@ with running():
         for start in [0, 5000]
     ]
 
-    for check in checker.list_all(f"/batches/{second['id']}/sample"):
-        assert record(checker, check, "verified")[0] == 200
-    for check in checker.list_all(f"/batches/{first['id']}/sample")[:2]:
-        assert record(checker, check, "failed")[0] == 200
+    record_sample(checker, second, "verified")
+    record_sample(checker, first, "failed", count=2)
     assert Client().call("GET", f"{survey}/payables")["total"] == 5000 * 40

@@ -47,10 +47,14 @@ class Client:
     def list_all(self, path):
         page = self.call("GET", path)
         items = page["items"]
+        separator = "&" if "?" in path else "?"
         while page.get("next"):
-            page = self.call("GET", f"{path}?after={page['next']}")
+            page = self.call("GET", f"{path}{separator}after={page['next']}")
             items += page["items"]
         return items
+
+    def sample_of(self, batch):
+        return self.list_all(f"/batches/{batch['id']}/sample")
 
 
 @contextlib.contextmanager
@@ -81,6 +85,12 @@ def sql(statement):
 # Postgres does this by itself, about a minute after a table has grown by a tenth.
 def update_statistics():
     sql(f"analyze {', '.join(TABLES)}")
+
+
+# After this, only `update_statistics` changes them.
+def freeze_statistics():
+    for table in TABLES:
+        sql(f"alter table {table} set (autovacuum_enabled = false)")
 
 
 def add_person(role):
@@ -120,17 +130,43 @@ def interview(reference, interviewer, quota):
     }
 
 
+# Returns the status and the answer, whether or not it's taken.
+def try_deliver(contractor, survey, interviews):
+    return contractor.send("POST", f"{survey}/batches", {"interviews": interviews})
+
+
 # Spreads interviews with these references over the quotas, and returns their batches.
 def deliver_batches(contractor, survey, quotas, numbers, batch_size, prefix="i"):
-    interviews = [
+    status, answer = try_deliver(contractor, survey, [
         interview(str(n), f"{prefix}{at // batch_size}", quotas[n % len(quotas)])
         for at, n in enumerate(numbers)
-    ]
-    return contractor.call("POST", f"{survey}/batches", {"interviews": interviews})["batches"]
+    ])
+    assert status == 201, (status, answer)
+    return answer["batches"]
 
 
-def record(checker, check, state):
+# Returns the status and the answer, whether or not it's taken.
+def try_record(checker, check, state):
     return checker.send("PUT", f"/checks/{check['interview_id']}", {"state": state})
+
+
+# Records one result for each check that's now open in the batch's sample, or for the first `count`.
+# Returns the batch's status after each.
+def record_sample(checker, batch, state, count=None):
+    checks = [check for check in checker.sample_of(batch) if check["state"] == "open"]
+    statuses = []
+    for check in checks[:count]:
+        status, answer = try_record(checker, check, state)
+        assert status == 200, (status, answer)
+        statuses.append(answer["batch_status"])
+    assert statuses, "the batch has no open check"
+    return statuses
+
+
+def fail_first_checks(batches):
+    _, checker = add_person("checker")
+    for batch in batches:
+        record_sample(checker, batch, "failed", count=1)
 
 
 def watch(manager, batch):

@@ -4,7 +4,8 @@ import random
 from concurrent.futures import ThreadPoolExecutor
 
 from service import (
-    PORT, Client, add_contractor, add_person, interview, order_survey, record, running, watch,
+    PORT, Client, add_contractor, add_person, interview, order_survey, running, try_deliver,
+    try_record, watch,
 )
 
 QUOTAS = [{"region": region, "household_type": "single", "target": 40} for region in "ABC"]
@@ -27,11 +28,11 @@ with running(PORT), running(PORT + 1), ThreadPoolExecutor(8) as pool:
 
     def deliver(number, contractor):
         references = range(number * 12, number * 12 + 12)
-        body = {"interviews": [interview(str(n), f"i{n % 2}", QUOTAS[n % 3]) for n in references]}
-        return either_copy(contractor).send("POST", f"{survey}/batches", body)[0]
+        interviews = [interview(str(n), f"i{n % 2}", QUOTAS[n % 3]) for n in references]
+        return try_deliver(either_copy(contractor), survey, interviews)[0]
 
     def check_one(check):
-        status, answer = record(either_copy(checker), check, finding(check["reference"]))
+        status, answer = try_record(either_copy(checker), check, finding(check["reference"]))
         assert status == 200 or answer["code"] == "withdrawn", answer
 
     # Each failure that's counted comes with a decision, however the reads fall among the results.

@@ -1,7 +1,7 @@
 #!/usr/bin/env python3
 # Checks all of the largest batch, in which only one household answers.
 from service import (
-    add_contractor, add_person, deliver_batches, order_survey, record, regions, running,
+    add_contractor, add_person, deliver_batches, order_survey, record_sample, regions, running,
 )
 
 with running():
@@ -14,16 +14,12 @@ with running():
     [placed], [surplus] = [
         deliver_batches(each, survey, quotas, range(5000), batch_size=5000) for each in (kea, tui)
     ]
-    for check in checker.list_all(f"/batches/{surplus['id']}/sample"):
-        assert record(checker, check, "verified")[0] == 200
+    record_sample(checker, surplus, "verified")
 
-    for check in checker.list_all(f"/batches/{placed['id']}/sample"):
-        assert record(checker, check, "unreachable")[0] == 200
-    *rest, last = checker.list_all("/checks")
-    assert len(rest) == 4499
-    for check in rest:
-        assert record(checker, check, "unreachable")[0] == 200
-    assert record(checker, last, "verified")[1]["batch_status"] == "passed"
+    record_sample(checker, placed, "unreachable")
+    assert len(checker.list_all("/checks")) == 4500
+    record_sample(checker, placed, "unreachable", count=4499)
+    assert record_sample(checker, placed, "verified") == ["passed"]
 
     assert kea.call("GET", f"{survey}/payables")["total"] == 40
     assert tui.call("GET", f"{survey}/payables")["total"] == 4999 * 40
