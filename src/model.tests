@@ -227,7 +227,7 @@ fn Model.is_payable(self, interview: Interview) -> Bool {
   @batches[interview.batch].status == :passed and interview.standing == :placed
 }
 
-// The model could share a mistake with the server, so this holds it to rules 8, 9 and 11 in
+// The model could share a mistake with the server, so this holds it to rules 2, 9 and 10 in
 // NOTES.md.
 fn Model.check_what_is_paid(self) {
   for each in @interviews {
@@ -305,7 +305,7 @@ fn Model.compare_record(self, work: Fieldwork) {
   expect work.lines("?failed=false") == lines.filter(line => line.failed == 0)
 }
 
-// By rule 10, a contractor is only told the results of batches that have been decided.
+// By rule 4 in NOTES.md, a contractor is only told the results of batches that have been decided.
 fn Model.compare_own_record(self, work: Fieldwork, firm: Firm) {
   var lines = List<scenes.OwnLine>()
   for who, batches in @batches.filter(batch => batch.firm == firm).group_by(batch => batch.who()) {
