@@ -218,18 +218,15 @@ fn interview_rows(
   for part in parts {
     batch = by_code.get(part.code) else panic("each part has a batch")
     for at in part.positions {
-      rows.push(
-        (
-          at,
-          InterviewRow {
-            survey_id: batch.survey_id,
-            batch_id: batch.id.value,
-            contractor_id: batch.contractor_id,
-            quota_id: quota_ids[at],
-            reference: interviews[at].reference,
-          },
-        )
-      )
+      interview = InterviewRow {
+        survey_id: batch.survey_id,
+        batch_id: batch.id.value,
+        contractor_id: batch.contractor_id,
+        quota_id: quota_ids[at],
+        reference: interviews[at].reference,
+      }
+
+      rows.push((at, interview))
     }
   }
 

@@ -125,5 +125,6 @@ create index open_checks on spot_check (interview_id) where state = 'open';
 
 -- Postgres expects about ten rows for each of these values, whatever earlier surveys had.
 alter table batch alter interviewer_id set (n_distinct = -0.1);
-alter table interview alter quota_id set (n_distinct = -0.1), alter batch_id set (n_distinct = -0.1);
+alter table interview
+  alter quota_id set (n_distinct = -0.1), alter batch_id set (n_distinct = -0.1);
 alter table spot_check alter batch_id set (n_distinct = -0.1);
