@@ -34,8 +34,12 @@ pub fn enroll(edit tx: Tx, turn: Turn, contractor: Contractor, codes: [Text]) ->
 
 // Returns none if the contractor has delivered nothing under that code in the survey.
 pub fn find(edit tx: Tx, turn: Turn, contractor_id: Int, code: Str) -> Int? {
-  key = key_of(code)
-  ids_by_key(edit tx, turn, contractor_id, [key]).get(key)
+  // `ids_by_key` would do, but for a list of keys Postgres may read all of the survey's
+  // interviewers.
+  tx.one<Int>("""
+    select id from {turn.interviewers()}
+    where lower(code collate "C") = {key_of(code)} and contractor_id = {contractor_id}
+    """)
 }
 
 // Every spelling of a code has the same key, which is also what the database indexes.
