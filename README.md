@@ -99,7 +99,7 @@ In a progress report, `due` is how many interviews a quota needs by now, at an e
 
 ### Watches
 
-An interviewer is one contractor's code in one survey. A watch starts when a batch of theirs is rejected, when a manager starts it, or when their code is new while another of that contractor's is watched. That can happen even after fieldwork closes. All that they have being checked is then drawn, and so is all that they deliver. It ends once the plan's `clear_after` interviews have been verified, in an unbroken run of batches that pass with no failure.
+An interviewer is one contractor's code in one survey. A watch starts when a batch of theirs is rejected, when a manager starts it, or when their code is new while another of that contractor's is watched. All that they have being checked is then drawn, and so is all that they deliver. It ends once the plan's `clear_after` interviews have been verified, in an unbroken run of batches that pass with no failure. A watch can start even after fieldwork closes.
 
 | In an interviewer's line | Is |
 |-|-|
